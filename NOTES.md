@@ -1,0 +1,29 @@
+# Notes
+
+## Open questions
+SPEC.md is a brief, so each of these was decided here. The owner may want another answer.
+
+1. **What does a grade measure?** The share of graded minutes at which a rider would wait *under*
+   the promised number of minutes. A bus every 10 minutes gives waits of 0 to 9, and scores 100% on
+   a 10-minute promise. A bus every 11 minutes doesn't.
+2. **How do we know that a minute was observed?** Stop times can't tell "no bus came" from "nobody
+   looked", so the group also supplies *watches*: the times when every bus at a stop was recorded.
+3. **What if the watch ends while a rider is still waiting?** If the wait had already reached the
+   promise, the minute counts against the grade. If not, it's *cut short*: counted apart and left
+   out. That can flatter short watches, so the report says when those minutes could lower the grade.
+4. **What is "even spacing alone"?** The same buses, moved within the same period of the same day.
+   A bus seen 3 minutes behind another has 7 minutes to spare on a 10-minute promise, and evening
+   out the gaps gives those to riders who waited too long. Dividing the period by its buses was
+   rejected, since it can blame bunching for a service that's perfectly regular but too thin.
+5. **How is a turn-back known?** From the trip's pattern, or from a `last_stop` that was recorded
+   for it. A bus that merely wasn't seen at the destination still counts, since often nobody's there.
+
+## Rules that must always hold
+1. A bus that doesn't go on from my stop to my destination never counts as service.
+2. My wait ends with the first bus that does, whatever its route.
+3. Two buses that arrive together shorten my wait no more than one would.
+4. Minutes that nobody observed are counted exactly, and are left out of the grade.
+5. A wait that was seen to break the promise counts against it, even if nobody saw the wait end.
+6. A period gets the best grade whose threshold it meets, and rounding never lifts it.
+7. Spacing is blamed only if buses were seen closer together than promised, and evening it out
+   never makes a period look worse.
