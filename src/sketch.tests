@@ -1,0 +1,39 @@
+// Short ways to write timelines in tests, in minutes since midnight.
+import ./clock { Span }
+import ./timeline { Bus, Timeline }
+
+pub fn span(start: Int, end: Int) -> Span { Span { start, end } }
+
+pub fn sketch(buses: [Int], watches: [(Int, Int)]) -> Timeline {
+  Timeline.new(
+    buses.map(minute => Bus { minute, route: "14", trip: "t{minute}" }),
+    watches.map(((start, end)) => span(start, end)),
+  )
+}
+
+// Generated timelines stay within about an hour, so that buses and watches often meet.
+pub type Early = Int where 0 <= it <= 60
+pub type Length = Int where 1 <= it <= 40
+pub data Scene { buses: List<Early>, watches: List<(Early, Length)> }
+
+pub fn Scene.timeline(self) -> Timeline {
+  sketch(
+    @buses.map(bus => Int(bus)),
+    @watches.map(((start, length)) => (Int(start), start + length)),
+  )
+}
+
+// The slow model, which stands at the stop a minute at a time and calls none of the real code.
+pub fn Scene.is_watched(self, minute: Int) -> Bool {
+  @watches.any(((start, length)) => start <= minute < start + length)
+}
+
+// Returns how long a rider is seen to wait, and whether a bus ends that wait.
+pub fn Scene.stand_at_stop(self, arrival: Int) -> (Int, Bool) {
+  var now = arrival
+  loop {
+    if @buses.any(bus => bus == now) { return (now - arrival, true) }
+    if not @is_watched(now) { return (now - arrival, false) }
+    now += 1
+  }
+}

@@ -1,0 +1,131 @@
+// What a rider of one journey faces: when the useful buses left, and when anyone was there to see.
+import ./clock { Minute, Span }
+
+pub data Bus { minute: Minute, route: Text, trip: Text }
+
+// The wait, in whole minutes, of a rider who arrives as a minute begins.
+pub type Wait =
+  | exactly(Int)
+  | at_least(Int)  // The watch ended before a bus came.
+  | unobserved
+
+pub type Timeline { pub readonly buses: List<Bus>, pub readonly watches: List<Span> }
+  claim is_in_order(@buses), are_apart(@watches)
+
+spec fn is_in_order(buses: [Bus]) -> Bool {
+  every i in 0..buses.size {
+    every j in i + 1..buses.size { buses[i].minute <= buses[j].minute }
+  }
+}
+
+spec fn are_apart(spans: [Span]) -> Bool {
+  every i in 0..spans.size {
+    every j in i + 1..spans.size { spans[i].end < spans[j].start }
+  }
+}
+
+pub spec fn covers(spans: [Span], minute: Int) -> Bool {
+  any span in spans { span.start <= minute < span.end }
+}
+
+pub spec fn has_bus_at(buses: [Bus], minute: Int) -> Bool {
+  any bus in buses { bus.minute == minute }
+}
+
+// Both lists may be in any order, and watches may overlap.
+pub fn Timeline.new(buses: [Bus], watches: [Span]) -> Timeline {
+  claim is_permutation(result.buses, buses)
+  claim every minute: Int {
+    has_bus_at(result.buses, minute) == has_bus_at(buses, minute)
+  }
+
+  claim every minute: Int { covers(result.watches, minute) == covers(watches, minute) }
+
+  Timeline { buses: buses.sorted_by(bus => bus.minute), watches: merge(watches) }
+}
+
+// Joins spans that overlap or touch, so that a change of observers doesn't interrupt a wait.
+fn merge(spans: [Span]) -> List<Span> {
+  claim are_apart(result)
+  claim every minute: Int { covers(result, minute) == covers(spans, minute) }
+
+  sorted = spans.sorted_by(span => span.start)
+  var merged = List<Span>()
+  for at, span in sorted {
+    invariant are_apart(merged)
+    invariant every done in merged {
+      every later in sorted[at..] { done.start <= later.start }
+    }
+
+    invariant every minute: Int { covers(merged, minute) == covers(sorted[..at], minute) }
+
+    if merged.last() is some(last) and span.start <= last.end {
+      merged[merged.size - 1] = Span { start: last.start, end: max(last.end, span.end) }
+    } else {
+      merged.push(span)
+    }
+  }
+
+  merged
+}
+
+// Returns the whole unbroken watch that this minute is in.
+pub fn Timeline.watch_at(self, minute: Minute) -> Span? {
+  claim (result is not none) == covers(@watches, minute)
+  claim if result is some(watch) {
+    watch.start <= minute < watch.end and @watches.has(watch) and not covers(@watches, watch.end)
+  }
+
+  watch = try @watches.get(@watches.partition_point(watch => watch.end <= minute))
+  if watch.start <= minute { watch } else { none }
+}
+
+// Returns the position of the first bus that leaves at this minute or later.
+pub fn Timeline.first_bus_from(self, minute: Int) -> Size {
+  claim result <= @buses.size
+  claim every i, bus in @buses { (i < result) == (bus.minute < minute) }
+
+  @buses.partition_point(bus => bus.minute < minute)
+}
+
+// Whether someone watched from `start` until `end`, and no bus left in that time.
+pub spec fn Timeline.is_seen_empty(self, start: Int, end: Int) -> Bool {
+  every minute in start..end { covers(@watches, minute) and not has_bus_at(@buses, minute) }
+}
+
+pub fn Timeline.wait_at(self, minute: Minute) -> Wait {
+  claim (result is :unobserved) == not covers(@watches, minute)
+  claim if result is :exactly(wait) {
+    wait >= 0 and @is_seen_empty(minute, minute + wait) and has_bus_at(@buses, minute + wait)
+  }
+
+  claim if result is :at_least(wait) {
+    wait > 0
+      and @is_seen_empty(minute, minute + wait)
+      and not has_bus_at(@buses, minute + wait)
+      and not covers(@watches, minute + wait)
+  }
+
+  watch = @watch_at(minute) else return :unobserved
+
+  // A bus in the minute that the watch ends still gives an exact wait, since none came before it.
+  if @buses.get(@first_bus_from(minute)) is some(bus) and bus.minute <= watch.end {
+    :exactly(bus.minute - minute)
+  } else {
+    :at_least(watch.end - minute)
+  }
+}
+
+// A second bus in the same minute as another changes nobody's wait.
+pub proof fn two_together_count_as_one(
+  buses: [Bus],
+  twin: Bus,
+  with_twin: [Bus],
+  watches: [Span],
+  minute: Minute,
+) {
+  require has_bus_at(buses, twin.minute), is_permutation(with_twin, buses + [twin])
+
+  claim Timeline.new(with_twin, watches).wait_at(minute)
+    == Timeline.new(buses, watches).wait_at(minute)
+}
