@@ -1,0 +1,69 @@
+// Sorts the minutes of a span by what a rider who arrived in each would have found.
+import ./clock { Minute, Span }
+import ./timeline { Timeline, Wait, covers, has_bus_at }
+
+// The advertised minutes between buses. It's kept for a rider who waits less than that.
+pub type Promise = Int where it >= 1
+
+pub type Outcome =
+  | on_time
+  | late
+  | cut_short  // The watch ended too soon to tell.
+  | unobserved
+
+pub fn outcome(wait: Wait, promise: Promise) -> Outcome {
+  match wait {
+    :exactly(minutes) => if minutes < promise { :on_time } else { :late }
+    // Dropping every unfinished wait would excuse a stop where no bus ever came.
+    :at_least(minutes) => if minutes < promise { :cut_short } else { :late }
+    :unobserved => :unobserved
+  }
+}
+
+// The rider saw a bus within the promise, with no break in the watch before it.
+spec fn is_on_time(line: Timeline, minute: Int, promise: Int) -> Bool {
+  covers(line.watches, minute) and any bus in line.buses {
+    minute <= bus.minute < minute + promise and line.is_seen_empty(minute, bus.minute)
+  }
+}
+
+// The whole of the promised time was watched, and no bus came in it.
+spec fn is_late(line: Timeline, minute: Int, promise: Int) -> Bool {
+  line.is_seen_empty(minute, minute + promise)
+}
+
+fn outcome_at(line: Timeline, minute: Minute, promise: Promise) -> Outcome {
+  claim (result is :unobserved) == not covers(line.watches, minute)
+  claim (result is :on_time) == is_on_time(line, minute, promise)
+  claim (result is :late) == is_late(line, minute, promise)
+
+  outcome(line.wait_at(minute), promise)
+}
+
+// How many minutes had each outcome.
+pub data Tally { on_time: Size = 0, late: Size = 0, cut_short: Size = 0, unobserved: Size = 0 }
+
+pub fn Tally.graded(self) -> Int { @on_time + @late }
+
+pub fn Tally.total(self) -> Int { @on_time + @late + @cut_short + @unobserved }
+
+pub fn Tally.of(line: Timeline, span: Span, promise: Promise) -> Tally {
+  spec minutes = range_list(span.start, span.end)
+
+  claim result.total() == span.end - span.start
+  claim result.unobserved == minutes.count(minute => not covers(line.watches, minute))
+  claim result.on_time == minutes.count(minute => is_on_time(line, minute, promise))
+  claim result.late == minutes.count(minute => is_late(line, minute, promise))
+
+  var tally = Tally {}
+  for minute in span.start..span.end {
+    match outcome_at(line, minute, promise) {
+      :on_time => tally.on_time += 1
+      :late => tally.late += 1
+      :cut_short => tally.cut_short += 1
+      :unobserved => tally.unobserved += 1
+    }
+  }
+
+  tally
+}
