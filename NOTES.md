@@ -11,10 +11,10 @@ SPEC.md is a brief, so each of these was decided here. The owner may want anothe
 3. **What if the watch ends while a rider is still waiting?** If the wait had already reached the
    promise, the minute counts against the grade. If not, it's *cut short*: counted apart and left
    out. That can flatter short watches, so the report says when those minutes could lower the grade.
-4. **What is "even spacing alone"?** The same buses, moved within the same period of the same day.
-   A bus seen 3 minutes behind another has 7 minutes to spare on a 10-minute promise, and evening
-   out the gaps gives those to riders who waited too long. Dividing the period by its buses was
-   rejected, since it can blame bunching for a service that's perfectly regular but too thin.
+4. **What is "even spacing alone"?** The buses seen in one day's period, spread evenly over its
+   observed minutes: 5 buses in 60 minutes keep a 10-minute promise for five sixths of the graded
+   minutes, rounded down. Buses never move between days or periods. A day keeps its real figure if
+   that's better, or if none of its buses came sooner after another than promised.
 5. **How is a turn-back known?** From the trip's pattern, or from a `last_stop` that was recorded
    for it. A bus that merely wasn't seen at the destination still counts, since often nobody's there.
 

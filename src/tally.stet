@@ -1,9 +1,9 @@
 // Sorts the minutes of a span by what a rider who arrived in each would have found.
-import ./clock { Minute, Span }
+import ./clock { Minute, Span, minutes_per_day }
 import ./timeline { Timeline, Wait, covers, has_bus_at }
 
 // The advertised minutes between buses. It's kept for a rider who waits less than that.
-pub type Promise = Int where it >= 1
+pub type Promise = Int where 1 <= it <= minutes_per_day
 
 pub type Outcome =
   | on_time
