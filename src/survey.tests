@@ -1,0 +1,66 @@
+import time
+
+fn patterns() -> List<Pattern> {
+  [
+    Pattern { id: "full", route: "14", stops: ["A", "B", "C"] },
+    Pattern { id: "short", route: "14", stops: ["A", "B"] },
+  ]
+}
+
+fn day(number: Int) -> time.Date { time.Date.from_day_number(number) }
+
+fn row(date: Int, minutes: Int, trip: Str, pattern: Str) -> StopTime {
+  StopTime { date: day(date), time: ClockTime { minutes }, stop: "A", trip, pattern }
+}
+
+fn watch(date: Int, stop: Str, from: Int, to: Int) -> Watch {
+  Watch { date: day(date), stop, from: ClockTime { minutes: from }, to: ClockTime { minutes: to } }
+}
+
+fn journey(from: Str, to: Str) -> Journey { Journey { name: "j", from, to } }
+
+fn bus_minutes(survey: Survey, to: Str) -> List<Int> {
+  survey.log_for(journey("A", to)).timeline(journey("A", to)).buses.map(bus => Int(bus.minute))
+}
+
+test "a turn-back that was recorded at another stop, rows later, takes the bus out of service" {
+  turned = StopTime { ..row(0, 14, "t1", "full"), stop: "B", last_stop: "B" }
+  rows = [row(0, 10, "t1", "full"), row(0, 20, "t2", "full"), row(0, 30, "t3", "short"), turned]
+  survey = Survey.new(patterns(), rows, [])
+  expect bus_minutes(survey, "B") == [10, 20, 30]
+  expect bus_minutes(survey, "C") == [20]
+}
+
+test "a trip's name can be used again on another date" {
+  survey = Survey.new(patterns(), [row(1, 10, "t1", "full"), row(0, 10, "t1", "short")], [])
+  expect bus_minutes(survey, "C") == [1450]
+}
+
+test "a wait runs across midnight into the next date's watch" {
+  watches = [watch(1, "A", 0, 60), watch(0, "A", 1380, 1440), watch(0, "B", 0, 1440)]
+  survey = Survey.new(patterns(), [row(1, 3, "t1", "full")], watches)
+  line = survey.log_for(journey("A", "C")).timeline(journey("A", "C"))
+  expect line.wait_at(1438) == :exactly(5)
+  expect line.wait_at(1379) == :unobserved
+}
+
+test "observations that don't fit the patterns are refused" {
+  expect Survey.new(patterns() + patterns(), [], []) fails :repeated_pattern("full")
+  expect Survey.new(patterns(), [], [watch(0, "a", 0, 9)]) fails :unknown_watched_stop("a")
+  expect Survey.new(patterns(), [row(0, 1, "t", "x")], []) fails :trip(
+    _,
+    "t",
+    :unknown_pattern("x"),
+  )
+  expect Survey.new(patterns(), [row(0, 1, " ", "full")], []) fails :trip(_, _, :no_name)
+  expect Survey.new(patterns(), [row(0, 1, "t", "full"), row(0, 1, "t", "short")], []) fails :trip(
+    _,
+    "t",
+    :two_patterns,
+  )
+}
+
+test "a journey that no pattern makes is refused" {
+  survey = Survey.new(patterns(), [], [])
+  expect bus_minutes(survey, each("A", "X")) fails :unlinked_journey(_)
+}
