@@ -44,13 +44,14 @@ pub fn Scale.new(grades: [Grade], passing_grade: Str) -> Scale {
 pub data Score { percent: Percent, grade: Text, passes: Bool }
 
 // Whether `on_time` out of `graded` reaches the threshold, in exact arithmetic.
-spec fn meets(on_time: Int, graded: Int, threshold: Percent) -> Bool {
+pub spec fn meets(on_time: Int, graded: Int, threshold: Percent) -> Bool {
   on_time * 10_000 >= threshold.units * graded
 }
 
 pub fn Scale.score(self, on_time: Int, graded: Int) -> Score {
   require 0 <= on_time <= graded, graded > 0
 
+  claim result.percent.units == on_time * 10_000 / graded
   claim result.passes == meets(on_time, graded, @pass_percent)
   claim any given in @grades {
     given.name == result.grade

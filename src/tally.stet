@@ -21,14 +21,14 @@ pub fn outcome(wait: Wait, promise: Promise) -> Outcome {
 }
 
 // The rider saw a bus within the promise, with no break in the watch before it.
-spec fn is_on_time(line: Timeline, minute: Int, promise: Int) -> Bool {
+pub spec fn is_on_time(line: Timeline, minute: Int, promise: Int) -> Bool {
   covers(line.watches, minute) and any bus in line.buses {
     minute <= bus.minute < minute + promise and line.is_seen_empty(minute, bus.minute)
   }
 }
 
 // The whole of the promised time was watched, and no bus came in it.
-spec fn is_late(line: Timeline, minute: Int, promise: Int) -> Bool {
+pub spec fn is_late(line: Timeline, minute: Int, promise: Int) -> Bool {
   line.is_seen_empty(minute, minute + promise)
 }
 
@@ -46,6 +46,15 @@ pub data Tally { on_time: Size = 0, late: Size = 0, cut_short: Size = 0, unobser
 pub fn Tally.graded(self) -> Int { @on_time + @late }
 
 pub fn Tally.total(self) -> Int { @on_time + @late + @cut_short + @unobserved }
+
+pub fn Tally.plus(self, other: Tally) -> Tally {
+  Tally {
+    on_time: @on_time + other.on_time,
+    late: @late + other.late,
+    cut_short: @cut_short + other.cut_short,
+    unobserved: @unobserved + other.unobserved,
+  }
+}
 
 pub fn Tally.of(line: Timeline, span: Span, promise: Promise) -> Tally {
   spec minutes = range_list(span.start, span.end)

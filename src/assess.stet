@@ -1,0 +1,111 @@
+// The library's front door: `assess.study(plan, survey)` grades each period of each journey.
+import ./clock { Span }
+import ./gaps { Gap }
+import ./grades { Scale, Score, meets }
+import ./plan { Plan, Standard }
+import ./service { Journey }
+import ./spacing { Bunch }
+import ./survey { Survey }
+import ./tally { Tally, is_late, is_on_time }
+import ./timeline { Timeline, covers }
+
+pub table Finding         | sentence: Str {
+  passes                  | "Passes as it ran."
+  even_spacing_would_pass | "Even spacing alone would pass."
+  even_spacing_would_fail | "Even spacing alone would not pass."
+}
+
+pub data Verdict {
+  actual: Score,
+  if_evenly_spaced: Score,
+  if_cut_short_were_late: Score,
+  finding: Finding,
+}
+
+pub data PeriodReport {
+  period: Text,
+  minutes: Tally,
+  verdict: Verdict?,  // A period has none if no minute of it could be graded.
+  buses: Size,
+  worst_gaps: List<Gap>,
+  bunches: List<Bunch>,
+}
+
+// `routes` are the routes with a pattern that makes the journey.
+pub data JourneyReport { journey: Journey, routes: List<Text>, periods: List<PeriodReport> }
+
+pub fn study(plan: Plan, survey: Survey) -> List<JourneyReport> {
+  plan.journeys.map(journey => {
+    line = survey.log_for(journey).timeline(journey)
+    patterns = survey.patterns.filter(pattern => pattern.links(journey))
+    JourneyReport {
+      journey,
+      routes: Set.of(patterns.map(pattern => pattern.route)).keys(),
+      periods: plan.periods.map(period => {
+        grade_period(period.name, line, period.spans(plan.dates), plan.standard)
+      }),
+    }
+  })
+}
+
+spec fn count_minutes(spans: [Span], counts: fn(Int) -> Bool) -> Int {
+  spans.sum(span => range_list(span.start, span.end).count(counts))
+}
+
+// Pools the minutes of a period's spans, which are its hours on each of its dates.
+fn grade_period(name: Str, line: Timeline, spans: [Span], standard: Standard) -> PeriodReport {
+  spec on_time = count_minutes(spans, minute => is_on_time(line, minute, standard.promise))
+  spec late = count_minutes(spans, minute => is_late(line, minute, standard.promise))
+
+  claim result.minutes.total() == spans.sum(span => span.end - span.start)
+  claim result.minutes.unobserved
+    == count_minutes(spans, minute => not covers(line.watches, minute))
+  claim result.minutes.on_time == on_time and result.minutes.late == late
+
+  // The grade depends on those two counts alone, so no unobserved minute can move it.
+  claim (result.verdict is none) == (on_time + late == 0)
+  claim if result.verdict is some(verdict) {
+    verdict.actual == standard.scale.score(result.minutes.on_time, result.minutes.graded())
+      and (verdict.finding is :passes)
+        == meets(on_time, on_time + late, standard.scale.pass_percent)
+      and verdict.if_evenly_spaced.percent >= verdict.actual.percent
+  }
+
+  var minutes = Tally {}, on_time_if_even = 0
+  for span in spans {
+    invariant on_time_if_even >= minutes.on_time
+
+    day = Tally.of(line, span, standard.promise)
+    minutes = minutes.plus(day)
+    on_time_if_even += spacing.on_time_if_even(line, span, standard.promise, day)
+  }
+
+  PeriodReport {
+    period: name,
+    minutes,
+    verdict: judge(minutes, on_time_if_even, standard.scale),
+    buses: spans.sum(span => spacing.buses_seen(line, span)),
+    worst_gaps: gaps.worst(spans.flat_map(span => gaps.during(line, span)), standard.worst_gaps),
+    bunches: spans.flat_map(span => spacing.bunches(line, span, standard.bunch_minutes)),
+  }
+}
+
+fn judge(minutes: Tally, on_time_if_even: Int, scale: Scale) -> Verdict? {
+  graded = minutes.graded()
+  if graded == 0 { return none }
+
+  actual = scale.score(minutes.on_time, graded)
+  if_evenly_spaced = scale.score(on_time_if_even, graded)
+  Verdict {
+    actual,
+    if_evenly_spaced,
+    if_cut_short_were_late: scale.score(minutes.on_time, graded + minutes.cut_short),
+    finding: finding(actual.passes, if_evenly_spaced.passes),
+  }
+}
+
+table finding(passes: Bool, passes_if_even: Bool) -> Finding {
+  true  | _     => :passes
+  false | true  => :even_spacing_would_pass
+  false | false => :even_spacing_would_fail
+}
