@@ -6,7 +6,7 @@ import ./plan { Plan, Standard }
 import ./service { Journey }
 import ./spacing { Bunch }
 import ./survey { Survey }
-import ./tally { Tally, is_late, is_on_time }
+import ./tally { AverageWait, Tally, is_late, is_on_time }
 import ./timeline { Timeline, covers }
 
 pub table Finding         | sentence: Str {
@@ -22,11 +22,18 @@ pub data Verdict {
   finding: Finding,
 }
 
+pub data BusCounts {
+  useful: Size,     // They served the journey, and left in the period's observed minutes.
+  other: Size,      // They left in those minutes, but turned back or went elsewhere.
+  unwatched: Size,  // They served the journey outside any watch, so a watch may be missing.
+}
+
 pub data PeriodReport {
   period: Text,
   minutes: Tally,
   verdict: Verdict?,  // A period has none if no minute of it could be graded.
-  buses: Size,
+  average_wait: AverageWait?,
+  buses: BusCounts,
   worst_gaps: List<Gap>,
   bunches: List<Bunch>,
 }
@@ -36,13 +43,14 @@ pub data JourneyReport { journey: Journey, routes: List<Text>, periods: List<Per
 
 pub fn study(plan: Plan, survey: Survey) -> List<JourneyReport> {
   plan.journeys.map(journey => {
-    line = survey.log_for(journey).timeline(journey)
+    log = survey.log_for(journey)
+    (line, others) = (log.timeline(journey), log.other_buses(journey))
     patterns = survey.patterns.filter(pattern => pattern.links(journey))
     JourneyReport {
       journey,
       routes: Set.of(patterns.map(pattern => pattern.route)).keys(),
       periods: plan.periods.map(period => {
-        grade_period(period.name, line, period.spans(plan.dates), plan.standard)
+        grade_period(period.name, line, others, period.spans(plan.dates), plan.standard)
       }),
     }
   })
@@ -53,7 +61,13 @@ spec fn count_minutes(spans: [Span], counts: fn(Int) -> Bool) -> Int {
 }
 
 // Pools the minutes of a period's spans, which are its hours on each of its dates.
-fn grade_period(name: Str, line: Timeline, spans: [Span], standard: Standard) -> PeriodReport {
+fn grade_period(
+  name: Str,
+  line: Timeline,
+  others: Timeline,
+  spans: [Span],
+  standard: Standard,
+) -> PeriodReport {
   spec on_time = count_minutes(spans, minute => is_on_time(line, minute, standard.promise))
   spec late = count_minutes(spans, minute => is_late(line, minute, standard.promise))
 
@@ -84,9 +98,19 @@ fn grade_period(name: Str, line: Timeline, spans: [Span], standard: Standard) ->
     period: name,
     minutes,
     verdict: judge(minutes, on_time_if_even, standard.scale),
-    buses: spans.sum(span => spacing.buses_seen(line, span)),
+    average_wait: tally.average_wait(line, spans, standard.promise),
+    buses: count_buses(line, others, spans),
     worst_gaps: gaps.worst(spans.flat_map(span => gaps.during(line, span)), standard.worst_gaps),
     bunches: spans.flat_map(span => spacing.bunches(line, span, standard.bunch_minutes)),
+  }
+}
+
+fn count_buses(line: Timeline, others: Timeline, spans: [Span]) -> BusCounts {
+  useful = spans.sum(span => spacing.buses_seen(line, span))
+  BusCounts {
+    useful,
+    other: spans.sum(span => spacing.buses_seen(others, span)),
+    unwatched: spans.sum(span => line.buses_during(span).size) - useful,
   }
 }
 

@@ -60,7 +60,7 @@ test "two routes that each run every twenty minutes keep the promise together" {
   report = graded(run("local", [0, 20, 40, 60]) + run("express", [10, 30, 50]), [watch(0, 60)])
   expect percents(report) == "100.00 100.00 passes"
   expect report.minutes == Tally { on_time: 60, unobserved: 60 }
-  expect report.buses == 6 and report.bunches.is_empty()
+  expect report.buses.useful == 6 and report.bunches.is_empty()
 }
 
 test "the same buses in pairs fail, and spacing is to blame" {
@@ -74,7 +74,10 @@ test "buses that turn back change nothing, even in the finding on spacing" {
   useful = run("local", [0, 20, 40, 60])
   report = graded(useful + run("short", [1, 10, 30, 50]), [watch(0, 60)])
   expect percents(report) == "50.00 50.00 even_spacing_would_fail"
-  expect report == graded(useful, [watch(0, 60)])
+  expect report == PeriodReport {
+    ..graded(useful, [watch(0, 60)]),
+    buses: BusCounts { useful: 3, other: 4, unwatched: 0 },
+  }
 }
 
 test "one day's spare buses don't mend another day's gaps" {
@@ -87,6 +90,7 @@ test "a period that nobody watched has no grade, whatever buses ran" {
   report = graded(run("local", [0, 10, 20]), [])
   expect percents(report) == "no grade"
   expect report.minutes == Tally { unobserved: 120 } and report.worst_gaps.is_empty()
+  expect report.buses == BusCounts { useful: 0, other: 0, unwatched: 3 }
 }
 
 test "a watch with no bus at all fails" {

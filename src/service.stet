@@ -45,3 +45,9 @@ pub fn StopLog.timeline(self, journey: Journey) -> Timeline {
   useful = @departures.filter(departure => departure.serves(journey))
   Timeline.new(useful.map(departure => departure.bus), @watches)
 }
+
+// The buses that a rider of the journey had to let go by.
+pub fn StopLog.other_buses(self, journey: Journey) -> Timeline {
+  others = @departures.filter(departure => not departure.serves(journey))
+  Timeline.new(others.map(departure => departure.bus), @watches)
+}

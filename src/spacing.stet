@@ -10,9 +10,7 @@ pub fn buses_seen(line: Timeline, span: Span) -> Size {
     span.start <= bus.minute < span.end and covers(line.watches, bus.minute)
   })
 
-  line.buses[line.first_bus_from(span.start)..line.first_bus_from(span.end)].count(
-    bus => line.watch_at(bus.minute) is not none
-  )
+  line.buses_during(span).count(bus => line.watch_at(bus.minute) is not none)
 }
 
 // Returns the minutes since the bus before this one, if one watch saw both.

@@ -76,3 +76,30 @@ pub fn Tally.of(line: Timeline, span: Span, promise: Promise) -> Tally {
 
   tally
 }
+
+pub type Tenths = Decimal(1)
+
+// If a graded wait outlasted its watch, the real average is at least `minutes`.
+pub data AverageWait { minutes: Tenths, is_lower_bound: Bool }
+
+// Averages the waits of the graded minutes, or returns none if there aren't any.
+pub fn average_wait(line: Timeline, spans: [Span], promise: Promise) -> AverageWait? {
+  var total: i128 = 0, graded: i128 = 0, is_lower_bound = false
+  for span in spans {
+    for minute in span.start..span.end {
+      wait = line.wait_at(minute)
+      if outcome(wait, promise) is :cut_short { continue }
+      match wait {
+        :exactly(minutes) | :at_least(minutes) => total += minutes
+        :unobserved => continue
+      }
+
+      graded += 1
+      if wait is :at_least(_) { is_lower_bound = true }
+    }
+  }
+
+  if graded == 0 { return none }
+  nearest_tenths = (total * 10 + graded / 2) / graded
+  AverageWait { minutes: Tenths.units(Int(nearest_tenths)), is_lower_bound }
+}

@@ -42,3 +42,17 @@ test "a tally matches standing at the stop" (
 
   expect Tally.of(scene.timeline(), span(start, start + length), promise) == expected
 }
+
+test "bunching raises the average wait" {
+  hour = [span(0, 60)]
+  expect average_wait(sketch([0, 10, 20, 30, 40, 50, 60], [(0, 60)]), hour, 10)
+    == AverageWait { minutes: 4.5, is_lower_bound: false }
+  expect average_wait(sketch([0, 0, 20, 20, 40, 40, 60], [(0, 60)]), hour, 10)
+    == AverageWait { minutes: 9.5, is_lower_bound: false }
+}
+
+test "the average is of graded minutes, and is a lower bound if a wait never ended" {
+  expect average_wait(sketch([], [(0, 12)]), [span(0, 60)], 10)
+    == AverageWait { minutes: 11, is_lower_bound: true }
+  expect average_wait(sketch([], [(0, 9)]), [span(0, 60)], 10) is none
+}

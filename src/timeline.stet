@@ -88,6 +88,10 @@ pub fn Timeline.first_bus_from(self, minute: Int) -> Size {
   @buses.partition_point(bus => bus.minute < minute)
 }
 
+pub fn Timeline.buses_during(self, span: Span) -> [Bus] {
+  @buses[@first_bus_from(span.start)..@first_bus_from(span.end)]
+}
+
 // Whether someone watched from `start` until `end`, and no bus left in that time.
 pub spec fn Timeline.is_seen_empty(self, start: Int, end: Int) -> Bool {
   every minute in start..end { covers(@watches, minute) and not has_bus_at(@buses, minute) }
