@@ -11,11 +11,17 @@ pub type Scale { pub readonly grades: List<Grade>, pub readonly pass_percent: Pe
     every j in i + 1..@grades.size { @grades[i].min_percent >= @grades[j].min_percent }
   }
 
-pub table ScaleProblem  | message: Str {
-  repeated_name         | "two grades have the same name"
-  repeated_threshold    | "two grades have the same min_percent"
-  no_lowest_grade       | "the lowest grade must have a min_percent of 0"
-  unknown_passing_grade | "passing_grade isn't one of the grades"
+pub type ScaleProblem = repeated_name | repeated_threshold | no_lowest_grade | unknown_passing_grade
+
+pub ScaleProblem is Shown {
+  fn text(self) -> Text {
+    match self {
+      :repeated_name => "two grades have the same name"
+      :repeated_threshold => "two grades have the same min_percent"
+      :no_lowest_grade => "the lowest grade must have a min_percent of 0"
+      :unknown_passing_grade => "passing_grade isn't one of the grades"
+    }
+  }
 }
 
 // The grades may be in any order.

@@ -1,4 +1,5 @@
 // The group's observations, checked against the route patterns and filed by stop.
+import csv
 import ./clock { ClockTime, ServiceDate, Span }
 import ./service { Journey, Pattern, StopLog }
 import ./trips { StopTime, TripProblem }
@@ -6,6 +7,8 @@ import ./trips { StopTime, TripProblem }
 // A time in which every bus at a stop was recorded. `to` is the first minute that wasn't watched.
 pub data Watch { date: ServiceDate, stop: Text, from: ClockTime, to: ClockTime }
   where from.minutes < to.minutes, "must end after it starts, so write 24:30 for half past midnight"
+
+pub Watch is csv.Csv
 
 pub type Survey { pub readonly patterns: List<Pattern>, logs: Map<Text, StopLog> }
 

@@ -1,4 +1,5 @@
 // Matches the rows that observers wrote for one trip to the stops of its pattern.
+import csv
 import ./clock { ClockTime, ServiceDate }
 import ./service { Departure }
 import ./timeline { Bus }
@@ -13,6 +14,8 @@ pub data StopTime {
   visit: Int? = none,       // Which call this was, from 1, if the pattern has the stop twice.
   last_stop: Text? = none,  // Where the trip turned back early. One of its rows is enough.
 }
+
+pub StopTime is csv.Csv
 
 // Each of these leaves it unclear where or when the bus went, and a guess could change a grade.
 pub type TripProblem =

@@ -1,0 +1,85 @@
+// Reads the group's three files: a plan in JSON, and its stop times and watches in CSV.
+import csv
+import json { Json }
+import ./grades { Grade, Scale }
+import ./plan { Dates, Period, Plan, Standard }
+import ./service { Journey, Pattern }
+import ./survey { Watch }
+import ./tally { Promise }
+import ./trips { StopTime }
+
+type Journeys = List<Journey> where it.size > 0, "needs at least one journey"
+type Periods = List<Period> where it.size > 0, "needs at least one period"
+
+data PlanFile {
+  promise_minutes: Promise,
+  grades: List<Grade>,
+  passing_grade: Text,
+  bunch_minutes: Size = 2,
+  worst_gaps: Size = 3,
+  dates: Dates,
+  periods: Periods,
+  journeys: Journeys,
+  patterns: List<Pattern>,
+}
+
+PlanFile is Json
+
+// Returns the plan, and the route patterns that come in the same file.
+pub fn read_plan(text: Str) -> (Plan, List<Pattern>) {
+  file = json.decode_strict<PlanFile>(text)
+  standard = Standard {
+    promise: file.promise_minutes,
+    scale: Scale.new(file.grades, file.passing_grade),
+    bunch_minutes: file.bunch_minutes,
+    worst_gaps: file.worst_gaps,
+  }
+
+  (
+    Plan { dates: file.dates, periods: file.periods, journeys: file.journeys, standard },
+    file.patterns,
+  )
+}
+
+pub fn read_stop_times(text: Str) -> List<StopTime> {
+  read_rows<StopTime>(text, optional: ["visit", "last_stop"])
+}
+
+pub fn read_watches(text: Str) -> List<Watch> { read_rows<Watch>(text) }
+
+pub type ColumnProblem = unknown(Text) | missing(Text)
+
+pub ColumnProblem is Shown {
+  fn text(self) -> Text {
+    match self {
+      :unknown(name) => "the column \"{name}\" is unknown. Put remarks in one called \"note\""
+      :missing(name) => "the first line has no column \"{name}\""
+    }
+  }
+}
+
+fn read_rows<Row: csv.Csv + Owned>(text: Str, optional: [Str] = []) -> List<Row> {
+  var reader = csv.named_reader(text, ',')
+  reader.rename_columns(name => name.trim().lower_ascii())
+  check_columns(reader.names, csv.column_names<Row>(), optional)
+
+  options = csv.RecordOptions { allow_missing: optional, trim_cells: true }
+  var rows = List<Row>()
+  while reader.next() {
+    if reader.row.all(cell => cell.is_blank()) { continue }  // Spreadsheets export such rows.
+    rows.push(reader.decode<Row>(options))
+  }
+
+  rows
+}
+
+fn check_columns(found: [Text], known: [Text], optional: [Str]) {
+  // Skipping a misspelled `last_stop` would count buses that turned back.
+  for name in found {
+    if not known.has(name) and name != "note" { fail ColumnProblem.unknown(name) }
+  }
+
+  for name in known {
+    if not found.has(name) and not optional.has(name) { fail ColumnProblem.missing(name) }
+  }
+}
