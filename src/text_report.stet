@@ -1,0 +1,116 @@
+// Writes a study's findings for people to read.
+import printf
+import ./assess { BusCounts, JourneyReport, PeriodReport, Verdict }
+import ./clock { Minute }
+import ./gaps { Gap }
+import ./grades { Score }
+import ./spacing { Bunch }
+import ./tally { AverageWait, Promise, Tally }
+
+// A month can have hundreds of bunches, so only the largest are listed.
+const bunches_shown = 3
+
+pub fn write(reports: [JourneyReport], promise: Promise) -> Text {
+  var lines: List<Text> = [
+    "A minute is on time if a rider who arrived then waited under {promise} min.",
+  ]
+  for report in reports {
+    journey = report.journey
+    routes = report.routes.join(" or ")
+    lines += ["", "{journey.name}: {journey.from} to {journey.to}, by route {routes}"]
+    for period in report.periods { lines += [""] + period_lines(period) }
+  }
+
+  // Names come from the group's files, and mustn't reach a terminal as escape codes.
+  lines.map(line => "{printf.replace_control_chars(line)}\n").join("")
+}
+
+fn period_lines(report: PeriodReport) -> List<Text> {
+  var lines = List<Text>()
+  if report.verdict is some(verdict) {
+    lines.push("  {report.period}: {score_text(verdict.actual)}. {verdict.finding.sentence}")
+    lines += verdict_lines(verdict)
+  } else {
+    lines.push("  {report.period}: no grade, since too little was observed.")
+  }
+
+  if report.average_wait is some(wait) { lines.push(field("Average wait", wait_text(wait))) }
+  lines.push(field("Minutes", minutes_text(report.minutes)))
+  lines.push(field("Buses", buses_text(report.buses)))
+  for i, gap in report.worst_gaps {
+    lines.push(field(if i == 0 { "Worst gaps" } else { "" }, gap_text(gap)))
+  }
+
+  lines + bunch_lines(report.bunches)
+}
+
+fn field(label: Str, value: Str) -> Text { "    {label.pad_end(15)}{value}" }
+
+fn score_text(score: Score) -> Text { "grade {score.grade}, {score.percent}% on time" }
+
+fn verdict_lines(verdict: Verdict) -> List<Text> {
+  var lines: List<Text> = [field("Evenly spaced", score_text(verdict.if_evenly_spaced))]
+  worst_case = verdict.if_cut_short_were_late
+  if worst_case.grade != verdict.actual.grade {
+    lines.push(field("Caution", "{score_text(worst_case)}, if the cut-short minutes were all late"))
+  }
+
+  lines
+}
+
+fn wait_text(wait: AverageWait) -> Text {
+  if wait.is_lower_bound { "at least {wait.minutes} min" } else { "{wait.minutes} min" }
+}
+
+fn minutes_text(minutes: Tally) -> Text {
+  graded = "{minutes.on_time} on time, {minutes.late} late"
+  "{graded}; left out: {minutes.unobserved} unobserved, {minutes.cut_short} cut short"
+}
+
+fn buses_text(buses: BusCounts) -> Text {
+  var text = "{buses.useful} useful"
+  if buses.other > 0 { text += ", {buses.other} turned back or went elsewhere" }
+  if buses.unwatched > 0 { text += ", {buses.unwatched} recorded outside any watch" }
+  text
+}
+
+fn gap_text(gap: Gap) -> Text {
+  var text = "{times_text(gap.start, gap.end)}, {gap.minutes()} min"
+  match gap.opened_by {
+    :bus => {}
+    :watch => text += ", from the start of the watch"
+    :period => text += ", from the start of the period"
+  }
+
+  if gap.closed_by != :bus { text += ", and no bus by the end of the watch" }
+  text
+}
+
+fn bunch_lines(bunches: [Bunch]) -> List<Text> {
+  if bunches.is_empty() { return [] }
+
+  count = if bunches.size > bunches_shown {
+    "{bunches.size}, of which the largest are:"
+  } else {
+    "{bunches.size}"
+  }
+
+  var lines: List<Text> = [field("Bunches", count)]
+  largest = bunches.sorted_by(bunch => -bunch.buses.size)
+  for bunch in largest.first_items(bunches_shown) {
+    times = times_text(bunch.buses[0].minute, bunch.buses[bunch.buses.size - 1].minute)
+    lines.push(field("", "{times}, routes {bunch.buses.map(bus => bus.route).join(" + ")}"))
+  }
+
+  lines
+}
+
+fn times_text(start: Minute, end: Minute) -> Text {
+  if start == end {
+    clock.stamp(start)
+  } else if clock.date_of(start) == clock.date_of(end) {
+    "{clock.stamp(start)} to {clock.time_of(end)}"
+  } else {
+    "{clock.stamp(start)} to {clock.stamp(end)}"
+  }
+}
