@@ -4,8 +4,9 @@ import io
 import system
 import ./assess
 import ./input
+import ./minute_sheet
 import ./plan { Plan }
-import ./survey { Survey }
+import ./survey { Survey, SurveyProblem }
 import ./text_report
 
 // Grades bus journeys against a promise of frequent service, by the waits that riders faced.
@@ -13,6 +14,7 @@ data Options {
   plan: cli.File,        // JSON: the promise, grades, dates, periods, journeys and route patterns
   stop_times: cli.File,  // CSV: the buses that were seen
   watches: cli.File,     // CSV: when each stop was watched
+  minutes: Bool,         // print the wait at every minute as CSV, in place of the report
 }
 
 Options is cli.Cli {
@@ -39,9 +41,17 @@ fn load(options: Options) -> (Plan, Survey) {
 
 fn run(options: Options) {
   (plan, survey) = load(options)
-  reports = assess.study(plan, survey) catch e { fail Failure.invalid_input("{e}") }
-  io.write_stdout(text_report.write(reports, plan.standard.promise)) catch e {
-    fail Failure.write_failed("the output is incomplete: {e}")
+  io.with_stdout(add => {
+    if options.minutes {
+      minute_sheet.write(plan, survey, add)
+    } else {
+      add(text_report.write(assess.study(plan, survey), plan.standard.promise))
+    }
+  }) catch e {
+    match e {
+      SurveyProblem(problem) => fail Failure.invalid_input("{problem}")
+      io.Error(problem) => fail Failure.write_failed("the output is incomplete: {problem}")
+    }
   }
 }
 

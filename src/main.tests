@@ -87,3 +87,26 @@ test "a missing file or argument exits with 2" with scenarios {
     expect run_command("plan").exit_code == 2
   })
 }
+
+test "--minutes lists every minute of every period, and agrees with the report" with scenarios {
+  with_example(() => {
+    sheet = run_command("plan times watches --minutes").stdout
+    rows = sheet.lines()
+    expect rows.size == 1 + 4 * 60
+    expect rows[0] == "journey,period,date,time,outcome,wait,wait_at_least"
+    expect rows[1] == "To town,Morning,2027-01-04,07:00,on_time,0,"
+    expect rows[123] == "To the hospital,Morning,2027-01-04,07:02,late,26,"
+    expect rows[216] == "To the hospital,Late,2027-01-05,00:05,late,,10"
+    expect rows[217] == "To the hospital,Late,2027-01-05,00:06,cut_short,,9"
+    expect rows[240] == "To the hospital,Late,2027-01-05,00:29,unobserved,,"
+    expect rows[121..=180].count(row => row.contains(",late,")) == 29
+  })
+}
+
+test "--minutes prints no rows if a later journey is refused" with scenarios {
+  with_example(() => {
+    edit_plan(`"to": "Hospital"`, `"to": "Park"`)
+    expect run_command("plan times watches --minutes")
+      == refusal(`no pattern goes from "Elm St" to "Park"`)
+  })
+}

@@ -1,0 +1,42 @@
+// Writes the wait at every minute as CSV, so that anyone can check a grade in a spreadsheet.
+import csv
+import ./clock { Minute }
+import ./plan { Plan }
+import ./survey { Survey }
+import ./tally { Promise }
+import ./timeline { Timeline }
+
+const header: List<Text> = ["journey", "period", "date", "time", "outcome", "wait", "wait_at_least"]
+
+// Passes the sheet to `add` in pieces, since a long study has millions of rows.
+pub fn write<E>(plan: Plan, survey: Survey, add: fn([u8]) fails E) {
+  // Any refusal comes before the first row.
+  for journey in plan.journeys { _ = survey.log_for(journey) }
+
+  var sheet = csv.Writer.for_people(',', line_ending: :lf)
+  sheet.write_row(header)
+  add(sheet.take_text())
+  for journey in plan.journeys {
+    line = survey.log_for(journey).timeline(journey)
+    for period in plan.periods {
+      for span in period.spans(plan.dates) {
+        for minute in span.start..span.end {
+          sheet.write_row([journey.name, period.name] + cells(line, minute, plan.standard.promise))
+        }
+
+        add(sheet.take_text())
+      }
+    }
+  }
+}
+
+fn cells(line: Timeline, minute: Minute, promise: Promise) -> List<Text> {
+  wait = line.wait_at(minute)
+  [
+    "{clock.date_of(minute)}",
+    "{clock.time_of(minute)}",
+    tally.outcome(wait, promise).name,
+    if wait is :exactly(minutes) { "{minutes}" } else { "" },
+    if wait is :at_least(minutes) { "{minutes}" } else { "" },
+  ]
+}
