@@ -102,3 +102,79 @@ test "a verdict shows how far short watches could have flattered it" {
   expect verdict.actual.percent == 100
   expect verdict.if_cut_short_were_late == Score { percent: 33.33, grade: "F", passes: false }
 }
+
+// A generated study, in which runs and watches fall in the first 90 minutes of two days.
+type Route = local | short | express | away | local_turned_at_b | local_turned_at_c
+type Soon = Int where 0 <= it < 90
+data Run { route: Route, is_second_day: Bool, minute: Soon, is_recorded_twice: Bool }
+data Shift { is_second_day: Bool, start: Soon, extra_minutes: Soon }
+
+fn Run.rows(self, trip: Str) -> List<StopTime> {
+  (pattern, last_stop): (Text, Text?) = match @route {
+    :local_turned_at_b => ("local", "B")
+    :local_turned_at_c => ("local", "C")
+    else => (@route.name, none)
+  }
+
+  date = day(Int(@is_second_day))
+  row = StopTime { date, time: minute(@minute), stop: "A", trip, pattern }
+  var rows: List<StopTime> = [row]
+  if @is_recorded_twice { rows.push(row) }
+  if last_stop is not none {
+    rows.push(StopTime { ..row, stop: "B", time: minute(@minute + 4), last_stop })
+  }
+
+  rows
+}
+
+// Follows one rider a minute at a time, by the spec's words alone.
+fn model_outcome(runs: [Run], shifts: [Shift], is_second_day: Bool, arrival: Int) -> Tally {
+  for now in arrival..arrival + 10 {
+    is_watched = shifts.any(shift => {
+      shift.is_second_day == is_second_day
+        and shift.start <= now <= shift.start + shift.extra_minutes
+    })
+
+    if now == arrival and not is_watched { return Tally { unobserved: 1 } }
+    can_board = runs.any(bus => {
+      bus.is_second_day == is_second_day
+        and bus.minute == now
+        and bus.route is :local | :express | :local_turned_at_c
+    })
+
+    if can_board { return Tally { on_time: 1 } }
+    if not is_watched { return Tally { cut_short: 1 } }
+  }
+
+  Tally { late: 1 }
+}
+
+test "a whole study matches following each rider" (runs: List<Run>, shifts: List<Shift>) {
+  var rows = List<StopTime>(), outcomes = List<Tally>()
+  for i, bus in runs { rows += bus.rows("t{i}") }
+  watches = shifts.map(shift => {
+    watch(shift.start, shift.start + shift.extra_minutes + 1, Int(shift.is_second_day))
+  })
+
+  for is_second_day in [false, true] {
+    for arrival in 0..60 {
+      outcomes.push(model_outcome(runs, shifts, is_second_day, arrival))
+    }
+  }
+
+  report = graded(rows, watches)
+  (on_time, late) = (outcomes.sum(one => one.on_time), outcomes.sum(one => one.late))
+  expect report.minutes.on_time == on_time and report.minutes.late == late
+  expect report.minutes.cut_short == outcomes.sum(one => one.cut_short)
+  expect report.minutes.unobserved == outcomes.sum(one => one.unobserved)
+  expected_grade = if on_time + late == 0 {
+    "none"
+  } else if on_time >= 9 * late {
+    "P"
+  } else {
+    "F"
+  }
+
+  expect (report.verdict?.actual.grade else "none") == expected_grade
+  expect graded(rows.reversed(), watches.reversed()) == report
+}
