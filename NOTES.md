@@ -27,3 +27,22 @@ SPEC.md is a brief, so each of these was decided here. The owner may want anothe
 6. A period gets the best grade whose threshold it meets, and rounding never lifts it.
 7. Spacing is blamed only if buses were seen closer together than promised, and evening it out
    never makes a period look worse.
+
+## Other rules
+- Every day has 1,440 minutes. A wait across a change of the clocks is out by that change.
+- A period lasts at most 24 hours, and belongs to the weekday that it starts on. Periods may
+  overlap, and each is graded by itself. The report shows calendar dates and times.
+- Watches at a stop that touch or overlap are one watch, even across dates.
+- A bus outside every watch is no service, and the report counts it as a sign of a missing watch.
+  But one in the very minute that a watch ends does end the waits before it.
+- A period's last riders wait for a bus that comes after it, so a gap can run past the period's
+  end. It's measured from no earlier than the period's start. Of equal gaps, the earlier is worse.
+- Only useful buses make a bunch. A bus that follows too closely counts in its own period, even if
+  its leader was in the one before. The report lists a period's three largest bunches.
+- A percentage is rounded down to two places. The average wait is of the graded minutes, to the
+  nearest tenth, and says "at least" if one of those waits outlasted its watch.
+- Rows with the same date, trip, stop, visit and minute are one bus. If a loop passes a trip's
+  `last_stop` twice, the trip ends at the earliest visit that fits where it was seen.
+- Names have to match exactly, apart from spaces around a CSV cell and the case of a column's name.
+- Nothing is graded if the data is unclear. That covers an unknown field, column, pattern or stop,
+  a trip whose rows disagree, and a journey that no pattern makes.
