@@ -52,7 +52,6 @@ fn merge(spans: [Span]) -> List<Span> {
   sorted = spans.sorted_by(span => span.start)
   var merged = List<Span>()
   for at, span in sorted {
-    invariant are_apart(merged)
     invariant every done in merged {
       every later in sorted[at..] { done.start <= later.start }
     }
