@@ -114,9 +114,10 @@ Proved for every input:
 - Even spacing never lowers a period's share. It raises a day's share only if one of its buses came
   sooner after another than promised, and never beyond what that many buses could cover.
 
-Only tested: the exact figure for even spacing and the finding that follows from it, the gaps, the
-bunches, the average wait, the report's bus counts, reading the files and writing the output. Waits,
-gaps, bunches and whole studies are compared with slow models on generated data. A script grades a
-year of 790,000 stop times, which takes about a second and 300 MB.
+Only tested: handing each journey its stop's observations, the exact figure for even spacing and the
+finding that follows from it, the gaps, the bunches, the average wait, the report's bus counts,
+reading the files and writing the output. Waits, gaps, bunches and whole studies are compared with
+slow models on generated data. A script grades a year of 790,000 stop times, which takes about a
+second and 300 MB.
 
 Overflow and indexes are checked at run time wherever the compiler can't rule them out.
