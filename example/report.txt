@@ -28,7 +28,7 @@ To town: Elm St to Market, by route 14 or 41
 To the hospital: Elm St to Hospital, by route 14 or 41
 
   Morning: grade F, 51.66% on time. Even spacing alone would pass.
-    Evenly spaced  grade A, 100.00% on time
+    Evenly spaced  grade A, 96.66% on time
     Average wait   10.2 min
     Minutes        31 on time, 29 late; left out: 0 unobserved, 0 cut short
     Buses          6 useful, 3 turned back or went elsewhere

@@ -1,0 +1,103 @@
+// Mornings whose finding on even spacing was worked out by hand, from the files to the report.
+import ./assess
+import ./input
+import ./survey { Survey }
+import ./text_report
+
+const plan_json = """
+  \{
+    "promise_minutes": 10,
+    "grades": [
+      \{ "name": "A", "min_percent": 95 },
+      \{ "name": "B", "min_percent": 85 },
+      \{ "name": "C", "min_percent": 75 },
+      \{ "name": "D", "min_percent": 60 },
+      \{ "name": "F", "min_percent": 0 }
+    ],
+    "passing_grade": "A",
+    "dates": \{ "first": "2027-01-04", "last": "LAST" },
+    "periods": [\{ "name": "Morning", "from": "07:00", "to": "08:00" }],
+    "journeys": [\{ "name": "To work", "from": "Home", "to": "Work" }],
+    "patterns": [
+      \{ "id": "full", "route": "1", "stops": ["Home", "Shops", "Work"] },
+      \{ "id": "short", "route": "1", "stops": ["Home", "Shops"] }
+    ]
+  }
+  """
+
+// Each field lists its times with spaces between them.
+data Morning { buses: Text, turn_backs: Text = "", watches: Text = "06:30,08:30" }
+
+// Returns the report on 07:00 to 08:00 of one date after another.
+fn report_on(mornings: [Morning]) -> Text {
+  var times = "date,time,stop,trip,pattern\n", watches = "date,stop,from,to\n", date = ""
+  for day, morning in mornings {
+    date = "2027-01-{(4 + day).zero_pad(2)}"
+    for (pattern, buses) in [("full", morning.buses), ("short", morning.turn_backs)] {
+      for i, time in buses.words().list() { times += "{date},{time},Home,{pattern}{i},{pattern}\n" }
+    }
+
+    for watch in morning.watches.words() { watches += "{date},Home,{watch}\n" }
+  }
+
+  (plan, patterns) = input.read_plan(plan_json.replace("LAST", date))
+  survey = Survey.new(patterns, input.read_stop_times(times), input.read_watches(watches))
+  text_report.write(assess.study(plan, survey), plan.standard.promise)
+}
+
+// Returns the finding and the evenly spaced figure, as they're printed.
+fn finding(report: Str) -> Text {
+  lines = report.lines()
+  "{lines[4].cut_text("on time. ").1 else ""} {lines[5].trim().trim_prefix("Evenly spaced  ")}"
+}
+
+const ten_minute_service = "06:59 07:12 07:19 07:32 07:39 07:52 08:00"
+
+test "a ten-minute service that would pass if its middle buses moved is said to" {
+  watches = each("06:30,08:30", "07:00,08:00")
+  report = report_on([Morning { buses: ten_minute_service, watches }])
+  expect report.contains("51 on time, 9 late; left out: 0 unobserved, 0 cut short")
+  expect finding(report) == "Even spacing alone would pass. grade A, 98.33% on time"
+
+  moved = report_on([Morning { buses: "06:59 07:09 07:19 07:29 07:39 07:49 08:00", watches }])
+  expect moved.contains("Morning: grade A, 98.33% on time. Passes as it ran.")
+}
+
+test "a twelve-minute service doesn't pass by stranding earlier riders" {
+  report = report_on([Morning { buses: "06:48 07:00 07:12 07:24 07:36 07:48 07:57 08:12" }])
+  expect report.contains("50 on time, 10 late; left out: 0 unobserved, 0 cut short")
+  expect finding(report) == "Even spacing alone would not pass. grade B, 85.00% on time"
+}
+
+test "a bus that left after the watch had ended spares nothing" {
+  report = report_on([Morning { buses: ten_minute_service, watches: "07:00,07:59" }])
+  expect report.contains("44 on time, 9 late; left out: 1 unobserved, 6 cut short")
+  expect finding(report) == "Even spacing alone would not pass. grade B, 94.33% on time"
+}
+
+test "a first bus that's close behind the one before the period can leave later" {
+  report = report_on([Morning { buses: "06:59 07:00 07:19 07:29 07:39 07:49 07:59" }])
+  expect report.contains("51 on time, 9 late; left out: 0 unobserved, 0 cut short")
+  expect finding(report) == "Even spacing alone would pass. grade A, 100.00% on time"
+}
+
+test "buses together each spare the whole promise, and one that turns back spares nothing" {
+  buses = "07:00 07:00 07:00 07:00 07:00"
+  report = report_on([Morning { buses, turn_backs: "07:01", watches: "07:00,08:00" }])
+  expect report.contains("1 on time, 50 late; left out: 0 unobserved, 9 cut short")
+  expect finding(report) == "Even spacing alone would not pass. grade C, 80.39% on time"
+}
+
+test "two buses with a break in the watch between them spare nothing" {
+  buses = "07:00 07:04 07:06 07:14 07:40 08:00"
+  report = report_on([Morning { buses, watches: "07:00,07:05 07:06,08:30" }])
+  expect report.contains("33 on time, 26 late; left out: 1 unobserved, 0 cut short")
+  expect finding(report) == "Even spacing alone would not pass. grade D, 69.49% on time"
+}
+
+test "spare minutes that are left over go to no other day" {
+  frequent = "07:00 07:05 07:10 07:15 07:20 07:25 07:30 07:35 07:40 07:45 07:50 07:55 08:00"
+  report = report_on([Morning { buses: frequent }, Morning { buses: "07:00 07:30 08:00" }])
+  expect report.contains("80 on time, 40 late; left out: 0 unobserved, 0 cut short")
+  expect finding(report) == "Even spacing alone would not pass. grade D, 66.66% on time"
+}
