@@ -3,6 +3,7 @@ import ./clock { ClockTime }
 import ./grades { Grade }
 import ./plan { Dates, Period }
 import ./service { Pattern }
+import ./sketch { Early, Length, Scene, sketch, span }
 import ./survey { Watch }
 import ./trips { StopTime }
 
@@ -29,6 +30,12 @@ fn watch(from: Int, to: Int, date: Int = 0) -> Watch {
   Watch { date: day(date), stop: "A", from: minute(from), to: minute(to) }
 }
 
+fn pass_at_ninety(promise: Int) -> Standard {
+  scale =
+    Scale.new([Grade { name: "P", min_percent: 90 }, Grade { name: "F", min_percent: 0 }], "P")
+  Standard { promise, scale, bunch_minutes: 2, worst_gaps: 1 }
+}
+
 // Grades the first hour of two days, for a journey from A to C.
 fn graded(stop_times: [StopTime], watches: [Watch]) -> PeriodReport {
   patterns = [
@@ -37,13 +44,11 @@ fn graded(stop_times: [StopTime], watches: [Watch]) -> PeriodReport {
     Pattern { id: "express", route: "X", stops: ["A", "C"] },
     Pattern { id: "away", route: "9", stops: ["A", "D"] },
   ]
-  scale =
-    Scale.new([Grade { name: "P", min_percent: 90 }, Grade { name: "F", min_percent: 0 }], "P")
   plan = Plan {
     dates: Dates { first: day(0), last: day(1) },
     periods: [Period { name: "first hour", from: minute(0), to: minute(60) }],
     journeys: [Journey { name: "commute", from: "A", to: "C" }],
-    standard: Standard { promise: 10, scale, bunch_minutes: 2, worst_gaps: 1 },
+    standard: pass_at_ninety(10),
   }
 
   reports = study(plan, Survey.new(patterns, stop_times, watches))
@@ -177,4 +182,108 @@ test "a whole study matches following each rider" (runs: List<Run>, shifts: List
 
   expect (report.verdict?.actual.grade else "none") == expected_grade
   expect graded(rows.reversed(), watches.reversed()) == report
+}
+
+// Expects the figure and the finding that go with this many on-time minutes after even spacing.
+fn expect_evenly_spaced(report: PeriodReport, on_time_if_even: Int) {
+  verdict = report.verdict else return
+  graded_minutes = report.minutes.graded()
+  expect verdict.if_evenly_spaced.percent.units == on_time_if_even * 10_000 / graded_minutes
+  expect verdict.finding
+    == if report.minutes.on_time * 10 >= graded_minutes * 9 {
+      :passes
+    } else if on_time_if_even * 10 >= graded_minutes * 9 {
+      :even_spacing_would_pass
+    } else {
+      :even_spacing_would_fail
+    }
+}
+
+// Lists every way for this many buses to leave from `start` until `end`.
+fn timetables(count: Int, start: Int, end: Int) -> List<List<Int>> {
+  if count == 0 { return [[]] }
+
+  var found = List<List<Int>>()
+  for first in start..end {
+    for rest in timetables(count - 1, first, end) { found.push(rest + [first]) }
+  }
+
+  found
+}
+
+fn is_served(buses: [Int], arrival: Int, promise: Int) -> Bool {
+  buses.any(bus => arrival <= bus < arrival + promise)
+}
+
+// Tries every timetable for the buses in minutes 0 to `length`, and knows nothing of spare minutes.
+fn best_by_moving(inside: [Int], before: Int, after: Int, length: Int, promise: Int) -> Int {
+  as_it_ran = inside + [before, after]
+  var best = 0
+  for timetable in timetables(inside.size, 0, length) {
+    moved = timetable + [before, after]
+    strands_a_rider = any arrival in before..0 {
+      is_served(as_it_ran, arrival, promise) and not is_served(moved, arrival, promise)
+    }
+
+    if strands_a_rider { continue }
+    best = max(best, List.filled_by(length, i => i).count(i => is_served(moved, i, promise)))
+  }
+
+  best
+}
+
+// Periods are short here, so that every timetable can be tried.
+type Few = Int where 1 <= it <= 6
+type Brief = Int where 1 <= it <= 12
+type FewBuses = List<Early> where it.size <= 4
+
+test "the evenly spaced figure is the best that any moving of the period's buses reaches" (
+  buses: FewBuses,
+  minutes_before: Few,
+  minutes_after: Few,
+  length: Brief,
+  promise: Few,
+) {
+  inside = buses.map(bus => bus % length)
+  (before, after) = (-minutes_before, length - 1 + minutes_after)
+  line = sketch(inside + [before, after], [(before, after)])
+  report = grade_period("", line, sketch([], []), [span(0, length)], pass_at_ninety(promise))
+  expect report.minutes.graded() == length
+  expect_evenly_spaced(report, best_by_moving(inside, before, after, length, promise))
+}
+
+// Works out one day's on-time minutes after even spacing, a pair of buses and a minute at a time.
+fn model_evenly_spaced(scene: Scene, day_span: Span, promise: Int) -> Int {
+  minutes = scene.buses.map(bus => Int(bus)).sorted()
+  var spare = 0, on_time = 0
+  for i in 1..minutes.size {
+    (first, second) = (minutes[i - 1], minutes[i])
+    if not [first, second].any(bus => day_span.start <= bus < day_span.end) { continue }
+    if scene.is_watched(first) and every now in first..second { scene.is_watched(now) } {
+      if second - first < promise { spare += promise - (second - first) }
+    }
+  }
+
+  for arrival in day_span.start..day_span.end {
+    if not scene.is_watched(arrival) { continue }
+    (waited, did_board) = scene.stand_at_stop(arrival)
+    if waited < promise {
+      on_time += Int(did_board)
+    } else if spare > 0 {
+      spare -= 1
+      on_time += 1
+    }
+  }
+
+  on_time
+}
+
+test "however the stop was watched, each day's spare minutes mend its own late ones" (
+  scene: Scene,
+  days: List<(Early, Length)>,
+  promise: Brief,
+) {
+  spans = days.map(((start, length)) => span(start, start + length))
+  report = grade_period("", scene.timeline(), sketch([], []), spans, pass_at_ninety(promise))
+  expect_evenly_spaced(report, spans.sum(day_span => model_evenly_spaced(scene, day_span, promise)))
 }
