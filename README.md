@@ -16,7 +16,7 @@ Here is part of [the report](example/report.txt):
 To the hospital: Elm St to Hospital, by route 14 or 41
 
   Morning: grade F, 51.66% on time. Even spacing alone would pass.
-    Evenly spaced  grade A, 100.00% on time
+    Evenly spaced  grade A, 96.66% on time
     Average wait   10.2 min
     Minutes        31 on time, 29 late; left out: 0 unobserved, 0 cut short
     Buses          6 useful, 3 turned back or went elsewhere
@@ -46,7 +46,23 @@ A rider arrives as each minute begins, and can catch a bus that leaves within th
 
 The grade goes by the on-time share of the graded minutes, over all of the study's dates. To avoid
 cut-short minutes, keep watching after the period ends, until the next useful bus.
-[NOTES.md](NOTES.md) says how even spacing is worked out, and has the finer rules.
+[NOTES.md](NOTES.md) has the finer rules.
+
+## Would even spacing alone pass?
+When a bus comes sooner after the last one than promised, it could have come later and still kept
+the promise. Those are *spare minutes*. On a 10-minute promise, buses 7 minutes apart spare 3, and
+two buses together spare 10.
+
+- Each two useful buses in a row count, if at least one of them left in the period. So the bus just
+  before the period matters, and so does the one just after.
+- Someone must have been watching when the first left, and without a break until the second did. A
+  second bus in the very minute that the watch ends counts.
+- Each spare minute turns one of that day's late minutes in the period into an on-time one, until
+  none is late. What's left over goes to no other day, and each period is worked out by itself.
+
+The days are then pooled and graded as usual, which gives the *evenly spaced* figure. If you watch
+from the last useful bus before the period until the first one after it, that figure is the best that
+the agency could reach by moving the period's buses within it, without making an earlier rider late.
 
 ## The three files
 Dates are written as `2027-01-04`, and times as `07:05` or `07:05:30`. As in a timetable, a date's
@@ -111,13 +127,13 @@ Proved for every input:
   to its length. Which dates and hours a period covers is only tested.
 - The grade depends on the on-time and late minutes alone. It's the best grade whose threshold is
   met, without rounding, and there's none only if no minute was graded.
-- Even spacing never lowers a period's share. It raises a day's share only if one of its buses came
-  sooner after another than promised, and never beyond what that many buses could cover.
+- Even spacing never lowers a period's share. It's found to be enough for a failing period only if
+  two useful buses in a row, one of them in the period, were seen closer together than promised.
 
 Only tested: handing each journey its stop's observations, the exact figure for even spacing and the
 finding that follows from it, the gaps, the bunches, the average wait, the report's bus counts,
 reading the files and writing the output. Waits, gaps, bunches and whole studies are compared with
-slow models on generated data. A script grades a year of 790,000 stop times, which takes about a
-second and 300 MB.
+slow models on generated data, and the evenly spaced figure with every way to move a short period's
+buses. A script grades a year of 790,000 stop times, which takes about a second and 300 MB.
 
 Overflow and indexes are checked at run time wherever the compiler can't rule them out.

@@ -85,9 +85,17 @@ fn grade_period(
       and verdict.if_evenly_spaced.percent >= verdict.actual.percent
   }
 
+  // Spacing is blamed only if useful buses were seen closer together than promised.
+  claim if result.verdict is some(verdict) and verdict.finding is :even_spacing_would_pass {
+    any span in spans { spacing.has_close_pair(line, span, standard.promise) }
+  }
+
   var minutes = Tally {}, on_time_if_even = 0
-  for span in spans {
+  for at, span in spans {
     invariant on_time_if_even >= minutes.on_time
+    invariant if on_time_if_even > minutes.on_time {
+      any done in spans[..at] { spacing.has_close_pair(line, done, standard.promise) }
+    }
 
     day = Tally.of(line, span, standard.promise)
     minutes = minutes.plus(day)

@@ -3,8 +3,7 @@ import ./clock { Span }
 import ./tally { Promise, Tally }
 import ./timeline { Bus, Timeline, covers }
 
-// Counts the buses that left in the span's observed minutes. Two that left together are two here,
-// since they could be pulled apart.
+// Counts the buses that left in the span's observed minutes. Two that left together are two here.
 pub fn buses_seen(line: Timeline, span: Span) -> Size {
   claim result == line.buses.count(bus => {
     span.start <= bus.minute < span.end and covers(line.watches, bus.minute)
@@ -45,41 +44,45 @@ pub fn bunches(line: Timeline, span: Span, bunch_minutes: Size) -> List<Bunch> {
   found
 }
 
-// Whether any of the span's buses was seen to leave sooner after another than the promise needs.
-fn has_bus_to_spare(line: Timeline, span: Span, promise: Promise) -> Bool {
-  for position in line.first_bus_from(span.start)..line.first_bus_from(span.end) {
-    if headway(line, position) is some(minutes) and minutes < promise { return true }
+// Whether two buses in a row, one of them in the span, were seen to leave under `promise` apart.
+pub spec fn has_close_pair(line: Timeline, span: Span, promise: Int) -> Bool {
+  any i in 1..line.buses.size {
+    (leader, follower) = (line.buses[i - 1].minute, line.buses[i].minute)
+    follower - leader < promise
+      and (span.start <= leader < span.end or span.start <= follower < span.end)
+      and covers(line.watches, leader)
+      and every minute in leader..follower { covers(line.watches, minute) }
   }
-
-  false
 }
 
-// Returns how many of the graded minutes would be on time if the span's buses were spread evenly
-// over its observed minutes. Each bus can keep the promise for `promise` minutes.
+// Returns how much sooner than promised this bus left after the one before it, if the stop was
+// watched from one until the other. As with a wait, a bus in the minute that the watch ends counts.
+fn spared_by(line: Timeline, position: Size, promise: Promise) -> Size {
+  require 1 <= position < line.buses.size
+
+  (leader, follower) = (line.buses[position - 1].minute, line.buses[position].minute)
+  watch = line.watch_at(leader) else return 0
+  if follower <= watch.end { max(promise - (follower - leader), 0) } else { 0 }
+}
+
+// Adds up what's spared by each two buses in a row, of which at least one left in the span.
+fn spare_minutes(line: Timeline, span: Span, promise: Promise) -> Size {
+  (first, end) = (line.first_bus_from(span.start), line.first_bus_from(span.end))
+  if first == end { return 0 }
+
+  var spare = 0
+  for position in max(first, 1)..min(end + 1, line.buses.size) {
+    spare += spared_by(line, position, promise)
+  }
+
+  spare
+}
+
+// Returns how many of the graded minutes would be on time if the span's buses came evenly. Each
+// spare minute mends one late one.
 pub fn on_time_if_even(line: Timeline, span: Span, promise: Promise, tally: Tally) -> Size {
-  require tally.total() == span.end - span.start
-
-  spec observed_minutes = tally.total() - tally.unobserved
-
   claim tally.on_time <= result <= tally.graded()
-  claim if result > tally.on_time {
-    any i in 1..line.buses.size {
-      span.start <= line.buses[i].minute < span.end
-        and covers(line.watches, line.buses[i].minute)
-        and line.buses[i].minute - line.buses[i - 1].minute < promise
-    }
-  }
+  claim if result > tally.on_time { has_close_pair(line, span, promise) }
 
-  // Spacing makes no new buses.
-  claim if result > tally.on_time {
-    result * observed_minutes <= tally.graded() * buses_seen(line, span) * promise
-  }
-
-  // A thin but regular service can fit one extra bus into a span by the luck of where the span
-  // starts. Spreading those out would blame spacing that has nothing wrong with it.
-  if tally.late == 0 or not has_bus_to_spare(line, span, promise) { return tally.on_time }
-
-  observed = tally.total() - tally.unobserved
-  served = min(buses_seen(line, span) * promise, observed)
-  max(tally.on_time, tally.graded().mul_div(served, observed, :floor) else never)
+  tally.on_time + min(spare_minutes(line, span, promise), tally.late)
 }

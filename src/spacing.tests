@@ -2,7 +2,7 @@ import ./sketch { Early, Length, Scene, sketch, span }
 
 // Returns the on-time minutes of a watched hour, as they were and with even spacing.
 fn actual_and_even(buses: [Int]) -> (Int, Int) {
-  line = sketch(buses, [(0, 200)])
+  line = sketch(buses, [(-10, 200)])
   tally = Tally.of(line, span(0, 60), 10)
   (tally.on_time, on_time_if_even(line, span(0, 60), 10, tally))
 }
@@ -13,7 +13,12 @@ fn bunched_minutes(line: Timeline, within: Span, bunch_minutes: Size) -> List<Li
 
 test "six buses an hour are enough, however they came" {
   expect actual_and_even([0, 0, 20, 20, 40, 40, 60]) == (30, 60)
-  expect actual_and_even([0, 0, 0, 0, 0, 0, 120]) == (1, 60)
+  expect actual_and_even([-1, 0, 0, 0, 0, 0, 0, 120]) == (1, 60)
+}
+
+test "the first bus can leave later only if one was seen shortly before it" {
+  expect actual_and_even([0, 0, 0, 0, 0, 0, 120]) == (1, 51)
+  expect actual_and_even([-10, 0, 0, 0, 0, 0, 0, 120]) == (1, 51)
 }
 
 test "four buses an hour aren't enough, and the next hour's bus isn't borrowed" {
@@ -28,11 +33,14 @@ test "a regular service gains nothing, wherever the span cuts it" {
   expect on_time_if_even(line, within, 10, tally) == tally.on_time
 }
 
-test "minutes that were cut short still need their share of the buses" {
+test "spare minutes mend late minutes, and not those that were cut short" {
   line = sketch([0, 0, 0, 0, 0], [(0, 60)])
   tally = Tally.of(line, span(0, 60), 10)
   expect tally == Tally { on_time: 1, late: 50, cut_short: 9 }
-  expect on_time_if_even(line, span(0, 60), 10, tally) == 42  // Five sixths of 51, rounded down.
+  expect on_time_if_even(line, span(0, 60), 10, tally) == 41
+
+  plenty = sketch(List.filled(9, 0), [(0, 60)])
+  expect on_time_if_even(plenty, span(0, 60), 10, Tally.of(plenty, span(0, 60), 10)) == 51
 }
 
 test "the answer is what riders would find if the buses really came evenly" {
@@ -43,10 +51,10 @@ test "the answer is what riders would find if the buses really came evenly" {
   }
 
   on_time = List.filled_by(60, minute => even.stand_at_stop(minute).0).count(wait => wait < 10)
-  expect actual_and_even(List.filled(count, 0)).1 == on_time
+  expect actual_and_even(List.filled(count, 0) + [-1]).1 == on_time
 }
 
-test "buses in unobserved minutes aren't spread out" {
+test "buses in unobserved minutes aren't counted as seen" {
   expect buses_seen(sketch([5, 25, 25, 35, 60], [(0, 20), (30, 90)]), span(0, 60)) == 2
 }
 
