@@ -44,15 +44,29 @@ pub fn bunches(line: Timeline, span: Span, bunch_minutes: Size) -> List<Bunch> {
   found
 }
 
-// Whether two buses in a row, one of them in the span, were seen to leave under `promise` apart.
+// Whether the bus at this position or the one before it left in the span, and the stop was watched
+// from when the first of them left until the second did.
+spec fn is_seen_pair(line: Timeline, span: Span, position: Int) -> Bool {
+  if not (1 <= position < line.buses.size) { return false }
+
+  (leader, follower) = (line.buses[position - 1].minute, line.buses[position].minute)
+  (span.start <= leader < span.end or span.start <= follower < span.end)
+    and covers(line.watches, leader)
+    and every minute in leader..follower { covers(line.watches, minute) }
+}
+
 pub spec fn has_close_pair(line: Timeline, span: Span, promise: Int) -> Bool {
   any i in 1..line.buses.size {
-    (leader, follower) = (line.buses[i - 1].minute, line.buses[i].minute)
-    follower - leader < promise
-      and (span.start <= leader < span.end or span.start <= follower < span.end)
-      and covers(line.watches, leader)
-      and every minute in leader..follower { covers(line.watches, minute) }
+    is_seen_pair(line, span, i) and line.buses[i].minute - line.buses[i - 1].minute < promise
   }
+}
+
+// The minutes that the span's pairs spare, among the first `count` buses.
+pub spec fn spare_among(line: Timeline, span: Span, promise: Int, count: Int) -> Int {
+  range_list(1, count).sum(i => {
+    if not is_seen_pair(line, span, i) { return 0 }
+    max(promise - (line.buses[i].minute - line.buses[i - 1].minute), 0)
+  })
 }
 
 // Returns how much sooner than promised this bus left after the one before it, if the stop was
@@ -67,11 +81,15 @@ fn spared_by(line: Timeline, position: Size, promise: Promise) -> Size {
 
 // Adds up what's spared by each two buses in a row, of which at least one left in the span.
 fn spare_minutes(line: Timeline, span: Span, promise: Promise) -> Size {
+  claim result == spare_among(line, span, promise, line.buses.size)
+
   (first, end) = (line.first_bus_from(span.start), line.first_bus_from(span.end))
   if first == end { return 0 }
 
   var spare = 0
   for position in max(first, 1)..min(end + 1, line.buses.size) {
+    invariant spare == spare_among(line, span, promise, position)
+
     spare += spared_by(line, position, promise)
   }
 
@@ -81,6 +99,7 @@ fn spare_minutes(line: Timeline, span: Span, promise: Promise) -> Size {
 // Returns how many of the graded minutes would be on time if the span's buses came evenly. Each
 // spare minute mends one late one.
 pub fn on_time_if_even(line: Timeline, span: Span, promise: Promise, tally: Tally) -> Size {
+  claim result == tally.on_time + min(spare_among(line, span, promise, line.buses.size), tally.late)
   claim tally.on_time <= result <= tally.graded()
   claim if result > tally.on_time { has_close_pair(line, span, promise) }
 
