@@ -127,11 +127,14 @@ Proved for every input:
   to its length. Which dates and hours a period covers is only tested.
 - The grade depends on the on-time and late minutes alone. It's the best grade whose threshold is
   met, without rounding, and there's none only if no minute was graded.
+- A day's evenly spaced count of on-time minutes is exactly what the rule above gives.
+- Where one watch saw a day's whole period and the useful bus on each side, no moving of the period's
+  buses within it beats that count without making an earlier rider late, and some move reaches it.
 - Even spacing never lowers a period's share. It's found to be enough for a failing period only if
   two useful buses in a row, one of them in the period, were seen closer together than promised.
 
-Only tested: handing each journey its stop's observations, the exact figure for even spacing and the
-finding that follows from it, the gaps, the bunches, the average wait, the report's bus counts,
+Only tested: handing each journey its stop's observations, pooling the days' evenly spaced counts
+into a figure and a finding, the gaps, the bunches, the average wait, the report's bus counts,
 reading the files and writing the output. Waits, gaps, bunches and whole studies are compared with
 slow models on generated data, and the evenly spaced figure with every way to move a short period's
 buses. A script grades a year of 790,000 stop times, which takes about a second and 300 MB.
