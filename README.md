@@ -128,8 +128,8 @@ Proved for every input:
 - The grade depends on the on-time and late minutes alone. It's the best grade whose threshold is
   met, without rounding, and there's none only if no minute was graded.
 - A day's evenly spaced count of on-time minutes is exactly what the rule above gives.
-- Where one watch saw a day's whole period and the useful bus on each side, no moving of the period's
-  buses within it beats that count without making an earlier rider late, and some move reaches it.
+- Where one watch saw a day's whole period and the useful bus on each side, that count is the best
+  that moving the period's buses within it can reach without making an earlier rider late.
 - Even spacing never lowers a period's share. It's found to be enough for a failing period only if
   two useful buses in a row, one of them in the period, were seen closer together than promised.
 

@@ -67,17 +67,12 @@ pub proof fn figure_is_the_best(line: Timeline, span: Span, promise: Promise, fi
   spec first = line.first_bus_from(span.start)
   spec end = line.first_bus_from(span.end)
   prove is_framed(times, span, first, end)
-  prove every minute in times[first - 1]..times[end] { covers(line.watches, minute) }
   tally_counts_served(line, span, promise, first, end, span.end)
   spare_is_overlap(line, span, promise, first, end, line.buses.size)
-  if first == end {
-    prove every moved: [Int] {
-      if is_fair_move(times, moved, span, promise) { moved == times }
-    }
-
-    prove is_fair_move(times, times, span, promise)
-  } else {
+  if first < end {
     served_and_overlap_fill_capacity(times, span, promise, first, end)
+
+    // The figure is all that the buses could serve, which no move beats and spreading them reaches.
     prove figure == min(span.end - span.start, capacity(times, span, promise, first, end))
     prove every moved: [Int] {
       if is_fair_move(times, moved, span, promise) {
@@ -149,7 +144,6 @@ proof fn tally_counts_served(
   if until > span.start {
     tally_counts_served(line, span, promise, first, end, until - 1)
     spec next = line.first_bus_from(until - 1)
-    prove next <= end and line.is_seen_empty(until - 1, times[next])
     prove is_served(times, until - 1, promise) == (times[next] < until - 1 + promise)
     prove is_on_time(line, until - 1, promise) == is_served(times, until - 1, promise)
     prove is_late(line, until - 1, promise) == not is_served(times, until - 1, promise)
@@ -184,10 +178,7 @@ proof fn served_in_gap(times: [Int], promise: Int, next: Int, start: Int, from: 
   claim count_served(times, start, to, promise)
     == count_served(times, start, from, promise) + max(to - max(from, times[next] - promise + 1), 0)
 
-  if to > from {
-    served_in_gap(times, promise, next, start, from, to - 1)
-    prove is_served(times, to - 1, promise) == (times[next] < to - 1 + promise)
-  }
+  if to > from { served_in_gap(times, promise, next, start, from, to - 1) }
 }
 
 // Each bus after the first adds the whole promise, as minutes served or as overlap.
@@ -235,12 +226,7 @@ proof fn no_move_beats_capacity(
 
   // This is the rider whom a later first bus would strand.
   spec rider = latest_first(times, span, promise, first) - promise + 1
-  if rider < span.start {
-    prove is_served(times, rider, promise)
-    prove is_served(moved, rider, promise)
-    prove moved[first - 1] < rider
-    prove moved[first] < rider + promise
-  }
+  if rider < span.start { prove is_served(times, rider, promise) }
 }
 
 // Sends the first bus as late as it can go, and each of the others a whole promise after the last.
@@ -262,7 +248,6 @@ proof fn spreading_reaches_capacity(times: [Int], span: Span, promise: Int, firs
   claim count_served(moved, span.start, span.end, promise)
     == min(span.end - span.start, capacity(times, span, promise, first, end))
 
-  prove is_framed(moved, span, first, end)
   spreading_leaves_no_gap(moved, span, promise, first, end, end - 1)
   served_in_gap(moved, promise, end, span.start, moved[end - 1] + 1, span.end)
 }
@@ -284,7 +269,4 @@ proof fn spreading_leaves_no_gap(
   if last > first {
     spreading_leaves_no_gap(times, span, promise, first, end, last - 1)
   }
-
-  spec from = max(times[last - 1] + 1, span.start)
-  served_in_gap(times, promise, last, span.start, from, times[last] + 1)
 }
