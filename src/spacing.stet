@@ -99,6 +99,8 @@ fn spare_minutes(line: Timeline, span: Span, promise: Promise) -> Size {
 // Returns how many of the graded minutes would be on time if the span's buses came evenly. Each
 // spare minute mends one late one.
 pub fn on_time_if_even(line: Timeline, span: Span, promise: Promise, tally: Tally) -> Size {
+  require tally.total() == span.end - span.start
+
   claim result == tally.on_time + min(spare_among(line, span, promise, line.buses.size), tally.late)
   claim tally.on_time <= result <= tally.graded()
   claim if result > tally.on_time { has_close_pair(line, span, promise) }
