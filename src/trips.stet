@@ -45,11 +45,104 @@ pub TripProblem is Shown {
   }
 }
 
+// Whether the row records the call at `stops[position]`.
+pub spec fn StopTime.is_call_at(self, stops: [Text], position: Int) -> Bool {
+  if not (0 <= position < stops.size and stops[position] == @stop) { return false }
+
+  visit = @visit else return stops.count(stop => stop == @stop) == 1
+  stops[..position].count(stop => stop == @stop) == visit - 1
+}
+
+// Whether a row of the trip names this stop as its last, and nobody saw the bus beyond it.
+pub spec fn turns_back_at(trip: [StopTime], stops: [Text], position: Int) -> Bool {
+  0 <= position < stops.size
+    and trip.any(row => row.last_stop == stops[position])
+    and every row in trip {
+      every later in position + 1..stops.size { not row.is_call_at(stops, later) }
+    }
+}
+
+// Whether the bus got as far as `stops[position]`.
+pub spec fn reaches(trip: [StopTime], stops: [Text], position: Int) -> Bool {
+  position < stops.size and every earlier in 0..position { not turns_back_at(trip, stops, earlier) }
+}
+
+// Whether the rows of a trip fit its stops and each other.
+pub spec fn fits(trip: [StopTime], stops: [Text]) -> Bool {
+  is_placed(trip, stops) and has_one_end(trip, stops) and has_one_time_per_call(trip, stops)
+}
+
+spec fn is_placed(trip: [StopTime], stops: [Text]) -> Bool {
+  every row in trip {
+    any position in 0..stops.size { row.is_call_at(stops, position) }
+  }
+}
+
+spec fn has_one_end(trip: [StopTime], stops: [Text]) -> Bool {
+  every row in trip {
+    if row.last_stop is some(last_stop) {
+      trip.all(other => other.last_stop is none or other.last_stop == last_stop)
+        and any position in 0..stops.size { turns_back_at(trip, stops, position) }
+    }
+  }
+}
+
+spec fn has_one_time_per_call(trip: [StopTime], stops: [Text]) -> Bool {
+  every row in trip {
+    every other in trip {
+      every position in 0..stops.size {
+        if row.is_call_at(stops, position) and other.is_call_at(stops, position) {
+          clock.at(row.date, row.time) == clock.at(other.date, other.time)
+        }
+      }
+    }
+  }
+}
+
+pub spec fn StopTime.records(self, departure: Departure) -> Bool {
+  @is_call_at(departure.stops, departure.position)
+    and departure.bus.minute == clock.at(@date, @time)
+}
+
 // Returns one departure for each call that was seen, even if several observers recorded it.
 pub fn departures(rows: [StopTime], route: Str, stops: Frozen<List<Text>>) -> List<Departure> {
+  claim succeeds == fits(rows, stops)
+  claim if succeeds {
+    every row in rows { result.any(departure => row.records(departure)) }
+  }
+
+  claim if succeeds {
+    every departure in result {
+      departure.stops == stops
+        and departure.bus.route == route
+        and rows.any(row => row.records(departure))
+        and every position: Int {
+          reaches(rows, stops, position) == (position <= departure.last_position)
+        }
+    }
+  }
+
+  claim if succeeds {
+    every j in 0..result.size {
+      every i in 0..j { result[i].position != result[j].position }
+    }
+  }
+
   var seen = List<Departure>()
   last_position = find_last_position(rows, stops)
-  for row in rows {
+  for at, row in rows {
+    invariant every done in rows[..at] { seen.any(departure => done.records(departure)) }
+    invariant every departure in seen {
+      departure.stops == stops
+        and departure.bus.route == route
+        and departure.last_position == last_position
+        and rows[..at].any(done => done.records(departure))
+    }
+
+    invariant every j in 0..seen.size {
+      every i in 0..j { seen[i].position != seen[j].position }
+    }
+
     position = find_position(row, stops)
     minute = clock.at(row.date, row.time)
     if seen.first_where(earlier => earlier.position == position) is some(earlier) {
@@ -65,8 +158,26 @@ pub fn departures(rows: [StopTime], route: Str, stops: Frozen<List<Text>>) -> Li
 }
 
 fn find_position(row: StopTime, stops: [Text]) -> Size {
+  claim if succeeds { row.is_call_at(stops, result) }
+  claim every position in 0..stops.size {
+    if row.is_call_at(stops, position) { succeeds and result == position }
+  }
+
   var visits = List<Size>()
   for position, stop in stops {
+    invariant visits.size == stops[..position].count(other => other == row.stop)
+    invariant every i, found in visits {
+      found < position
+        and stops[found] == row.stop
+        and stops[..found].count(other => other == row.stop) == i
+    }
+
+    invariant every found in 0..position {
+      if stops[found] == row.stop {
+        visits.get(stops[..found].count(other => other == row.stop)) == found
+      }
+    }
+
     if stop == row.stop { visits.push(position) }
   }
 
@@ -80,13 +191,28 @@ fn find_position(row: StopTime, stops: [Text]) -> Size {
 // If a loop passes the last stop twice, this takes the earliest visit that fits the sightings, so
 // that the bus isn't credited with stops that it may not have reached.
 fn find_last_position(rows: [StopTime], stops: [Text]) -> Int {
+  claim if succeeds { has_one_end(rows, stops) }
+  claim if is_placed(rows, stops) and has_one_end(rows, stops) { succeeds }
+  claim if succeeds {
+    every position: Int { reaches(rows, stops, position) == (position <= result) }
+  }
+
   named = rows.filter_map(row => row.last_stop)
   last_stop = named.first() else return stops.size - 1
   if named.any(other => other != last_stop) { fail TripProblem.two_last_stops }
   if not stops.has(last_stop) { fail TripProblem.stop_not_on_pattern(last_stop) }
 
   var furthest = 0
-  for row in rows { furthest = max(furthest, find_position(row, stops)) }
+  for at, row in rows {
+    invariant 0 <= furthest < stops.size
+    invariant furthest == 0 or rows[..at].any(done => done.is_call_at(stops, furthest))
+    invariant every done in rows[..at] {
+      every later in furthest + 1..stops.size { not done.is_call_at(stops, later) }
+    }
+
+    furthest = max(furthest, find_position(row, stops))
+  }
+
   ahead = stops[furthest..].find(last_stop) else fail TripProblem.last_stop_not_ahead(last_stop)
   furthest + ahead
 }

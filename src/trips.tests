@@ -32,6 +32,12 @@ test "a stop that a loop passes twice needs its visit" {
   expect placed("ABA", [row("A", 5, visit: each(Int.min_value(), 0, 3))]) fails :no_such_visit("A")
 }
 
+test "each of a stop's three visits is a call of its own" {
+  rows = [row("A", 5, visit: 1), row("A", 9, visit: 2), row("A", 13, visit: 3)]
+  expect placed("ABACAD", rows) == [(5, 0, 5), (9, 2, 5), (13, 4, 5)]
+  expect placed("ABACAD", [row("A", 13, visit: 3, last_stop: "C")]) fails :last_stop_not_ahead("C")
+}
+
 test "a loop turns back at the earliest visit that fits" {
   expect placed("ABCBD", [row("A", 5, last_stop: "B")]) == [(5, 0, 1)]
   expect placed("ABCBD", [row("A", 5, last_stop: "B"), row("C", 9)]) == [(5, 0, 3), (9, 2, 3)]
