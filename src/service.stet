@@ -9,6 +9,10 @@ pub data Journey { name: Text, from: Text, to: Text }
 
 // Whether a bus that runs this whole pattern would make the journey.
 pub fn Pattern.links(self, journey: Journey) -> Bool {
+  claim result == any from in 0..@stops.size {
+    @stops[from] == journey.from and any to in from + 1..@stops.size { @stops[to] == journey.to }
+  }
+
   @stops.find(journey.from) is some(position) and @stops[position + 1..].has(journey.to)
 }
 
@@ -17,7 +21,7 @@ pub fn Pattern.links(self, journey: Journey) -> Bool {
 pub data Departure { bus: Bus, stops: Frozen<List<Text>>, position: Size, last_position: Size }
   where position <= last_position < stops.size
 
-spec fn Departure.carries(self, journey: Journey) -> Bool {
+pub spec fn Departure.carries(self, journey: Journey) -> Bool {
   @stops[@position] == journey.from
     and any later in @position + 1..@last_position + 1 { @stops[later] == journey.to }
 }

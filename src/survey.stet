@@ -1,8 +1,11 @@
 // The group's observations, checked against the route patterns and filed by stop.
+part proofs/survey
+
 import csv
 import ./clock { ClockTime, ServiceDate, Span }
-import ./service { Journey, Pattern, StopLog }
-import ./trips { StopTime, TripProblem }
+import ./service { Departure, Journey, Pattern, StopLog }
+import ./timeline { covers }
+import ./trips { StopTime, TripProblem, fits, reaches }
 
 // A time in which every bus at a stop was recorded. `to` is the first minute that wasn't watched.
 pub data Watch { date: ServiceDate, stop: Text, from: ClockTime, to: ClockTime }
@@ -29,6 +32,77 @@ pub SurveyProblem is Shown {
   }
 }
 
+spec fn is_same_trip(a: StopTime, b: StopTime) -> Bool { a.date == b.date and a.trip == b.trip }
+
+// All the rows of this row's trip, wherever they are in the file.
+spec fn trip_of(row: StopTime, stop_times: [StopTime]) -> [StopTime] {
+  stop_times.filter(other => is_same_trip(other, row))
+}
+
+// Whether the row's bus left the journey's first stop, and went on to its destination.
+spec fn goes_on(row: StopTime, trip: [StopTime], stops: [Text], journey: Journey) -> Bool {
+  row.stop == journey.from and any from in 0..stops.size {
+    row.is_call_at(stops, from)
+      and any to in from + 1..stops.size { stops[to] == journey.to and reaches(trip, stops, to) }
+  }
+}
+
+spec fn is_useful(
+  row: StopTime,
+  patterns: [Pattern],
+  stop_times: [StopTime],
+  journey: Journey,
+) -> Bool {
+  any pattern in patterns {
+    pattern.id == row.pattern and goes_on(row, trip_of(row, stop_times), pattern.stops, journey)
+  }
+}
+
+// Whether the observers' rows have a bus that made the journey, and left in this minute.
+pub spec fn rows_show_service(
+  patterns: [Pattern],
+  stop_times: [StopTime],
+  journey: Journey,
+  minute: Int,
+) -> Bool {
+  any row in stop_times {
+    clock.at(row.date, row.time) == minute and is_useful(row, patterns, stop_times, journey)
+  }
+}
+
+pub spec fn rows_show_watch(watches: [Watch], stop: Str, minute: Int) -> Bool {
+  any watch in watches {
+    watch.stop == stop
+      and clock.at(watch.date, watch.from) <= minute < clock.at(watch.date, watch.to)
+  }
+}
+
+// Whether the observations leave no doubt about where and when each bus went.
+spec fn is_clear(patterns: [Pattern], stop_times: [StopTime], watches: [Watch]) -> Bool {
+  every j in 0..patterns.size {
+    every i in 0..j { patterns[i].id != patterns[j].id }
+  }
+    and every watch in watches { patterns.any(pattern => pattern.stops.has(watch.stop)) }
+    and every row in stop_times { has_clear_trip(row, patterns, stop_times) }
+}
+
+spec fn has_clear_trip(row: StopTime, patterns: [Pattern], stop_times: [StopTime]) -> Bool {
+  trip = trip_of(row, stop_times)
+  not row.trip.is_blank()
+    and trip.all(other => other.pattern == row.pattern)
+    and patterns.any(pattern => pattern.id == row.pattern and fits(trip, pattern.stops))
+}
+
+spec fn has_service(logs: Map<Text, StopLog>, journey: Journey, minute: Int) -> Bool {
+  logs.get(journey.from) is some(log) and any departure in log.departures {
+    departure.bus.minute == minute and departure.carries(journey)
+  }
+}
+
+spec fn has_watch(logs: Map<Text, StopLog>, stop: Str, minute: Int) -> Bool {
+  logs.get(stop) is some(log) and covers(log.watches, minute)
+}
+
 // A pattern whose stops are shared among all of its departures.
 data SharedPattern { route: Text, stops: Frozen<List<Text>> }
 
@@ -38,14 +112,48 @@ pub fn Survey.new(
   take stop_times: List<StopTime>,
   watches: [Watch],
 ) -> Survey {
-  var by_id = Map<Text, SharedPattern>(), logs = Map<Text, StopLog>()
-  for pattern in patterns {
-    if by_id.has(pattern.id) { fail SurveyProblem.repeated_pattern(pattern.id) }
-    by_id[pattern.id] = SharedPattern { route: pattern.route, stops: Frozen.of(pattern.stops) }
-    for stop in pattern.stops { logs[stop] = StopLog {} }
+  claim succeeds == is_clear(patterns, old stop_times, watches)
+  claim if succeeds { result.patterns == patterns }
+  claim if succeeds {
+    every journey: Journey {
+      every minute: Int {
+        has_service(result.logs, journey, minute)
+          == rows_show_service(patterns, old stop_times, journey, minute)
+      }
+    }
   }
 
-  for watch in watches {
+  claim if succeeds {
+    every stop: Text {
+      every minute: Int {
+        has_watch(result.logs, stop, minute) == rows_show_watch(watches, stop, minute)
+      }
+    }
+  }
+
+  var by_id = Map<Text, SharedPattern>(), logs = empty_logs(patterns)
+  for at, pattern in patterns {
+    invariant has_each_pattern(by_id, patterns[..at])
+    invariant every j in 0..at {
+      every i in 0..j { patterns[i].id != patterns[j].id }
+    }
+
+    if by_id.has(pattern.id) { fail SurveyProblem.repeated_pattern(pattern.id) }
+    by_id[pattern.id] = SharedPattern { route: pattern.route, stops: Frozen.of(pattern.stops) }
+  }
+
+  for at, watch in watches {
+    invariant every stop: Text {
+      logs.has(stop) == patterns.any(pattern => pattern.stops.has(stop))
+    }
+
+    invariant every stop: Text {
+      if logs.get(stop) is some(log) { log.departures.is_empty() }
+    }
+
+    invariant every done in watches[..at] { logs.has(done.stop) }
+    invariant watches_match(logs, watches[..at])
+
     // A misspelled stop would otherwise turn observed minutes into unobserved ones.
     edit log = logs.get(watch.stop) else fail SurveyProblem.unknown_watched_stop(watch.stop)
     log.watches.push(Span {
@@ -54,22 +162,89 @@ pub fn Survey.new(
     })
   }
 
-  stop_times.sort_by(row => (row.date, row.trip[..]))
-  for rows in stop_times.chunks_by(row => (row.date, row.trip[..])) {
+  stop_times.sort_by(trip_key)
+  by_trip = stop_times.chunks_by(trip_key)
+  proof sorting_gathers_trips(old stop_times, stop_times, by_trip)
+  for at, rows in by_trip {
+    invariant watches_match(logs, watches)
+    invariant trips_are_filed(logs, by_trip[..at], patterns, old stop_times)
+
+    proof chunk_stands_for_trip(rows, old stop_times, by_id, patterns)
     file_trip(edit logs, rows, by_id) catch problem {
       fail SurveyProblem.trip(rows[0].date, rows[0].trip, problem)
     }
   }
 
+  proof every_row_is_filed(logs, by_trip, patterns, old stop_times)
   Survey { patterns, logs }
 }
 
+fn empty_logs(patterns: [Pattern]) -> Map<Text, StopLog> {
+  claim every stop: Text {
+    result.has(stop) == patterns.any(pattern => pattern.stops.has(stop))
+  }
+
+  claim every _, log in result { log.departures.is_empty() and log.watches.is_empty() }
+
+  var logs = Map<Text, StopLog>()
+  for stop in patterns.flat_map(pattern => pattern.stops) { logs[stop] = StopLog {} }
+  logs
+}
+
+fn trip_key(row: StopTime) -> (ServiceDate, Str) { (row.date, row.trip) }
+
+spec fn can_be_filed(rows: [StopTime], patterns: Map<Text, SharedPattern>) -> Bool {
+  first = rows.first() else return false
+  not first.trip.is_blank()
+    and rows.all(row => row.pattern == first.pattern)
+    and patterns.get(first.pattern) is some(pattern)
+    and fits(rows, pattern.stops)
+}
+
 fn file_trip(edit logs: Map<Text, StopLog>, rows: [StopTime], patterns: Map<Text, SharedPattern>) {
+  require rows.size > 0
+
+  claim every stop: Text { logs.has(stop) == (old logs).has(stop) }
+  claim every stop: Text {
+    every minute: Int {
+      has_watch(logs, stop, minute) == has_watch(old logs, stop, minute)
+    }
+  }
+
+  claim succeeds == can_be_filed(rows, patterns)
+  claim if succeeds and patterns.get(rows[0].pattern) is some(pattern) {
+    every journey: Journey {
+      every minute: Int {
+        has_service(logs, journey, minute)
+          == (has_service(old logs, journey, minute) or any row in rows {
+            clock.at(row.date, row.time) == minute and goes_on(row, rows, pattern.stops, journey)
+          })
+      }
+    }
+  }
+
   first = rows[0]
   if first.trip.is_blank() { fail TripProblem.no_name }
   if rows.any(row => row.pattern != first.pattern) { fail TripProblem.two_patterns }
   pattern = patterns.get(first.pattern) else fail TripProblem.unknown_pattern(first.pattern)
-  for departure in trips.departures(rows, pattern.route, pattern.stops) {
+  departures = trips.departures(rows, pattern.route, pattern.stops)
+  proof departures_match_rows(departures, rows, pattern.stops)
+  for at, departure in departures {
+    invariant every stop: Text { logs.has(stop) == (old logs).has(stop) }
+    invariant every stop: Text {
+      every minute: Int {
+        has_watch(logs, stop, minute) == has_watch(old logs, stop, minute)
+      }
+    }
+
+    invariant every journey: Journey {
+      every minute: Int {
+        has_service(logs, journey, minute)
+          == (has_service(old logs, journey, minute)
+            or any done in departures[..at] { done.bus.minute == minute and done.carries(journey) })
+      }
+    }
+
     edit log = logs.get(departure.stops[departure.position]) else panic("each stop has a log")
     log.departures.push(departure)
   }
@@ -78,6 +253,11 @@ fn file_trip(edit logs: Map<Text, StopLog>, rows: [StopTime], patterns: Map<Text
 // Returns what was seen where the journey starts. A journey that no pattern makes is refused,
 // since it's likelier to be misspelled or reversed than to deserve a failing grade.
 pub fn Survey.log_for(self, journey: Journey) -> read StopLog {
+  claim succeeds == @patterns.any(pattern => pattern.links(journey))
+  claim if succeeds {
+    @logs.get(journey.from) is some(log) and identical(result, log)
+  }
+
   if not @patterns.any(pattern => pattern.links(journey)) {
     fail SurveyProblem.unlinked_journey(journey)
   }

@@ -36,6 +36,17 @@ test "a trip's name can be used again on another date" {
   expect bus_minutes(survey, "C") == [1450]
 }
 
+test "a turn-back holds when each stop's sheet has several dates, and the sheets are joined" {
+  at_a = [row(0, 10, "t1", "full"), row(1, 10, "t1", "full")]
+  at_b = at_a.map(seen => {
+    StopTime { ..seen, time: ClockTime { minutes: 14 }, stop: "B", last_stop: "B" }
+  })
+
+  survey = Survey.new(patterns(), if each(true, false) { at_a + at_b } else { at_b + at_a }, [])
+  expect bus_minutes(survey, "B") == [10, 1450]
+  expect bus_minutes(survey, "C").is_empty()
+}
+
 test "a wait runs across midnight into the next date's watch" {
   watches = [watch(1, "A", 0, 60), watch(0, "A", 1380, 1440), watch(0, "B", 0, 1440)]
   survey = Survey.new(patterns(), [row(1, 3, "t1", "full")], watches)

@@ -1,0 +1,193 @@
+// Lemmas for the claims of `Survey.new`. Nothing here runs.
+part of survey
+
+proof fn departures_match_rows(departures: [Departure], trip: [StopTime], stops: [Text]) {
+  require every row in trip { departures.any(departure => row.records(departure)) }
+  require every departure in departures {
+    departure.stops == stops and trip.any(row => row.records(departure)) and every position: Int {
+      reaches(trip, stops, position) == (position <= departure.last_position)
+    }
+  }
+
+  claim every journey: Journey {
+    every minute: Int {
+      departures.any(departure => departure.bus.minute == minute and departure.carries(journey))
+        == trip.any(
+          row => clock.at(row.date, row.time) == minute and goes_on(row, trip, stops, journey)
+        )
+    }
+  }
+
+  prove every row in trip {
+    every departure in departures {
+      every journey: Journey {
+        if row.records(departure) {
+          departure.carries(journey) == goes_on(row, trip, stops, journey)
+        }
+      }
+    }
+  } by {
+    one_call(row, stops)
+  }
+}
+
+proof fn one_call(row: StopTime, stops: [Text]) {
+  claim every i in 0..stops.size {
+    every j in i + 1..stops.size { not (row.is_call_at(stops, i) and row.is_call_at(stops, j)) }
+  }
+}
+
+spec fn in_trip_order(rows: [StopTime]) -> Bool {
+  every j in 0..rows.size {
+    every i in 0..j { not (trip_key(rows[j]) < trip_key(rows[i])) }
+  }
+}
+
+spec fn same_rows(a: [StopTime], b: [StopTime]) -> Bool {
+  a.all(row => b.has(row)) and b.all(row => a.has(row))
+}
+
+// Whether these are all the rows of one trip, and no others.
+spec fn is_whole_trip(chunk: [StopTime], rows: [StopTime]) -> Bool {
+  chunk.size > 0
+    and every row in chunk { rows.has(row) and is_same_trip(row, chunk[0]) }
+    and every row in rows {
+      if is_same_trip(row, chunk[0]) { chunk.has(row) }
+    }
+}
+
+proof fn chunks_are_trips(rows: [StopTime]) {
+  spec chunks = rows.chunks_by(trip_key)
+
+  require in_trip_order(rows)
+  decreases rows.size
+
+  claim every row in rows { chunks.any(chunk => chunk.has(row)) }
+  claim every chunk in chunks { is_whole_trip(chunk, rows) }
+
+  if rows.size > 0 {
+    spec end = chunks[0].size
+    spec later = rows[end..].chunks_by(trip_key)
+    prove chunks[0] == rows[..end]
+    prove identical(chunks[1..], later)
+    prove every i in 0..end { is_same_trip(rows[i], rows[0]) }
+    prove end == rows.size or not is_same_trip(rows[end], rows[0])
+    prove every i in end..rows.size { not is_same_trip(rows[i], rows[0]) }
+    chunks_are_trips(rows[end..])
+    prove is_whole_trip(chunks[0], rows)
+    prove every chunk in later { is_whole_trip(chunk, rows) }
+  }
+}
+
+spec fn are_the_trips(chunks: [[StopTime]], rows: [StopTime]) -> Bool {
+  every row in rows { chunks.any(chunk => chunk.has(row)) }
+    and every chunk in chunks { is_whole_trip(chunk, rows) }
+}
+
+proof fn sorting_gathers_trips(rows: [StopTime], sorted: [StopTime], chunks: [[StopTime]]) {
+  require is_permutation(sorted, rows), in_trip_order(sorted)
+  require identical(chunks, sorted.chunks_by(trip_key))
+
+  claim are_the_trips(chunks, rows)
+
+  chunks_are_trips(sorted)
+  prove same_rows(sorted, rows)
+  prove every chunk in chunks { is_whole_trip(chunk, rows) } by { still_whole(chunk, sorted, rows) }
+}
+
+proof fn still_whole(chunk: [StopTime], a: [StopTime], b: [StopTime]) {
+  require is_whole_trip(chunk, a), same_rows(a, b)
+  claim is_whole_trip(chunk, b)
+}
+
+proof fn order_of_rows_is_ignored(a: [StopTime], b: [StopTime], stops: [Text]) {
+  require same_rows(a, b)
+
+  claim fits(a, stops) == fits(b, stops)
+  claim every position: Int { reaches(a, stops, position) == reaches(b, stops, position) }
+
+  prove every position: Int {
+    trips.turns_back_at(a, stops, position) == trips.turns_back_at(b, stops, position)
+  }
+}
+
+spec fn has_each_pattern(by_id: Map<Text, SharedPattern>, patterns: [Pattern]) -> Bool {
+  every pattern in patterns {
+    by_id.get(pattern.id) is some(shared) and shared.stops == pattern.stops
+  }
+    and every id: Text {
+      if by_id.has(id) { patterns.any(pattern => pattern.id == id) }
+    }
+}
+
+proof fn chunk_stands_for_trip(
+  chunk: [StopTime],
+  stop_times: [StopTime],
+  by_id: Map<Text, SharedPattern>,
+  patterns: [Pattern],
+) {
+  require is_whole_trip(chunk, stop_times), has_each_pattern(by_id, patterns)
+
+  claim every row in chunk {
+    has_clear_trip(row, patterns, stop_times) == can_be_filed(chunk, by_id)
+  }
+
+  claim if can_be_filed(chunk, by_id) and by_id.get(chunk[0].pattern) is some(shared) {
+    every row in chunk {
+      every journey: Journey {
+        is_useful(row, patterns, stop_times, journey) == goes_on(row, chunk, shared.stops, journey)
+      }
+    }
+  }
+
+  spec trip = trip_of(chunk[0], stop_times)
+  prove same_rows(chunk, trip)
+  prove every row in chunk { identical(trip_of(row, stop_times), trip) }
+  if by_id.get(chunk[0].pattern) is some(shared) {
+    order_of_rows_is_ignored(chunk, trip, shared.stops)
+  }
+}
+
+spec fn watches_match(logs: Map<Text, StopLog>, watches: [Watch]) -> Bool {
+  every stop: Text {
+    every minute: Int {
+      has_watch(logs, stop, minute) == rows_show_watch(watches, stop, minute)
+    }
+  }
+}
+
+spec fn trips_are_filed(
+  logs: Map<Text, StopLog>,
+  chunks: [[StopTime]],
+  patterns: [Pattern],
+  stop_times: [StopTime],
+) -> Bool {
+  every chunk in chunks {
+    every row in chunk { has_clear_trip(row, patterns, stop_times) }
+  }
+    and every journey: Journey {
+      every minute: Int {
+        has_service(logs, journey, minute) == any chunk in chunks {
+          any row in chunk {
+            clock.at(row.date, row.time) == minute and is_useful(row, patterns, stop_times, journey)
+          }
+        }
+      }
+    }
+}
+
+proof fn every_row_is_filed(
+  logs: Map<Text, StopLog>,
+  chunks: [[StopTime]],
+  patterns: [Pattern],
+  stop_times: [StopTime],
+) {
+  require are_the_trips(chunks, stop_times), trips_are_filed(logs, chunks, patterns, stop_times)
+
+  claim every row in stop_times { has_clear_trip(row, patterns, stop_times) }
+  claim every journey: Journey {
+    every minute: Int {
+      has_service(logs, journey, minute) == rows_show_service(patterns, stop_times, journey, minute)
+    }
+  }
+}
