@@ -60,6 +60,14 @@ spec fn count_minutes(spans: [Span], counts: fn(Int) -> Bool) -> Int {
   spans.sum(span => range_list(span.start, span.end).count(counts))
 }
 
+// A day's on-time minutes, once its spare minutes have mended its own late ones.
+spec fn count_if_even(line: Timeline, span: Span, promise: Int) -> Int {
+  minutes = range_list(span.start, span.end)
+  late = minutes.count(minute => is_late(line, minute, promise))
+  minutes.count(minute => is_on_time(line, minute, promise))
+    + min(spacing.spare_among(line, span, promise, line.buses.size), late)
+}
+
 // Pools the minutes of a period's spans, which are its hours on each of its dates.
 fn grade_period(
   name: Str,
@@ -70,6 +78,7 @@ fn grade_period(
 ) -> PeriodReport {
   spec on_time = count_minutes(spans, minute => is_on_time(line, minute, standard.promise))
   spec late = count_minutes(spans, minute => is_late(line, minute, standard.promise))
+  spec if_even = spans.sum(span => count_if_even(line, span, standard.promise))
 
   claim result.minutes.total() == spans.sum(span => span.end - span.start)
   claim result.minutes.unobserved
@@ -85,6 +94,21 @@ fn grade_period(
       and verdict.if_evenly_spaced.percent >= verdict.actual.percent
   }
 
+  // The evenly spaced figure pools the days' counts, and the finding goes by that figure.
+  claim if result.verdict is some(verdict) {
+    verdict.if_evenly_spaced == standard.scale.score(if_even, result.minutes.graded())
+      and (verdict.finding is :even_spacing_would_fail)
+        == not meets(if_even, on_time + late, standard.scale.pass_percent)
+  }
+
+  // The caution counts every cut-short minute as late, and no unobserved one.
+  claim if result.verdict is some(verdict) {
+    verdict.if_cut_short_were_late == standard.scale.score(
+      result.minutes.on_time,
+      result.minutes.total() - result.minutes.unobserved,
+    )
+  }
+
   // Spacing is blamed only if useful buses were seen closer together than promised.
   claim if result.verdict is some(verdict) and verdict.finding is :even_spacing_would_pass {
     any span in spans { spacing.has_close_pair(line, span, standard.promise) }
@@ -92,6 +116,8 @@ fn grade_period(
 
   var minutes = Tally {}, on_time_if_even = 0
   for at, span in spans {
+    invariant on_time_if_even
+      == spans[..at].sum(done => count_if_even(line, done, standard.promise))
     invariant on_time_if_even >= minutes.on_time
     invariant if on_time_if_even > minutes.on_time {
       any done in spans[..at] { spacing.has_close_pair(line, done, standard.promise) }

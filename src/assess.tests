@@ -108,6 +108,12 @@ test "a verdict shows how far short watches could have flattered it" {
   expect verdict.if_cut_short_were_late == Score { percent: 33.33, grade: "F", passes: false }
 }
 
+test "a fifteen-minute promise spares minutes by fifteen" {
+  line = sketch([0, 14, 28, 46, 60], [(0, 60)])
+  report = grade_period("", line, sketch([], []), [span(0, 60)], pass_at_ninety(15))
+  expect percents(report) == "95.00 100.00 passes"
+}
+
 // A generated study, in which runs and watches fall in the first 90 minutes of two days.
 type Route = local | short | express | away | local_turned_at_b | local_turned_at_c
 type Soon = Int where 0 <= it < 90
@@ -281,7 +287,7 @@ fn model_evenly_spaced(scene: Scene, day_span: Span, promise: Int) -> Int {
 test "however the stop was watched, each day's spare minutes mend its own late ones" (
   scene: Scene,
   days: List<(Early, Length)>,
-  promise: Brief,
+  promise: Length,
 ) {
   spans = days.map(((start, length)) => span(start, start + length))
   report = grade_period("", scene.timeline(), sketch([], []), spans, pass_at_ninety(promise))
