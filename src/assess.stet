@@ -114,6 +114,14 @@ fn grade_period(
     any span in spans { spacing.has_close_pair(line, span, standard.promise) }
   }
 
+  // The rest of the report is worked out from the same spans, by the standard's own settings.
+  claim result.period == name
+  claim result.average_wait == tally.average_wait(line, spans, standard.promise)
+  claim result.worst_gaps
+    == gaps.worst(spans.flat_map(span => gaps.during(line, span)), standard.worst_gaps)
+  claim result.bunches
+    == spans.flat_map(span => spacing.bunches(line, span, standard.bunch_minutes))
+
   var minutes = Tally {}, on_time_if_even = 0
   for at, span in spans {
     invariant on_time_if_even

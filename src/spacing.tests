@@ -74,15 +74,16 @@ test "bunches hold just the buses that were seen close behind another" (
   scene: Scene,
   start: Early,
   length: Length,
+  bunch_minutes: Early,
 ) {
   minutes = scene.buses.map(bus => Int(bus)).sorted()
   var followers = List<Int>()
   for i in 1..minutes.size {
     (before, now) = (minutes[i - 1], minutes[i])
-    if now - before > 2 or not (start <= now < start + length) { continue }
+    if now - before > bunch_minutes or not (start <= now < start + length) { continue }
     if every minute in before..now + 1 { scene.is_watched(minute) } { followers.push(now) }
   }
 
-  found = bunched_minutes(scene.timeline(), span(start, start + length), 2)
+  found = bunched_minutes(scene.timeline(), span(start, start + length), bunch_minutes)
   expect found.flat_map(bunch => copy bunch[1..]) == followers
 }

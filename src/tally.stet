@@ -82,11 +82,62 @@ pub type Tenths = Decimal(1)
 // If a graded wait outlasted its watch, the real average is at least `minutes`.
 pub data AverageWait { minutes: Tenths, is_lower_bound: Bool }
 
+spec fn is_graded(line: Timeline, minute: Int, promise: Int) -> Bool {
+  is_on_time(line, minute, promise) or is_late(line, minute, promise)
+}
+
+// The wait of a graded minute's rider. Any other minute's is left out.
+spec fn graded_wait(line: Timeline, minute: Int, promise: Int) -> Wait? {
+  if is_graded(line, minute, promise) { line.wait_at(try Minute.of(minute)) } else { none }
+}
+
+spec fn count_graded(line: Timeline, start: Int, end: Int, promise: Int) -> Int {
+  range_list(start, end).count(minute => is_graded(line, minute, promise))
+}
+
+spec fn total_wait(line: Timeline, start: Int, end: Int, promise: Int) -> Int {
+  range_list(start, end).sum(minute => match graded_wait(line, minute, promise) {
+    some(:exactly(minutes) | :at_least(minutes)) => minutes
+    else => 0
+  })
+}
+
+spec fn has_unfinished_wait(line: Timeline, start: Int, end: Int, promise: Int) -> Bool {
+  any minute in start..end { graded_wait(line, minute, promise) is some(:at_least(_)) }
+}
+
 // Averages the waits of the graded minutes, or returns none if there aren't any.
 pub fn average_wait(line: Timeline, spans: [Span], promise: Promise) -> AverageWait? {
+  spec riders = spans.sum(span => count_graded(line, span.start, span.end, promise))
+  spec waited = spans.sum(span => total_wait(line, span.start, span.end, promise))
+
+  claim (result is none) == (riders == 0)
+
+  // It's within half of a tenth of the exact average.
+  claim if result is some(average) {
+    -riders < 2 * (average.minutes.units * riders - waited * 10) <= riders
+      and average.is_lower_bound
+        == spans.any(span => has_unfinished_wait(line, span.start, span.end, promise))
+  }
+
   var total: i128 = 0, graded: i128 = 0, is_lower_bound = false
-  for span in spans {
+  for at, span in spans {
+    invariant total >= 0
+    invariant graded == spans[..at].sum(done => count_graded(line, done.start, done.end, promise))
+    invariant total == spans[..at].sum(done => total_wait(line, done.start, done.end, promise))
+    invariant is_lower_bound
+      == spans[..at].any(done => has_unfinished_wait(line, done.start, done.end, promise))
+
+    spec before = (graded, total, is_lower_bound)
     for minute in span.start..span.end {
+      invariant total >= 0
+      invariant graded == before.0 + count_graded(line, span.start, minute, promise)
+      invariant total == before.1 + total_wait(line, span.start, minute, promise)
+      invariant is_lower_bound
+        == (before.2 or has_unfinished_wait(line, span.start, minute, promise))
+
+      prove is_graded(line, minute, promise)
+        == (outcome_at(line, minute, promise) is :on_time | :late)
       wait = line.wait_at(minute)
       if outcome(wait, promise) is :cut_short { continue }
       match wait {
