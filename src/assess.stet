@@ -42,6 +42,27 @@ pub data PeriodReport {
 pub data JourneyReport { journey: Journey, routes: List<Text>, periods: List<PeriodReport> }
 
 pub fn study(plan: Plan, survey: Survey) -> List<JourneyReport> {
+  claim succeeds
+    == every journey in plan.journeys { survey.patterns.any(pattern => pattern.links(journey)) }
+  claim if succeeds { result.size == plan.journeys.size }
+  claim if succeeds {
+    every j, report in result {
+      journey = plan.journeys[j]
+      log = survey.log_for(journey)
+      report.journey == journey
+        and report.periods.size == plan.periods.size
+        and every p, period in plan.periods {
+          report.periods[p] == grade_period(
+            period.name,
+            log.timeline(journey),
+            log.other_buses(journey),
+            period.spans(plan.dates),
+            plan.standard,
+          )
+        }
+    }
+  }
+
   plan.journeys.map(journey => {
     log = survey.log_for(journey)
     (line, others) = (log.timeline(journey), log.other_buses(journey))

@@ -27,10 +27,55 @@ pub data Standard {
 
 pub data Plan { dates: Dates, periods: List<Period>, journeys: List<Journey>, standard: Standard }
 
+// Days are numbered from 1970-01-01, which was a Thursday.
+spec fn weekday_of(day: Int) -> Weekday {
+  match day.floor_mod(7) {
+    0 => :thu
+    1 => :fri
+    2 => :sat
+    3 => :sun
+    4 => :mon
+    5 => :tue
+    else => :wed
+  }
+}
+
+// The numbers of the study's days that the period is on.
+pub spec fn Period.days_among(self, dates: Dates) -> [Int] {
+  range_list(dates.first.day_number(), dates.last.day_number() + 1)
+    .filter(day => @days.has(weekday_of(day)))
+}
+
 // Returns a span for each date that the period is on, whether or not anyone observed it.
 pub fn Period.spans(self, dates: Dates) -> List<Span> {
+  spec days = @days_among(dates)
+
+  claim result.size == days.size
+  claim every i, span in result {
+    span.start == days[i] * 1440 + @from.minutes and span.end == days[i] * 1440 + @to.minutes
+  }
+
+  // No minute counts twice.
+  claim every j in 0..result.size {
+    every i in 0..j { result[i].end <= result[j].start }
+  }
+
   var spans = List<Span>()
-  for date in dates.first.through(dates.last) {
+  for at, date in dates.first.through(dates.last) {
+    spec first = dates.first.day_number()
+    spec done = range_list(first, first + at).filter(day => @days.has(weekday_of(day)))
+
+    invariant spans.size == done.size
+    invariant every i, span in spans {
+      span.start == done[i] * 1440 + @from.minutes and span.end == done[i] * 1440 + @to.minutes
+    }
+
+    invariant every span in spans { span.end <= (first + at) * 1440 + @from.minutes }
+    invariant every j in 0..spans.size {
+      every i in 0..j { spans[i].end <= spans[j].start }
+    }
+
+    prove every_day[date.weekday() - 1] == weekday_of(first + at)
     if @days.has(every_day[date.weekday() - 1]) {
       spans.push(Span { start: clock.at(date, @from), end: clock.at(date, @to) })
     }
