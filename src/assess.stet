@@ -77,7 +77,7 @@ pub fn study(plan: Plan, survey: Survey) -> List<JourneyReport> {
   })
 }
 
-spec fn count_minutes(spans: [Span], counts: fn(Int) -> Bool) -> Int {
+pub spec fn count_minutes(spans: [Span], counts: fn(Int) -> Bool) -> Int {
   spans.sum(span => range_list(span.start, span.end).count(counts))
 }
 

@@ -14,6 +14,7 @@ pub data Watch { date: ServiceDate, stop: Text, from: ClockTime, to: ClockTime }
 pub Watch is csv.Csv
 
 pub type Survey { pub readonly patterns: List<Pattern>, logs: Map<Text, StopLog> }
+  claim every pattern in @patterns { pattern.stops.all(stop => @logs.has(stop)) }
 
 pub type SurveyProblem =
   | repeated_pattern(Text)
@@ -166,6 +167,7 @@ pub fn Survey.new(
   by_trip = stop_times.chunks_by(trip_key)
   proof sorting_gathers_trips(old stop_times, stop_times, by_trip)
   for at, rows in by_trip {
+    invariant every pattern in patterns { pattern.stops.all(stop => logs.has(stop)) }
     invariant watches_match(logs, watches)
     invariant trips_are_filed(logs, by_trip[..at], patterns, old stop_times)
 
@@ -253,6 +255,7 @@ fn file_trip(edit logs: Map<Text, StopLog>, rows: [StopTime], patterns: Map<Text
 // Returns what was seen where the journey starts. A journey that no pattern makes is refused,
 // since it's likelier to be misspelled or reversed than to deserve a failing grade.
 pub fn Survey.log_for(self, journey: Journey) -> read StopLog {
+  claim never panics
   claim succeeds == @patterns.any(pattern => pattern.links(journey))
   claim if succeeds {
     @logs.get(journey.from) is some(log) and identical(result, log)
