@@ -27,6 +27,20 @@ PlanFile is Json
 
 // Returns the plan, and the route patterns that come in the same file.
 pub fn read_plan(text: Str) -> (Plan, List<Pattern>) {
+  // Every setting arrives as it was decoded.
+  claim if json.decode_strict<PlanFile>(text) returns file
+      and Scale.new(file.grades, file.passing_grade) returns scale {
+    succeeds
+      and result.0.dates == file.dates
+      and result.0.periods == file.periods
+      and result.0.journeys == file.journeys
+      and result.0.standard.promise == file.promise_minutes
+      and result.0.standard.scale == scale
+      and result.0.standard.bunch_minutes == file.bunch_minutes
+      and result.0.standard.worst_gaps == file.worst_gaps
+      and result.1 == file.patterns
+  }
+
   file = json.decode_strict<PlanFile>(text)
   standard = Standard {
     promise: file.promise_minutes,

@@ -20,6 +20,22 @@ test "a plan is read, with defaults for what it leaves out" {
   expect plan.journeys.size == 2 and patterns[1].stops == ["Elm St", "Market"]
 }
 
+test "a plan's settings are read as they're written" (
+  promise: Promise,
+  bunch_minutes: Size,
+  worst_gaps: Size,
+) {
+  settings = `"promise_minutes": `
+    + "{promise}"
+    + `, "bunch_minutes": `
+    + "{bunch_minutes}"
+    + `, "worst_gaps": `
+    + "{worst_gaps}"
+  (plan, _) = read_plan(example_plan().replace(`"promise_minutes": 10`, settings))
+  expect plan.standard.promise == promise
+  expect plan.standard.bunch_minutes == bunch_minutes and plan.standard.worst_gaps == worst_gaps
+}
+
 test "a mistake in a plan is named" {
   expect plan_problem(`"promise_minutes": 10`, `"promise_minutes": 0`)
     == "\"promise_minutes\": must be 1 to 1440"

@@ -31,6 +31,43 @@ test "the example is graded" with scenarios {
   })
 }
 
+test "the plan's own settings reach the report and the sheet" with scenarios {
+  with_example(() => {
+    edit_plan(
+      `"promise_minutes": 10`,
+      `"promise_minutes": 15, "bunch_minutes": 21, "worst_gaps": 4`,
+    )
+    text = report().stdout
+    expect text.starts_with("A minute is on time if a rider who arrived then waited under 15 min.")
+    expect text.contains("""
+        Morning: grade D, 70.00% on time. Even spacing alone would pass.
+          Evenly spaced  grade A, 100.00% on time
+          Average wait   10.2 min
+          Minutes        42 on time, 18 late; left out: 0 unobserved, 0 cut short
+          Buses          6 useful, 3 turned back or went elsewhere
+          Worst gaps     2027-01-04 07:01 to 07:28, 27 min
+                         2027-01-04 07:28 to 07:49, 21 min
+                         2027-01-04 07:51 to 08:02, 11 min
+                         2027-01-04 07:49 to 07:51, 2 min
+          Bunches        2
+                         2027-01-04 07:28 to 07:51, routes 14 + 41 + 41 + 14
+                         2027-01-04 07:00 to 07:01, routes 14 + 41
+      """)
+
+    // The late watch ends 14 minutes after its last bus, which is now too soon to tell. So the
+    // average is of the waits up to that bus alone: (4 + 3 + … + 0 + 26 + 25 + … + 0) / 32.
+    expect text.contains("""
+          Average wait   11.3 min
+          Minutes        20 on time, 12 late; left out: 15 unobserved, 13 cut short
+      """)
+
+    rows = run_command("plan times watches --minutes").stdout.lines()
+    expect rows[134] == "To the hospital,Morning,2027-01-04,07:13,late,15,"
+    expect rows[135] == "To the hospital,Morning,2027-01-04,07:14,on_time,14,"
+    expect rows[216] == "To the hospital,Late,2027-01-05,00:05,cut_short,,10"
+  })
+}
+
 test "without watches, nothing is graded and every minute is counted" with scenarios {
   with_example(() => {
     write_file("watches", "date,stop,from,to\n")

@@ -10,6 +10,8 @@ const header: List<Text> = ["journey", "period", "date", "time", "outcome", "wai
 
 // Passes the sheet to `add` in pieces, since a long study has millions of rows.
 pub fn write<E>(plan: Plan, survey: Survey, add: fn([u8]) fails E) {
+  claim before cells(_, _, promise) { promise == plan.standard.promise }
+
   // Any refusal comes before the first row.
   for journey in plan.journeys { _ = survey.log_for(journey) }
 
