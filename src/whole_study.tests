@@ -1,0 +1,251 @@
+// Compares generated studies, from the three files on, with a model that follows each rider. The
+// model calls none of the real code.
+import ./assess { BusCounts, PeriodReport }
+import ./corridor { Corridor, Course, Curb, Day, date_text, evening, time_text }
+import ./input
+import ./minute_sheet
+import ./sketch { Early, Length }
+
+// Friday 2027-01-08, in minutes since the start of 1970.
+const first_minute = 20_826 * 1440
+
+const journeys: List<(Text, Text)> = [("A", "C"), ("B", "A"), ("A", "D"), ("B", "C"), ("C", "B")]
+
+type Few = Int where 0 <= it <= 6
+type Threshold = Int where 1 <= it <= 100
+
+data Hours { start: Early, length: Length, day_off: Day? }
+
+data Settings {
+  promise: Length,
+  bunch_minutes: Few,
+  worst_gaps: Few,
+  pass_percent: Threshold,
+  skips_friday: Bool,
+  skips_sunday: Bool,
+  periods: [Hours; 2],
+}
+
+fn Settings.days(self) -> List<Int> {
+  [0, 1, 2].filter(day => not (day == 0 and @skips_friday or day == 2 and @skips_sunday))
+}
+
+// The first minute of the period on each of its days.
+fn Settings.starts(self, hours: Hours) -> List<Int> {
+  @days().filter(day => hours.day_off != day).map(day => day * 1440 + evening + hours.start)
+}
+
+// The JSON is written with single quotes, which are swapped at the end.
+fn Settings.plan_json(self) -> Text {
+  var periods = List<Text>()
+  for p, hours in @periods {
+    days =
+      [0, 1, 2].filter(day => hours.day_off != day).map(day => ["'fri'", "'sat'", "'sun'"][day])
+    from = evening + hours.start
+    times = "'from': '{time_text(from)}', 'to': '{time_text(from + hours.length)}'"
+    periods.push("\{ 'name': 'p{p}', {times}, 'days': [{days.join(", ")}] }")
+  }
+
+  trips = journeys.map(((from, to)) => "\{ 'name': '{from}{to}', 'from': '{from}', 'to': '{to}' }")
+  patterns = Course.all.map(course => {
+    stops = course.stops.char_list().map(stop => "'{stop}'").join(", ")
+    "\{ 'id': '{course.name}', 'route': '{course.route}', 'stops': [{stops}] }"
+  })
+
+  days = @days()
+  text = """
+    \{
+      'promise_minutes': {@promise}, 'bunch_minutes': {@bunch_minutes}, 'worst_gaps': {@worst_gaps},
+      'grades': [\{ 'name': 'F', 'min_percent': 0 }, \{ 'name': 'P', 'min_percent': {@pass_percent} }],
+      'passing_grade': 'P',
+      'dates': \{ 'first': '{date_text(days[0])}', 'last': '{date_text(days[days.size - 1])}' },
+      'periods': [{periods.join(", ")}],
+      'journeys': [{trips.join(", ")}],
+      'patterns': [{patterns.join(", ")}]
+    }
+    """
+  text.replace("'", "\"")
+}
+
+data Rider { arrival: Int, outcome: Text, waited: Int, did_board: Bool }
+
+fn stand_at(curb: Curb, arrival: Int, promise: Int) -> Rider {
+  if not curb.watched.has(arrival) {
+    return Rider { arrival, outcome: "unobserved", waited: 0, did_board: false }
+  }
+
+  var now = arrival
+  while curb.watched.has(now) and not curb.useful.has(now) { now += 1 }
+  (waited, did_board) = (now - arrival, curb.useful.has(now))
+  outcome = if waited >= promise { "late" } else if did_board { "on_time" } else { "cut_short" }
+  Rider { arrival, outcome, waited, did_board }
+}
+
+fn riders_of(curb: Curb, start: Int, length: Int, promise: Int) -> List<Rider> {
+  List.filled_by(length, i => stand_at(curb, start + i, promise))
+}
+
+fn count_of(riders: [Rider], outcome: Str) -> Int {
+  riders.count(rider => rider.outcome == outcome)
+}
+
+fn is_watched(curb: Curb, start: Int, end: Int) -> Bool {
+  curb.watched.has(start) and every minute in start..end { curb.watched.has(minute) }
+}
+
+fn spare_minutes(curb: Curb, start: Int, end: Int, promise: Int) -> Int {
+  var spare = 0
+  for i in 1..curb.useful.size {
+    (first, second) = (curb.useful[i - 1], curb.useful[i])
+    if [first, second].any(bus => start <= bus < end) and is_watched(curb, first, second) {
+      spare += max(promise - (second - first), 0)
+    }
+  }
+
+  spare
+}
+
+// The buses that were seen close behind another.
+fn followers(curb: Curb, start: Int, end: Int, bunch_minutes: Int) -> List<Int> {
+  var found = List<Int>()
+  for i in 1..curb.useful.size {
+    (first, second) = (curb.useful[i - 1], curb.useful[i])
+    is_close = second - first <= bunch_minutes and is_watched(curb, first, second + 1)
+    if start <= second < end and is_close { found.push(second) }
+  }
+
+  found
+}
+
+// Each gap's start and length. One opens with a bus, with a watch or with the period.
+fn gaps_of(curb: Curb, start: Int, end: Int) -> List<(Int, Int)> {
+  var found = List<(Int, Int)>()
+  for minute in start..end {
+    opens = if curb.useful.has(minute) {
+      minute + 1 < end
+    } else {
+      minute == start or not curb.watched.has(minute - 1)
+    }
+
+    if opens and curb.watched.has(minute) {
+      found.push((minute, 1 + stand_at(curb, minute + 1, 1).waited))
+    }
+  }
+
+  found
+}
+
+fn expect_verdict(report: PeriodReport, riders: [Rider], mended: Int, pass_percent: Int) {
+  (on_time, late) = (count_of(riders, "on_time"), count_of(riders, "late"))
+  expect (report.verdict is none) == (on_time + late == 0)
+  verdict = report.verdict else return
+  for (score, good, all) in [
+    (verdict.actual, on_time, on_time + late),
+    (verdict.if_evenly_spaced, on_time + mended, on_time + late),
+    (verdict.if_cut_short_were_late, on_time, on_time + late + count_of(riders, "cut_short")),
+  ] {
+    expect score.percent.units == good * 10_000 / all
+    expect score.passes == (good * 100 >= pass_percent * all)
+    expect score.grade == if score.passes { "P" } else { "F" }
+  }
+
+  expect (verdict.finding is :passes) == verdict.actual.passes
+  expect (verdict.finding is :even_spacing_would_fail) == not verdict.if_evenly_spaced.passes
+}
+
+fn expect_average(report: PeriodReport, riders: [Rider]) {
+  graded = riders.filter(rider => rider.outcome is "on_time" | "late")
+  expect (report.average_wait is none) == graded.is_empty()
+  average = report.average_wait else return
+  total = graded.sum(rider => rider.waited)
+  expect total.mul_div(10, graded.size, :half_up) == average.minutes.units
+  expect average.is_lower_bound == graded.any(rider => not rider.did_board)
+}
+
+fn expect_period(report: PeriodReport, curb: Curb, settings: Settings, hours: Hours) {
+  var riders = List<Rider>(), mended = 0, bunched = List<Int>(), gaps = List<(Int, Int)>()
+  for start in settings.starts(hours) {
+    end = start + hours.length
+    today = riders_of(curb, start, hours.length, settings.promise)
+    mended += min(spare_minutes(curb, start, end, settings.promise), count_of(today, "late"))
+    riders += today
+    bunched += followers(curb, start, end, settings.bunch_minutes)
+    gaps += gaps_of(curb, start, end)
+  }
+
+  expect report.minutes == Tally {
+    on_time: count_of(riders, "on_time"),
+    late: count_of(riders, "late"),
+    cut_short: count_of(riders, "cut_short"),
+    unobserved: count_of(riders, "unobserved"),
+  }
+
+  expect_verdict(report, riders, mended, settings.pass_percent)
+  expect_average(report, riders)
+
+  seen = riders.filter(rider => rider.outcome != "unobserved").map(rider => rider.arrival)
+  unseen = riders.filter(rider => rider.outcome == "unobserved").map(rider => rider.arrival)
+  expect report.buses == BusCounts {
+    useful: curb.useful.count(bus => seen.has(bus)),
+    other: curb.other.count(bus => seen.has(bus)),
+    unwatched: curb.useful.count(bus => unseen.has(bus)),
+  }
+
+  expect report.bunches.flat_map(bunch => bunch.buses[1..].map(bus => bus.minute - first_minute))
+    == bunched
+  expect report.worst_gaps.map(gap => (gap.start - first_minute, gap.minutes()))
+    == gaps.sorted_by(((_, length)) => -length).first_items(settings.worst_gaps)
+}
+
+fn load(corridor: Corridor, settings: Settings) -> (Plan, Survey) {
+  (plan, patterns) = input.read_plan(settings.plan_json())
+  stop_times = input.read_stop_times(corridor.stop_times_csv())
+  (plan, Survey.new(patterns, stop_times, input.read_watches(corridor.watches_csv())))
+}
+
+test "every period of every journey matches following each rider" (
+  corridor: Corridor,
+  settings: Settings,
+) {
+  (plan, survey) = load(corridor, settings)
+  reports = assess.study(plan, survey)
+  expect reports.map(report => report.routes.join(" "))
+    == ["14 X 7 9", "14 7", "14 7 9", "14 7 9", "14 9"]
+  for j, (from, to) in journeys {
+    expect reports[j].journey.name == "{from}{to}"
+    expect reports[j].periods.map(report => report.period) == ["p0", "p1"]
+    curb = corridor.curb(from, to)
+    for p, hours in settings.periods { expect_period(reports[j].periods[p], curb, settings, hours) }
+  }
+}
+
+fn sheet_cells(rider: Rider) -> Text {
+  wait = if rider.outcome == "unobserved" {
+    ","
+  } else if rider.did_board {
+    "{rider.waited},"
+  } else {
+    ",{rider.waited}"
+  }
+
+  "{date_text(rider.arrival / 1440)},{time_text(rider.arrival % 1440)},{rider.outcome},{wait}"
+}
+
+test "the sheet has a row for each rider" (corridor: Corridor, settings: Settings) {
+  var expected = "journey,period,date,time,outcome,wait,wait_at_least\n"
+  for (from, to) in journeys {
+    curb = corridor.curb(from, to)
+    for p, hours in settings.periods {
+      for start in settings.starts(hours) {
+        for rider in riders_of(curb, start, hours.length, settings.promise) {
+          expected += "{from}{to},p{p},{sheet_cells(rider)}\n"
+        }
+      }
+    }
+  }
+
+  (plan, survey) = load(corridor, settings)
+  var sheet = List<u8>()
+  minute_sheet.write(plan, survey, piece => sheet.extend(piece))
+  expect sheet.utf8_lossy() == expected
+}
