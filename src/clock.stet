@@ -46,6 +46,9 @@ fn read_sixtieths(digits: Str) -> Int? {
 }
 
 pub fn at(date: ServiceDate, clock_time: ClockTime) -> Minute {
+  // Other claims use this function to say when a row was, so it needs one of its own.
+  claim result == time.epoch_day(date) * 1440 + clock_time.minutes
+
   date.day_number() * minutes_per_day + clock_time.minutes
 }
 
