@@ -117,6 +117,40 @@ test "a mistake in the data is named, and nothing is graded" with scenarios {
   })
 }
 
+// Expects these rows of one trip to be refused. Each has its time, stop, pattern, visit and last
+// stop.
+fn expect_unclear(rows: [Str], message: Str) {
+  lines = rows.map(row => "2027-01-04,t1,{row}\n").join("")
+  write_file("times", "date,trip,time,stop,pattern,visit,last_stop\n{lines}")
+  expect report() == refusal("trip \"t1\" on 2027-01-04: {message}")
+  expect run_command("plan times watches --minutes") == report()
+}
+
+test "each way for a trip to be unclear is named, and nothing is graded" with scenarios {
+  with_example(() => {
+    edit_plan(`["Elm St", "Market"]`, `["Elm St", "Market", "Elm St"]`)
+    expect_unclear(["7:00,Elm St,15,,"], `there's no pattern "15"`)
+    expect_unclear(["7:00,Elm St,14,,", "7:05,Market,41,,"], "its rows name different patterns")
+    expect_unclear(
+      ["7:00,Elm St,14 short,,"],
+      `its pattern calls at "Elm St" more than once, so give the visit`,
+    )
+    expect_unclear(["7:00,Elm St,14,2,"], `its pattern has no such visit to "Elm St"`)
+    expect_unclear(
+      ["7:00,Elm St,14,,", "7:01,Elm St,14,1,"],
+      `it leaves "Elm St" at two different times`,
+    )
+    expect_unclear(
+      ["7:00,Elm St,14,,Market", "7:05,Market,14,,Bridge"],
+      "its rows name different last stops",
+    )
+    expect_unclear(
+      ["7:00,Elm St,14,,Market", "7:09,Bridge,14,,"],
+      `it was seen beyond its last stop, "Market"`,
+    )
+  })
+}
+
 test "a missing file or argument exits with 2" with scenarios {
   with_example(() => {
     expect run_command("plan times x")
