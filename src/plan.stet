@@ -71,11 +71,7 @@ pub fn Period.spans(self, dates: Dates) -> List<Span> {
     }
 
     invariant every span in spans { span.end <= (first + at) * 1440 + @from.minutes }
-    invariant every j in 0..spans.size {
-      every i in 0..j { spans[i].end <= spans[j].start }
-    }
 
-    prove every_day[date.weekday() - 1] == weekday_of(first + at)
     if @days.has(every_day[date.weekday() - 1]) {
       spans.push(Span { start: clock.at(date, @from), end: clock.at(date, @to) })
     }

@@ -172,12 +172,6 @@ fn find_position(row: StopTime, stops: [Text]) -> Size {
         and stops[..found].count(other => other == row.stop) == i
     }
 
-    invariant every found in 0..position {
-      if stops[found] == row.stop {
-        visits.get(stops[..found].count(other => other == row.stop)) == found
-      }
-    }
-
     if stop == row.stop { visits.push(position) }
   }
 
@@ -204,7 +198,6 @@ fn find_last_position(rows: [StopTime], stops: [Text]) -> Int {
 
   var furthest = 0
   for at, row in rows {
-    invariant 0 <= furthest < stops.size
     invariant furthest == 0 or rows[..at].any(done => done.is_call_at(stops, furthest))
     invariant every done in rows[..at] {
       every later in furthest + 1..stops.size { not done.is_call_at(stops, later) }

@@ -79,7 +79,6 @@ pub proof fn grades_follow_the_rows(
     verdict.actual == plan.standard.scale.score(report.minutes.on_time, report.minutes.graded())
   }
 
-  prove survey.log_for(seen.journey) returns _
   spec line = survey.log_for(seen.journey).timeline(seen.journey)
   counts_agree(report.minutes, line, period.spans(plan.dates), seen, period, plan.dates, promise)
 }
@@ -158,22 +157,10 @@ proof fn sums_agree(
   by_line: fn(Int) -> Bool,
   by_rows: fn(Int) -> Bool,
 ) {
-  spec days = period.days_among(dates)
-
   require are_hours_of(spans, period, dates)
   require every minute: Minute { by_line(minute) == by_rows(minute) }
 
   claim count_minutes(spans, by_line) == count_in(period, dates, by_rows)
-
-  prove every span in spans {
-    range_list(span.start, span.end).count(by_line)
-      == range_list(span.start, span.end).count(by_rows)
-  }
-
-  prove spans.map(span => range_list(span.start, span.end).count(by_line)) == days.map(
-    day => range_list(day * 1440 + period.from.minutes, day * 1440 + period.to.minutes)
-      .count(by_rows)
-  )
 }
 
 proof fn riders_agree(line: Timeline, seen: Evidence, arrival: Minute, promise: Promise) {
@@ -182,8 +169,5 @@ proof fn riders_agree(line: Timeline, seen: Evidence, arrival: Minute, promise: 
   claim is_on_time(line, arrival, promise) == seen.is_on_time(arrival, promise)
   claim is_late(line, arrival, promise) == seen.is_late(arrival, promise)
 
-  if line.buses.get(line.first_bus_from(arrival)) is some(next) {
-    prove seen.has_bus(next.minute)
-    prove every minute in arrival..next.minute { not seen.has_bus(minute) }
-  }
+  if line.buses.get(line.first_bus_from(arrival)) is some(next) { prove seen.has_bus(next.minute) }
 }

@@ -72,6 +72,8 @@ proof fn chunks_are_trips(rows: [StopTime]) {
     prove identical(chunks[1..], later)
     prove every i in 0..end { is_same_trip(rows[i], rows[0]) }
     prove end == rows.size or not is_same_trip(rows[end], rows[0])
+
+    // The rows are sorted by the same key, so the first trip can't turn up again.
     prove every i in end..rows.size { not is_same_trip(rows[i], rows[0]) }
     chunks_are_trips(rows[end..])
     prove is_whole_trip(chunks[0], rows)
@@ -92,12 +94,7 @@ proof fn sorting_gathers_trips(rows: [StopTime], sorted: [StopTime], chunks: [[S
 
   chunks_are_trips(sorted)
   prove same_rows(sorted, rows)
-  prove every chunk in chunks { is_whole_trip(chunk, rows) } by { still_whole(chunk, sorted, rows) }
-}
-
-proof fn still_whole(chunk: [StopTime], a: [StopTime], b: [StopTime]) {
-  require is_whole_trip(chunk, a), same_rows(a, b)
-  claim is_whole_trip(chunk, b)
+  prove every chunk in chunks { is_whole_trip(chunk, rows) }
 }
 
 proof fn order_of_rows_is_ignored(a: [StopTime], b: [StopTime], stops: [Text]) {
@@ -141,8 +138,6 @@ proof fn chunk_stands_for_trip(
   }
 
   spec trip = trip_of(chunk[0], stop_times)
-  prove same_rows(chunk, trip)
-  prove every row in chunk { identical(trip_of(row, stop_times), trip) }
   if by_id.get(chunk[0].pattern) is some(shared) {
     order_of_rows_is_ignored(chunk, trip, shared.stops)
   }
