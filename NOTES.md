@@ -1,7 +1,12 @@
 # Notes
 
 ## Open questions
-None.
+- Should a trip be refused if it leaves a later stop before an earlier one? Today it's accepted, and
+  each row counts at its own time. That forgives observers' clocks, but also hides a name that two
+  runs shared on one date.
+- Should one trip name just before and just after midnight, on two dates, be refused? Today it's two
+  trips, since names recur daily. So if an observer breaks README.md's rule and dates a turn-back at
+  00:03 on the next day, the bus that left at 23:58 still counts as service.
 
 ## Rules that must always hold
 1. A bus that doesn't go on from my stop to my destination never counts as service.
@@ -39,4 +44,6 @@ None.
   `last_stop` twice, the trip ends at the earliest visit that fits where it was seen.
 - Names have to match exactly, apart from spaces around a CSV cell and the case of a column's name.
 - Nothing is graded if the data is unclear. That covers an unknown field, column, pattern or stop,
-  a trip whose rows disagree, and a journey that no pattern makes.
+  two patterns with one id, a trip with no name, a visit that's missing or isn't on the pattern, a
+  trip whose rows disagree on its pattern, its last stop or the minute of a call, a bus seen beyond
+  its last stop, and a journey that no pattern makes.

@@ -118,25 +118,45 @@ fn grades_of(plan_json: Str, stop_times_csv: Str, watches_csv: Str) -> List<Text
 For one rider's wait, call `survey.log_for(journey).timeline(journey).wait_at(clock.at(date, time))`.
 
 ## What's proved, and what's tested
-Proved for every input:
-- A bus counts exactly when it leaves the journey's first stop, and has the destination ahead of it
-  no later than its last stop. Working out those stops from the observers' rows is only tested.
-- A wait ends with the first such bus, and is exact only if the stop was watched until then.
-- A second bus in the same minute as another changes nobody's wait.
-- A period's counts of unobserved, on-time and late minutes are exact, and all four counts add up
-  to its length. Which dates and hours a period covers is only tested.
+Proved for every input, starting from the rows and the plan as they were decoded:
+- A bus counts exactly when a row has it leaving the journey's first stop, and it had the destination
+  ahead of it before it turned back. A `last_stop` on any row of the same date and trip counts,
+  whatever order the rows are in, and each visit of a loop is told from the others.
+- Each journey's period gets the buses and watches of the journey's own first stop, in the period's
+  hours on each of its weekdays among the study's dates. No minute counts twice in a period.
+- A period's counts of unobserved, on-time and late minutes are just what those rows show, and all
+  four counts add up to its length (src/whole_study.stet).
 - The grade depends on the on-time and late minutes alone. It's the best grade whose threshold is
   met, without rounding, and there's none only if no minute was graded.
-- A day's evenly spaced count of on-time minutes is exactly what the rule above gives.
-- Where one watch saw a day's whole period and the useful bus on each side, that count is the best
-  that moving the period's buses within it can reach without making an earlier rider late.
+- A wait ends with the first useful bus, and is exact only if the stop was watched until then.
+- A second bus in the same minute as another changes nobody's wait.
+- The average wait is that of the graded minutes, to the nearest tenth. The figure for the caution
+  counts every cut-short minute as late.
+- The evenly spaced figure pools each day's count by the rule above, and the finding follows from
+  that figure and the actual one.
+- Where one watch saw a day's whole period and the useful bus on each side, that day's count is the
+  best that moving the period's buses within it can reach without making an earlier rider late.
 - Even spacing never lowers a period's share. It's found to be enough for a failing period only if
   two useful buses in a row, one of them in the period, were seen closer together than promised.
+- The plan's promise, grades, `bunch_minutes` and `worst_gaps` are the ones that each period is
+  worked out with, and `--minutes` uses that promise too.
+- Decoded observations are refused if they don't fit the patterns or each other, as
+  [NOTES.md](NOTES.md) lists, and a journey is refused if no pattern makes it. Neither is refused
+  for anything else.
 
-Only tested: handing each journey its stop's observations, pooling the days' evenly spaced counts
-into a figure and a finding, the gaps, the bunches, the average wait, the report's bus counts,
-reading the files and writing the output. Waits, gaps, bunches and whole studies are compared with
-slow models on generated data, and the evenly spaced figure with every way to move a short period's
-buses. A script grades a year of 790,000 stop times, which takes about a second and 300 MB.
+Where the proofs stop:
+- They know a trip by its date and name. A turn-back that's written under another date belongs to
+  another trip, so write 24:05 and not the next day's 00:05.
+- They show in which minutes useful buses left, and that a trip's repeated rows make one bus. That
+  the survey then keeps each bus just once is only tested. It matters to the evenly spaced figure,
+  the bunches and the bus counts, and not to the grade.
+- They're about calls that finish. Overflow and indexes are checked at run time wherever the
+  compiler can't rule them out.
 
-Overflow and indexes are checked at run time wherever the compiler can't rule them out.
+Only tested: decoding the JSON and CSV, the command's handing of files to the library, finding the
+gaps and the bunches, the lists of routes, the bus counts, and writing the report and the sheet.
+Generated studies go from the three files' text to each period's figures and the `--minutes` sheet,
+and are compared with a model that follows each rider. They have loops, several starting stops, trip
+names that recur on other dates, rows in different orders and varied settings. The report's wording
+is tested on examples, and the evenly spaced figure against every way to move a short period's
+buses. A script grades a year of 790,000 stop times, which takes about 1.5 seconds and 300 MB.

@@ -45,6 +45,9 @@ pub fn study(plan: Plan, survey: Survey) -> List<JourneyReport> {
   claim succeeds
     == every journey in plan.journeys { survey.patterns.any(pattern => pattern.links(journey)) }
   claim if succeeds { result.size == plan.journeys.size }
+
+  // Each period is graded on its own dates and hours, from what was seen where the journey starts.
+  // whole_study.stet proves what that means in terms of the observers' rows.
   claim if succeeds {
     every j, report in result {
       journey = plan.journeys[j]

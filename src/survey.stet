@@ -78,7 +78,8 @@ pub spec fn rows_show_watch(watches: [Watch], stop: Str, minute: Int) -> Bool {
   }
 }
 
-// Whether the observations leave no doubt about where and when each bus went.
+// Whether the observations fit the patterns and each other.
+// A trip's times don't have to be in the order of its stops.
 spec fn is_clear(patterns: [Pattern], stop_times: [StopTime], watches: [Watch]) -> Bool {
   every j in 0..patterns.size {
     every i in 0..j { patterns[i].id != patterns[j].id }
@@ -115,6 +116,9 @@ pub fn Survey.new(
 ) -> Survey {
   claim succeeds == is_clear(patterns, old stop_times, watches)
   claim if succeeds { result.patterns == patterns }
+
+  // A journey has service in just the minutes that the rows show. How many buses left in such a
+  // minute is only tested.
   claim if succeeds {
     every journey: Journey {
       every minute: Int {

@@ -122,6 +122,7 @@ pub fn departures(rows: [StopTime], route: Str, stops: Frozen<List<Text>>) -> Li
     }
   }
 
+  // No call becomes two buses.
   claim if succeeds {
     every j in 0..result.size {
       every i in 0..j { result[i].position != result[j].position }
