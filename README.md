@@ -119,9 +119,9 @@ For one rider's wait, call `survey.log_for(journey).timeline(journey).wait_at(cl
 
 ## What's proved, and what's tested
 Proved for every input, starting from the rows and the plan as they were decoded:
-- A bus counts exactly when a row has it leaving the journey's first stop, and it had the destination
-  ahead of it before it turned back. A `last_stop` on any row of the same date and trip counts,
-  whatever order the rows are in, and each visit of a loop is told from the others.
+- A bus counts exactly when a row has it leaving the journey's first stop, with the destination
+  ahead of it no later than its last stop. A `last_stop` on any row of the same date and trip
+  counts, whatever order the rows are in, and each visit of a loop is told from the others.
 - Each journey's period gets the buses and watches of the journey's own first stop, in the period's
   hours on each of its weekdays among the study's dates. No minute counts twice in a period.
 - A period's counts of unobserved, on-time and late minutes are just what those rows show, and all

@@ -56,7 +56,10 @@ fn Settings.plan_json(self) -> Text {
   text = """
     \{
       'promise_minutes': {@promise}, 'bunch_minutes': {@bunch_minutes}, 'worst_gaps': {@worst_gaps},
-      'grades': [\{ 'name': 'F', 'min_percent': 0 }, \{ 'name': 'P', 'min_percent': {@pass_percent} }],
+      'grades': [
+        \{ 'name': 'F', 'min_percent': 0 },
+        \{ 'name': 'P', 'min_percent': {@pass_percent} }
+      ],
       'passing_grade': 'P',
       'dates': \{ 'first': '{date_text(days[0])}', 'last': '{date_text(days[days.size - 1])}' },
       'periods': [{periods.join(", ")}],
