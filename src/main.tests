@@ -151,6 +151,18 @@ test "each way for a trip to be unclear is named, and nothing is graded" with sc
   })
 }
 
+test "a trip that's written under two dates around midnight is refused" with scenarios {
+  with_example(() => {
+    // The 23:34 bus turns back at 00:03, or a second observer sees the 24:01 bus.
+    (trip, row) = each(("1488", "00:03,Market,1488,14,Market,"), ("4160", "00:01,Elm St,4160,41,,"))
+    write_file("times", concat([stop_times_csv, "2027-01-05,{row}\n"]))
+    expect report() == refusal(
+      "trip \"{trip}\" on 2027-01-04: that name is also under 2027-01-05, less than 3 hours away. "
+        + "Give a run one date, as in 24:05, or give each run its own name"
+    )
+  })
+}
+
 test "a missing file or argument exits with 2" with scenarios {
   with_example(() => {
     expect run_command("plan times x")
