@@ -86,6 +86,17 @@ spec fn is_clear(patterns: [Pattern], stop_times: [StopTime], watches: [Watch]) 
   }
     and every watch in watches { patterns.any(pattern => pattern.stops.has(watch.stop)) }
     and every row in stop_times { has_clear_trip(row, patterns, stop_times) }
+    and has_one_date_per_run(stop_times)
+}
+
+// Rows with one name that are less than three hours apart are taken to be of one run.
+spec fn has_one_date_per_run(stop_times: [StopTime]) -> Bool {
+  every row in stop_times {
+    every other in stop_times {
+      apart = clock.at(other.date, other.time) - clock.at(row.date, row.time)
+      if row.trip == other.trip and -180 < apart < 180 { row.date == other.date }
+    }
+  }
 }
 
 spec fn has_clear_trip(row: StopTime, patterns: [Pattern], stop_times: [StopTime]) -> Bool {

@@ -75,3 +75,46 @@ test "a journey that no pattern makes is refused" {
   survey = Survey.new(patterns(), [], [])
   expect bus_minutes(survey, each("A", "X")) fails :unlinked_journey(_)
 }
+
+// A run late in the evening. Each of its rows is written under that date, or else under the date
+// that it was by then.
+type Soon = Int where 0 <= it <= 89
+data Sighting { is_made: Bool, uses_calendar_date: Bool }
+data NightRun { start: Soon, minutes_per_stop: Soon, turns_back: Bool, sightings: [Sighting; 4] }
+
+fn NightRun.minute_at(self, position: Int) -> Int { 1380 + @start + position * @minutes_per_stop }
+
+// Two observers stand at A, and two at B.
+fn NightRun.rows(self, trip: Str) -> List<StopTime> {
+  var rows = List<StopTime>()
+  for i, sighting in @sightings {
+    if i > 0 and not sighting.is_made { continue }
+    minute = @minute_at(i / 2)
+    date = if sighting.uses_calendar_date { minute / 1440 } else { 0 }
+    rows.push(StopTime {
+      ..row(date, minute - date * 1440, trip, "full"),
+      stop: if i < 2 { "A" } else { "B" },
+      last_stop: if i >= 2 and @turns_back { "B" } else { none },
+    })
+  }
+
+  rows
+}
+
+test "however a run is dated, it's never taken for two" (runs: List<NightRun>) {
+  var rows = List<StopTime>(), to_b = List<Int>(), to_c = List<Int>(), is_split = false
+  for i, run in runs {
+    written = run.rows("t{i}")
+    rows += written
+    if written.any(seen => seen.date != written[0].date) { is_split = true }
+    to_b.push(run.minute_at(0))
+    if written.all(seen => seen.last_stop is none) { to_c.push(run.minute_at(0)) }
+  }
+
+  if is_split {
+    expect Survey.new(patterns(), rows, []) fails :trip(_, _, _)
+  } else {
+    survey = Survey.new(patterns(), rows, [])
+    expect bus_minutes(survey, "B") == to_b.sorted() and bus_minutes(survey, "C") == to_c.sorted()
+  }
+}
