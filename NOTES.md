@@ -4,9 +4,9 @@
 - Should a trip be refused if it leaves a later stop before an earlier one? Today it's accepted, and
   each row counts at its own time. That forgives observers' clocks, but also hides a name that two
   runs shared on one date.
-- Should one trip name just before and just after midnight, on two dates, be refused? Today it's two
-  trips, since names recur daily. So if an observer breaks README.md's rule and dates a turn-back at
-  00:03 on the next day, the bus that left at 23:58 still counts as service.
+- Is 3 hours the right line between one run and the next use of its name? A name under two dates is
+  refused if its rows are closer than that. If they're further apart it's two trips, so a longer run
+  that's dated wrongly loses its turn-back.
 
 ## Rules that must always hold
 1. A bus that doesn't go on from my stop to my destination never counts as service.
@@ -45,5 +45,6 @@
 - Names have to match exactly, apart from spaces around a CSV cell and the case of a column's name.
 - Nothing is graded if the data is unclear. That covers an unknown field, column, pattern or stop,
   two patterns with one id, a trip with no name, a visit that's missing or isn't on the pattern, a
-  trip whose rows disagree on its pattern, its last stop or the minute of a call, a bus seen beyond
-  its last stop, and a journey that no pattern makes.
+  trip whose rows disagree on its pattern, its last stop or the minute of a call, one trip name
+  under two dates less than 3 hours apart, a bus seen beyond its last stop, and a journey that no
+  pattern makes.

@@ -88,7 +88,7 @@ to leave a stop. Only the stops where journeys start have to be observed.
 | Column | Meaning |
 |-|-|
 | `date`, `time`, `stop` | When and where the bus left |
-| `trip` | Any name for this one run of the bus. Its rows must all have the same `date` |
+| `trip` | Any name for this one run of the bus. Its rows must all have the same `date`, so write 24:05 and not the next day's 00:05 |
 | `pattern` | The `id` of the pattern that it ran |
 | `last_stop` (optional) | Where it turned back, if that was before the end of its pattern |
 | `visit` (optional) | 1 for its first call at this stop, and so on. It's needed if the pattern has the stop twice |
@@ -145,8 +145,8 @@ Proved for every input, starting from the rows and the plan as they were decoded
   for anything else.
 
 Where the proofs stop:
-- They know a trip by its date and name. A turn-back that's written under another date belongs to
-  another trip, so write 24:05 and not the next day's 00:05.
+- They know a trip by its date and name. A name under two dates is refused if its rows are less
+  than 3 hours apart, and is otherwise two trips.
 - They show in which minutes useful buses left, and that a trip's repeated rows make one bus. That
   the survey then keeps each bus just once is only tested. It matters to the evenly spaced figure,
   the bunches and the bus counts, and not to the grade.

@@ -5,7 +5,7 @@ import csv
 import ./clock { ClockTime, ServiceDate, Span }
 import ./service { Departure, Journey, Pattern, StopLog }
 import ./timeline { covers }
-import ./trips { StopTime, TripProblem, fits, reaches }
+import ./trips { StopTime, TripProblem, fits, reaches, run_hours }
 
 // A time in which every bus at a stop was recorded. `to` is the first minute that wasn't watched.
 pub data Watch { date: ServiceDate, stop: Text, from: ClockTime, to: ClockTime }
@@ -89,14 +89,16 @@ spec fn is_clear(patterns: [Pattern], stop_times: [StopTime], watches: [Watch]) 
     and has_one_date_per_run(stop_times)
 }
 
-// Rows with one name that are less than three hours apart are taken to be of one run.
 spec fn has_one_date_per_run(stop_times: [StopTime]) -> Bool {
   every row in stop_times {
-    every other in stop_times {
-      apart = clock.at(other.date, other.time) - clock.at(row.date, row.time)
-      if row.trip == other.trip and -180 < apart < 180 { row.date == other.date }
-    }
+    every other in stop_times { keeps_its_date(row, other) }
   }
+}
+
+// Rows with one name that are less than three hours apart are taken to be of one run.
+spec fn keeps_its_date(row: StopTime, other: StopTime) -> Bool {
+  apart = clock.at(other.date, other.time) - clock.at(row.date, row.time)
+  row.trip != other.trip or not (-180 < apart < 180) or row.date == other.date
 }
 
 spec fn has_clear_trip(row: StopTime, patterns: [Pattern], stop_times: [StopTime]) -> Bool {
@@ -193,7 +195,29 @@ pub fn Survey.new(
   }
 
   proof every_row_is_filed(logs, by_trip, patterns, old stop_times)
+  check_dates(stop_times)
   Survey { patterns, logs }
+}
+
+fn name_and_minute(row: StopTime) -> (Str, Int) { (row.trip, clock.at(row.date, row.time)) }
+
+// A run that's written under two dates would be filed as two buses, and one of them wouldn't know
+// that the other had turned back.
+fn check_dates(take rows: List<StopTime>) {
+  claim succeeds == has_one_date_per_run(old rows)
+
+  rows.sort_by(name_and_minute)
+  for at in 1..rows.size {
+    invariant every i in 1..at { keeps_its_date(rows[i - 1], rows[i]) }
+
+    (row, next) = (rows[at - 1], rows[at])
+    apart = clock.at(next.date, next.time) - clock.at(row.date, row.time)
+    if row.trip == next.trip and row.date != next.date and apart < run_hours * 60 {
+      fail SurveyProblem.trip(row.date, row.trip, :two_dates(next.date))
+    }
+  }
+
+  proof neighbours_are_enough(old rows, rows)
 }
 
 fn empty_logs(patterns: [Pattern]) -> Map<Text, StopLog> {

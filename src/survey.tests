@@ -36,6 +36,17 @@ test "a trip's name can be used again on another date" {
   expect bus_minutes(survey, "C") == [1450]
 }
 
+test "a name can start a new date three hours after it was last seen, and no sooner" {
+  late = row(0, 1380, "t1", "full")
+  expect bus_minutes(Survey.new(patterns(), [row(1, 120, "t1", "full"), late], []), "C")
+    == [1380, 1560]
+  expect Survey.new(patterns(), [row(1, 119, "t1", "full"), late], []) fails :trip(
+    _,
+    "t1",
+    :two_dates(_),
+  )
+}
+
 test "a turn-back holds when each stop's sheet has several dates, and the sheets are joined" {
   at_a = [row(0, 10, "t1", "full"), row(1, 10, "t1", "full")]
   at_b = at_a.map(seen => {
@@ -112,7 +123,7 @@ test "however a run is dated, it's never taken for two" (runs: List<NightRun>) {
   }
 
   if is_split {
-    expect Survey.new(patterns(), rows, []) fails :trip(_, _, _)
+    expect Survey.new(patterns(), rows, []) fails :trip(_, _, :two_dates(_))
   } else {
     survey = Survey.new(patterns(), rows, [])
     expect bus_minutes(survey, "B") == to_b.sorted() and bus_minutes(survey, "C") == to_c.sorted()

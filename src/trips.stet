@@ -17,11 +17,16 @@ pub data StopTime {
 
 pub StopTime is csv.Csv
 
+// Rows with one name that are closer than this are taken to be of one run. It's longer than a
+// frequent route takes, and far shorter than the day after which a timetable's names recur.
+pub const run_hours = 3
+
 // Each of these leaves it unclear where or when the bus went, and a guess could change a grade.
 pub type TripProblem =
   | no_name
   | unknown_pattern(Text)
   | two_patterns
+  | two_dates(ServiceDate)
   | stop_not_on_pattern(Text)
   | visit_needed(Text)
   | no_such_visit(Text)
@@ -35,6 +40,8 @@ pub TripProblem is Shown {
       :no_name => "a trip needs a name, to tell it from the other buses"
       :unknown_pattern(id) => "there's no pattern \"{id}\""
       :two_patterns => "its rows name different patterns"
+      :two_dates(other) => "that name is also under {other}, less than {run_hours} hours away. "
+        + "Give a run one date, as in 24:05, or give each run its own name"
       :stop_not_on_pattern(stop) => "\"{stop}\" isn't on its pattern"
       :visit_needed(stop) => "its pattern calls at \"{stop}\" more than once, so give the visit"
       :no_such_visit(stop) => "its pattern has no such visit to \"{stop}\""

@@ -186,3 +186,36 @@ proof fn every_row_is_filed(
     }
   }
 }
+
+spec fn in_name_and_minute_order(rows: [StopTime]) -> Bool {
+  every j in 0..rows.size {
+    every i in 0..j { not (name_and_minute(rows[j]) < name_and_minute(rows[i])) }
+  }
+}
+
+// If the date changes between two close rows, it changes between two neighbours on the way.
+proof fn neighbours_are_enough(rows: [StopTime], sorted: [StopTime]) {
+  require is_permutation(sorted, rows), in_name_and_minute_order(sorted)
+  require every i in 1..sorted.size { keeps_its_date(sorted[i - 1], sorted[i]) }
+
+  claim has_one_date_per_run(rows)
+
+  prove every last in 0..sorted.size {
+    every first in 0..last { keeps_its_date(sorted[first], sorted[last]) }
+  } by {
+    date_is_kept_up_to(sorted, last)
+  }
+
+  prove has_one_date_per_run(sorted)
+  prove same_rows(sorted, rows)
+}
+
+proof fn date_is_kept_up_to(rows: [StopTime], last: Int) {
+  require in_name_and_minute_order(rows), 0 <= last < rows.size
+  require every i in 1..rows.size { keeps_its_date(rows[i - 1], rows[i]) }
+  decreases last
+
+  claim every first in 0..last { keeps_its_date(rows[first], rows[last]) }
+
+  if last > 0 { date_is_kept_up_to(rows, last - 1) }
+}
