@@ -20,21 +20,35 @@ const plan_json = """
     "journeys": [\{ "name": "To work", "from": "Home", "to": "Work" }],
     "patterns": [
       \{ "id": "full", "route": "1", "stops": ["Home", "Shops", "Work"] },
-      \{ "id": "short", "route": "1", "stops": ["Home", "Shops"] }
+      \{ "id": "short", "route": "1", "stops": ["Home", "Shops"] },
+      \{ "id": "loop", "route": "2", "stops": ["Home", "Shops", "Home", "Work"] }
     ]
   }
   """
 
-// Each field lists its times with spaces between them.
-data Morning { buses: Text, turn_backs: Text = "", watches: Text = "06:30,08:30" }
+// Each field lists its times with spaces between them. A loop's two calls are joined by a slash.
+data Morning {
+  buses: Text = "",
+  turn_backs: Text = "",
+  loops: Text = "",
+  watches: Text = "06:30,08:30",
+}
 
 // Returns the report on 07:00 to 08:00 of one date after another.
 fn report_on(mornings: [Morning]) -> Text {
-  var times = "date,time,stop,trip,pattern\n", watches = "date,stop,from,to\n", date = ""
+  var times = "date,time,stop,trip,pattern,visit\n", watches = "date,stop,from,to\n", date = ""
   for day, morning in mornings {
     date = "2027-01-{(4 + day).zero_pad(2)}"
     for (pattern, buses) in [("full", morning.buses), ("short", morning.turn_backs)] {
-      for i, time in buses.words().list() { times += "{date},{time},Home,{pattern}{i},{pattern}\n" }
+      for i, time in buses.words().list() {
+        times += "{date},{time},Home,{pattern}{i},{pattern},\n"
+      }
+    }
+
+    for i, calls in morning.loops.words().list() {
+      for earlier, time in calls.split('/').list() {
+        times += "{date},{time},Home,loop{i},loop,{earlier + 1}\n"
+      }
     }
 
     for watch in morning.watches.words() { watches += "{date},Home,{watch}\n" }
@@ -100,4 +114,23 @@ test "spare minutes that are left over go to no other day" {
   report = report_on([Morning { buses: frequent }, Morning { buses: "07:00 07:30 08:00" }])
   expect report.contains("80 on time, 40 late; left out: 0 unobserved, 0 cut short")
   expect finding(report) == "Even spacing alone would not pass. grade D, 66.66% on time"
+}
+
+test "a bus that passes the stop twice isn't bunched with itself, and spares nothing" {
+  loops = "06:40/06:42 07:00/07:02 07:20/07:22 07:40/07:42 08:00/08:02"
+  report = report_on([Morning { loops }])
+  expect report.contains("36 on time, 24 late; left out: 0 unobserved, 0 cut short")
+  expect finding(report) == "Even spacing alone would not pass. grade D, 60.00% on time"
+  expect not report.contains("Bunches")
+}
+
+test "two buses that loop together spare only what parting them would gain" {
+  report = report_on([Morning { loops: "06:50/06:53 07:20/07:23 07:21/07:24 08:10/08:13" }])
+  expect report.contains("14 on time, 46 late; left out: 0 unobserved, 0 cut short")
+  expect finding(report) == "Even spacing alone would not pass. grade F, 43.33% on time"
+  expect report.contains("07:20 to 07:21, routes 2 + 2\n")
+  expect report.contains("07:23 to 07:24, routes 2 + 2\n")
+
+  parted = report_on([Morning { loops: "06:50/06:53 07:20/07:23 07:40/07:43 08:10/08:13" }])
+  expect parted.contains("Morning: grade F, 43.33% on time.")
 }
