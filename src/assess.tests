@@ -43,6 +43,7 @@ fn graded(stop_times: [StopTime], watches: [Watch]) -> PeriodReport {
     Pattern { id: "short", route: "14", stops: ["A", "B"] },
     Pattern { id: "express", route: "X", stops: ["A", "C"] },
     Pattern { id: "away", route: "9", stops: ["A", "D"] },
+    Pattern { id: "clover", route: "7", stops: ["A", "B", "A", "D", "A", "C"] },
   ]
   plan = Plan {
     dates: Dates { first: day(0), last: day(1) },
@@ -52,7 +53,7 @@ fn graded(stop_times: [StopTime], watches: [Watch]) -> PeriodReport {
   }
 
   reports = study(plan, Survey.new(patterns, stop_times, watches))
-  expect reports[0].routes == ["14", "X"]
+  expect reports[0].routes == ["14", "X", "7"]
   reports[0].periods[0]
 }
 
@@ -292,4 +293,35 @@ test "however the stop was watched, each day's spare minutes mend its own late o
   spans = days.map(((start, length)) => span(start, start + length))
   report = grade_period("", scene.timeline(), sketch([], []), spans, pass_at_ninety(promise))
   expect_evenly_spaced(report, spans.sum(day_span => model_evenly_spaced(scene, day_span, promise)))
+}
+
+// A bus that leaves A up to three times. Its calls can only be moved together.
+type Lap = Int where 0 <= it <= 4
+type Laps = List<Lap> where it.size <= 2
+data Looper { start: Brief, laps: Laps }
+type Loopers = List<Looper> where it.size <= 3
+
+fn Looper.rows(self, trip: Str, offset: Int) -> List<StopTime> {
+  List.filled_by(@laps.size + 1, i => {
+    time = minute(offset + @start + @laps[..i].sum())
+    StopTime { date: day(0), time, stop: "A", trip, pattern: "clover", visit: i + 1 }
+  })
+}
+
+test "even spacing gives looping buses just what each would serve if it ran alone" (
+  buses: Loopers,
+) {
+  // They all leave well inside the hour, which has room for them one after another.
+  var rows = List<StopTime>(), served_alone = 0
+  for i, bus in buses {
+    calls = bus.rows("t{i}", offset: 10)
+    rows += calls
+    served_alone += graded(calls, [watch(0, 90)]).minutes.on_time
+  }
+
+  report = graded(rows, [watch(0, 90)])
+  expect_evenly_spaced(report, served_alone)
+  for bunch in report.bunches {
+    expect Set.of(bunch.buses.map(bus => bus.trip)).size == bunch.buses.size
+  }
 }
