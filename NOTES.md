@@ -7,6 +7,9 @@
 - Is 3 hours the right line between one run and the next use of its name? A name under two dates is
   refused if its rows are closer than that. If they're further apart it's two trips, so a longer run
   that's dated wrongly loses its turn-back.
+- Is an estimate of even spacing enough where buses leave the stop twice on a loop? A bus spares
+  nothing against itself. But its calls can only move together, so the figure can still be more than
+  any timetable reaches, which falls short of rule 8. An exact one would need a search.
 
 ## Rules that must always hold
 1. A bus that doesn't go on from my stop to my destination never counts as service.
@@ -15,11 +18,11 @@
 4. Minutes that nobody observed are counted exactly, and are left out of the grade.
 5. A wait that was seen to break the promise counts against it, even if nobody saw the wait end.
 6. A period gets the best grade whose threshold it meets, and rounding never lifts it.
-7. Spacing is blamed only if useful buses were seen closer together than promised, and evening it
-   out never makes a period look worse.
+7. Spacing is blamed only if two different useful buses were seen closer together than promised,
+   and evening it out never makes a period look worse.
 8. Where one watch saw the whole period and the useful bus on each side of it, the evenly spaced
    figure is the best that moving the period's buses within the period can reach without making an
-   earlier rider late.
+   earlier rider late. For loops, see the open questions.
 
 ## Other rules
 - Every day has 1,440 minutes. A wait across a change of the clocks is out by that change.
@@ -38,6 +41,8 @@
   end. It's measured from no earlier than the period's start. Of equal gaps, the earlier is worse.
 - Only useful buses make a bunch. A bus that follows too closely counts in its own period, even if
   its leader was in the one before. The report lists a period's three largest bunches.
+- A bus that leaves the stop twice on a loop is two chances to board, and counts twice among the
+  period's buses. It's never twice in one bunch, which ends where one of its buses comes round again.
 - A percentage is rounded down to two places. The average wait is of the graded minutes, to the
   nearest tenth, and says "at least" if one of those waits outlasted its watch.
 - Rows with the same date, trip, stop, visit and minute are one bus. If a loop passes a trip's

@@ -57,12 +57,16 @@ two buses together spare 10.
   before the period matters, and so does the one just after.
 - Someone must have been watching when the first left, and without a break until the second did. A
   second bus in the very minute that the watch ends counts.
+- A bus that comes round a loop can't be spaced apart from itself. If it last left the stop 3 minutes
+  ago, those 3 minutes take the place of the promise. So it spares 1 if another bus left 2 minutes
+  ago, and nothing if none came between.
 - Each spare minute turns one of that day's late minutes in the period into an on-time one, until
   none is late. What's left over goes to no other day, and each period is worked out by itself.
 
 The days are then pooled and graded as usual, which gives the *evenly spaced* figure. If you watch
 from the last useful bus before the period until the first one after it, that figure is the best that
 the agency could reach by moving the period's buses within it, without making an earlier rider late.
+Where buses leave the stop twice on a loop, it's an estimate, and may be more than can be reached.
 
 ## The three files
 Dates are written as `2027-01-04`, and times as `07:05` or `07:05:30`. As in a timetable, a date's
@@ -136,8 +140,10 @@ Proved for every input, starting from the rows and the plan as they were decoded
   that figure and the actual one.
 - Where one watch saw a day's whole period and the useful bus on each side, that day's count is the
   best that moving the period's buses within it can reach without making an earlier rider late.
+  That's for journeys on which no useful bus leaves the stop twice.
 - Even spacing never lowers a period's share. It's found to be enough for a failing period only if
-  two useful buses in a row, one of them in the period, were seen closer together than promised.
+  two different useful buses in a row, one of them in the period, were seen closer together than
+  promised.
 - The plan's promise, grades, `bunch_minutes` and `worst_gaps` are the ones that each period is
   worked out with, and `--minutes` uses that promise too.
 - Decoded observations are refused if they don't fit the patterns or each other, as

@@ -322,6 +322,6 @@ test "even spacing gives looping buses just what each would serve if it ran alon
   report = graded(rows, [watch(0, 90)])
   expect_evenly_spaced(report, served_alone)
   for bunch in report.bunches {
-    expect Set.of(bunch.buses.map(bus => bus.trip)).size == bunch.buses.size
+    expect Set.of(bunch.buses.map(bus => bus.run)).size == bunch.buses.size
   }
 }

@@ -47,8 +47,15 @@ spec fn is_fully_watched(line: Timeline, span: Span) -> Bool {
   }
 }
 
+// A timetable moves each call by itself, which a bus that calls twice couldn't do.
+spec fn has_no_loop(line: Timeline) -> Bool {
+  every j in 0..line.buses.size {
+    every i in 0..j { line.buses[i].run != line.buses[j].run }
+  }
+}
+
 pub proof fn figure_is_the_best(line: Timeline, span: Span, promise: Promise, figure: Int) {
-  require is_fully_watched(line, span)
+  require is_fully_watched(line, span), has_no_loop(line)
   require figure == on_time_if_even(line, span, promise, Tally.of(line, span, promise))
 
   // No fair move does better, and one does as well.
@@ -160,7 +167,7 @@ proof fn spare_is_overlap(
 ) {
   spec times = timetable(line)
 
-  require is_framed(times, span, first, end), 1 <= count <= times.size
+  require is_framed(times, span, first, end), 1 <= count <= times.size, has_no_loop(line)
   require every minute in times[first - 1]..times[end] { covers(line.watches, minute) }
   decreases count
 

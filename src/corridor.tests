@@ -90,11 +90,13 @@ pub type RowOrder = by_trip | by_stop | by_stop_reversed
 
 pub data Corridor { runs: List<Run>, shifts: List<Shift>, order: RowOrder }
 
+fn Corridor.trip_name(self, i: Int) -> Text {
+  "t{@runs[..i].count(earlier => earlier.day == @runs[i].day)}"
+}
+
 pub fn Corridor.stop_times_csv(self) -> Text {
   var rows = List<(Text, Text)>()
-  for i, run in @runs {
-    rows += run.rows("t{@runs[..i].count(earlier => earlier.day == run.day)}")
-  }
+  for i, run in @runs { rows += run.rows(@trip_name(i)) }
 
   if @order is not :by_trip { rows.sort_by(row => row.0[..]) }
   if @order is :by_stop_reversed { rows.reverse() }
@@ -113,18 +115,19 @@ pub fn Corridor.watches_csv(self) -> Text {
   text
 }
 
-// What a rider finds at a stop. The minutes of the buses are in order.
-pub data Curb { useful: List<Int>, other: List<Int>, watched: Set<Int> }
+// What a rider finds at a stop. The minutes of the useful buses are in order, and `runs` says which
+// run each of them was.
+pub data Curb { useful: List<Int>, runs: List<Text>, other: List<Int>, watched: Set<Int> }
 
 // Works from the runs themselves, and never from their rows.
 pub fn Corridor.curb(self, from: Str, to: Str) -> Curb {
-  var useful = List<Int>(), other = List<Int>(), watched = Set<Int>()
-  for run in @runs {
+  var useful = List<(Int, Text)>(), other = List<Int>(), watched = Set<Int>()
+  for i, run in @runs {
     for position in run.recorded() {
       if run.course.stop(position) != from { continue }
       minute = run.day * 1440 + run.time_at(position)
       goes_on = run.course.stops[position + 1..=run.credited_end()].contains(to)
-      if goes_on { useful.push(minute) } else { other.push(minute) }
+      if goes_on { useful.push((minute, "{run.day} {@trip_name(i)}")) } else { other.push(minute) }
     }
   }
 
@@ -133,5 +136,11 @@ pub fn Corridor.curb(self, from: Str, to: Str) -> Curb {
     for i in 0..shift.length { watched.add(shift.day * 1440 + evening + shift.start + i) }
   }
 
-  Curb { useful: useful.sorted(), other: other.sorted(), watched }
+  useful.sort()
+  Curb {
+    useful: useful.map(bus => bus.0),
+    runs: useful.map(bus => bus.1),
+    other: other.sorted(),
+    watched,
+  }
 }

@@ -1,10 +1,10 @@
-import ./sketch { span }
+import ./sketch { run_named, span }
 
 fn stops_of(letters: Str) -> List<Text> { letters.char_list().map(letter => "{letter}") }
 
 // A bus on a pattern such as "ABC", in which each letter is a stop.
 fn departure(letters: Str, position: Size, last_position: Size, minute: Int = 0) -> Departure {
-  bus = Bus { minute, route: letters, trip: "t{minute}" }
+  bus = Bus { minute, route: letters, run: run_named("t{minute}") }
   Departure { bus, stops: Frozen.of(stops_of(letters)), position, last_position }
 }
 

@@ -1,7 +1,7 @@
 // How a span's buses were spaced, and what the same buses could have done if they'd come evenly.
 import ./clock { Span }
 import ./tally { Promise, Tally }
-import ./timeline { Bus, Timeline, covers }
+import ./timeline { Bus, Run, Timeline, covers }
 
 // Counts the buses that left in the span's observed minutes. Two that left together are two here.
 pub fn buses_seen(line: Timeline, span: Span) -> Size {
@@ -22,18 +22,20 @@ fn headway(line: Timeline, position: Size) -> Int? {
   if watch.start <= leader.minute { follower.minute - leader.minute } else { none }
 }
 
-// Two or more buses in a row, each close behind the one before it.
+// Two or more different buses in a row, each close behind the one before it.
 pub data Bunch { buses: List<Bus> } where buses.size >= 2
 
 // Finds the span's buses that left at most `bunch_minutes` after another. A bunch's leader may be
-// from before the span.
+// from before the span. A bunch ends where one of its buses comes round again.
 pub fn bunches(line: Timeline, span: Span, bunch_minutes: Size) -> List<Bunch> {
   var found = List<Bunch>()
   var leader = line.first_bus_from(span.start) - 1
   end = line.first_bus_from(span.end)
   while leader < end {
-    var next = leader + 1
+    var next = leader + 1, runs = Set<Run>()
     while next < end and headway(line, next) is some(minutes) and minutes <= bunch_minutes {
+      runs.add(line.buses[next - 1].run)
+      if runs.has(line.buses[next].run) { break }
       next += 1
     }
 
@@ -57,26 +59,50 @@ spec fn is_seen_pair(line: Timeline, span: Span, position: Int) -> Bool {
 
 pub spec fn has_close_pair(line: Timeline, span: Span, promise: Int) -> Bool {
   any i in 1..line.buses.size {
-    is_seen_pair(line, span, i) and line.buses[i].minute - line.buses[i - 1].minute < promise
+    is_seen_pair(line, span, i)
+      and line.buses[i].run != line.buses[i - 1].run
+      and line.buses[i].minute - line.buses[i - 1].minute < promise
   }
+}
+
+// The most minutes that this call could serve, however far the other buses were moved from it.
+// That's the whole promise, unless the same bus had only just left.
+pub spec fn most_served(line: Timeline, position: Int, promise: Int) -> Int {
+  bus = line.buses.get(position) else return promise
+  before = line.buses[..position].last_where(other => other.run == bus.run) else return promise
+  min(bus.minute - before.minute, promise)
 }
 
 // The minutes that the span's pairs spare, among the first `count` buses.
 pub spec fn spare_among(line: Timeline, span: Span, promise: Int, count: Int) -> Int {
   range_list(1, count).sum(i => {
     if not is_seen_pair(line, span, i) { return 0 }
-    max(promise - (line.buses[i].minute - line.buses[i - 1].minute), 0)
+    max(most_served(line, i, promise) - (line.buses[i].minute - line.buses[i - 1].minute), 0)
   })
 }
 
-// Returns how much sooner than promised this bus left after the one before it, if the stop was
-// watched from one until the other. As with a wait, a bus in the minute that the watch ends counts.
+// Returns how much longer this bus could usefully have left after the one before it, if the stop
+// was watched from one until the other. As with a wait, a bus in the minute that the watch ends
+// counts.
 fn spared_by(line: Timeline, position: Size, promise: Promise) -> Size {
   require 1 <= position < line.buses.size
 
   (leader, follower) = (line.buses[position - 1].minute, line.buses[position].minute)
   watch = line.watch_at(leader) else return 0
-  if follower <= watch.end { max(promise - (follower - leader), 0) } else { 0 }
+  if follower > watch.end { return 0 }
+  max(widest_headway(line, position, promise) - (follower - leader), 0)
+}
+
+// No spacing can put a bus further behind the one before it than it is behind its own last call.
+fn widest_headway(line: Timeline, position: Size, promise: Promise) -> Int {
+  require position < line.buses.size
+
+  claim result == most_served(line, position, promise)
+
+  bus = line.buses[position]
+  recent = line.buses[line.first_bus_from(bus.minute - promise)..position]
+  own_call = recent.last_where(other => other.run == bus.run) else return promise
+  bus.minute - own_call.minute
 }
 
 // Adds up what's spared by each two buses in a row, of which at least one left in the span.

@@ -1,7 +1,11 @@
 // What a rider of one journey faces: when the useful buses left, and when anyone was there to see.
-import ./clock { Minute, Span }
+import ./clock { Minute, ServiceDate, Span }
 
-pub data Bus { minute: Minute, route: Text, trip: Text }
+// A bus as it leaves the stop. On a loop, one run can leave the same stop more than once.
+pub data Bus { minute: Minute, route: Text, run: Run }
+
+// One run of one bus.
+pub data Run { date: ServiceDate, trip: Text }
 
 // The wait, in whole minutes, of a rider who arrives as a minute begins.
 pub type Wait =

@@ -2,7 +2,7 @@
 import csv
 import ./clock { ClockTime, ServiceDate }
 import ./service { Departure }
-import ./timeline { Bus }
+import ./timeline { Bus, Run }
 
 // A bus that was seen to leave a stop. `date` and `trip` together name one run of one bus.
 pub data StopTime {
@@ -111,6 +111,8 @@ pub spec fn StopTime.records(self, departure: Departure) -> Bool {
     and departure.bus.minute == clock.at(@date, @time)
 }
 
+spec fn StopTime.names(self, run: Run) -> Bool { @date == run.date and @trip == run.trip }
+
 // Returns one departure for each call that was seen, even if several observers recorded it.
 pub fn departures(rows: [StopTime], route: Str, stops: Frozen<List<Text>>) -> List<Departure> {
   claim succeeds == fits(rows, stops)
@@ -122,7 +124,7 @@ pub fn departures(rows: [StopTime], route: Str, stops: Frozen<List<Text>>) -> Li
     every departure in result {
       departure.stops == stops
         and departure.bus.route == route
-        and rows.any(row => row.records(departure))
+        and rows.any(row => row.records(departure) and row.names(departure.bus.run))
         and every position: Int {
           reaches(rows, stops, position) == (position <= departure.last_position)
         }
@@ -144,7 +146,7 @@ pub fn departures(rows: [StopTime], route: Str, stops: Frozen<List<Text>>) -> Li
       departure.stops == stops
         and departure.bus.route == route
         and departure.last_position == last_position
-        and rows[..at].any(done => done.records(departure))
+        and rows[..at].any(done => done.records(departure) and done.names(departure.bus.run))
     }
 
     invariant every j in 0..seen.size {
@@ -158,7 +160,7 @@ pub fn departures(rows: [StopTime], route: Str, stops: Frozen<List<Text>>) -> Li
       continue
     }
 
-    bus = Bus { minute, route, trip: row.trip }
+    bus = Bus { minute, route, run: Run { date: row.date, trip: row.trip } }
     seen.push(Departure { bus, stops, position, last_position })
   }
 

@@ -101,20 +101,29 @@ fn spare_minutes(curb: Curb, start: Int, end: Int, promise: Int) -> Int {
   for i in 1..curb.useful.size {
     (first, second) = (curb.useful[i - 1], curb.useful[i])
     if [first, second].any(bus => start <= bus < end) and is_watched(curb, first, second) {
-      spare += max(promise - (second - first), 0)
+      // The pair's spare minutes are the riders whom both could serve, apart from those whom an
+      // earlier call of the second bus serves too.
+      for arrival in second - promise + 1..first + 1 {
+        is_its_own = any j in 0..i { curb.runs[j] == curb.runs[i] and arrival <= curb.useful[j] }
+        if not is_its_own { spare += 1 }
+      }
     }
   }
 
   spare
 }
 
-// The buses that were seen close behind another.
+// The buses that were seen close behind another, and weren't in its bunch already.
 fn followers(curb: Curb, start: Int, end: Int, bunch_minutes: Int) -> List<Int> {
-  var found = List<Int>()
+  var found = List<Int>(), leader = 0
   for i in 1..curb.useful.size {
     (first, second) = (curb.useful[i - 1], curb.useful[i])
     is_close = second - first <= bunch_minutes and is_watched(curb, first, second + 1)
-    if start <= second < end and is_close { found.push(second) }
+    if start <= second < end and is_close and not curb.runs[leader..i].has(curb.runs[i]) {
+      found.push(second)
+    } else {
+      leader = i
+    }
   }
 
   found
