@@ -134,3 +134,21 @@ test "two buses that loop together spare only what parting them would gain" {
   parted = report_on([Morning { loops: "06:50/06:53 07:20/07:23 07:40/07:43 08:10/08:13" }])
   expect parted.contains("Morning: grade F, 43.33% on time.")
 }
+
+test "a bus that left in a break of some seconds between two watches makes nobody late" {
+  // The 07:30 bus left at 07:30:30, so it wasn't recorded.
+  buses = "07:00 07:10 07:20 07:40 07:50 08:00"
+  report = report_on([Morning { buses, watches: "07:00,07:30:05 07:30:55,08:05" }])
+  expect report.contains("50 on time, 0 late; left out: 1 unobserved, 9 cut short")
+}
+
+test "a minute in which the watch began late isn't graded" {
+  report = report_on([Morning { buses: "07:10 07:20", watches: "07:00:50,07:21" }])
+  expect report.contains("20 on time, 0 late; left out: 40 unobserved, 0 cut short")
+}
+
+test "observers who hand over in the middle of a minute leave no break" {
+  buses = "07:00 07:10 07:20 07:30 07:40 07:50 08:00"
+  report = report_on([Morning { buses, watches: "07:00,07:25:20 07:25:20,08:05" }])
+  expect report.contains("60 on time, 0 late; left out: 0 unobserved, 0 cut short")
+}
