@@ -1,3 +1,5 @@
+import ./survey { Survey }
+
 const plan_json: [u8] = embed "../example/plan.json"
 
 fn example_plan() -> Text { plan_json.utf8_lossy() }
@@ -83,4 +85,32 @@ test "a mistake in a row is named with its line" {
     == "date: is too far in the future, on line 2"
   expect watch_problem("date,stop,from,to\n2027-01-04,A\n")
     == "a row has a different number of cells than the header, on line 2"
+}
+
+// A watch in the first minutes of 1970. Its times fall on quarters of a minute, so that watches
+// often touch, and may be a second later than that.
+type Quarters = Int where 0 <= it <= 20
+data Stint { start: Quarters, extra: Quarters, starts_late: Bool }
+
+fn Stint.from(self) -> Int { @start * 15 + Int(@starts_late) }
+
+fn Stint.to(self) -> Int { (@start + @extra + 1) * 15 }
+
+fn time_text(second: Int) -> Text { "00:{(second / 60).zero_pad(2)}:{(second % 60).zero_pad(2)}" }
+
+test "a minute is observed just if somebody was watching in every second of it" (
+  stints: List<Stint>,
+) {
+  rows = stints.map(stint => "1970-01-01,A,{time_text(stint.from())},{time_text(stint.to())}\n")
+  watches = read_watches("date,stop,from,to\n{rows.join("")}")
+  survey = Survey.new([Pattern { id: "p", route: "1", stops: ["A", "B"] }], [], watches)
+  journey = Journey { name: "j", from: "A", to: "B" }
+  line = survey.log_for(journey).timeline(journey)
+  for minute in 0..12 {
+    is_watched = every second in minute * 60..minute * 60 + 60 {
+      stints.any(stint => stint.from() <= second < stint.to())
+    }
+
+    expect (line.wait_at(minute) is not :unobserved) == is_watched
+  }
 }
