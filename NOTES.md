@@ -28,7 +28,8 @@
 - Every day has 1,440 minutes. A wait across a change of the clocks is out by that change.
 - A period lasts at most 24 hours, and belongs to the weekday that it starts on. Periods may
   overlap, and each is graded by itself. The report shows calendar dates and times.
-- Watches at a stop that touch or overlap are one watch, even across dates.
+- Watches at a stop that touch or overlap are one watch, even across dates. A minute that was only
+  partly watched is unobserved, and a bus in it is outside every watch.
 - A bus outside every watch is no service, and the report counts it as a sign of a missing watch.
   But one in the very minute that a watch ends does end the waits before it.
 - Leaving out cut-short minutes can flatter short watches, so the report says when those minutes

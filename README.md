@@ -42,7 +42,7 @@ A rider arrives as each minute begins, and can catch a bus that leaves within th
 | on time | A useful bus came in under 10 minutes | yes |
 | late | 10 minutes passed without one, even if the watch then ended | yes |
 | cut short | The watch ended sooner than that, with no bus | no |
-| unobserved | Nobody was watching the stop | no |
+| unobserved | Nobody was watching the stop, for all or part of the minute | no |
 
 The grade goes by the on-time share of the graded minutes, over all of the study's dates. To avoid
 cut-short minutes, keep watching after the period ends, until the next useful bus.
@@ -70,7 +70,8 @@ Where buses leave the stop twice on a loop, it's an estimate, and may be more th
 
 ## The three files
 Dates are written as `2027-01-04`, and times as `07:05` or `07:05:30`. As in a timetable, a date's
-times can run past midnight, as in `24:30`. A `to` time is the first minute that isn't included.
+times can run past midnight, as in `24:30`. A `to` time is the first that isn't included. Seconds
+matter only in a watch, and are dropped elsewhere.
 
 **[The plan](example/plan.json)** is JSON.
 
@@ -128,6 +129,7 @@ Proved for every input, starting from the rows and the plan as they were decoded
   counts, whatever order the rows are in, and each visit of a loop is told from the others.
 - Each journey's period gets the buses and watches of the journey's own first stop, in the period's
   hours on each of its weekdays among the study's dates. No minute counts twice in a period.
+- A minute is observed exactly when the watches, between them, cover every second of it.
 - A period's counts of unobserved, on-time and late minutes are just what those rows show, and all
   four counts add up to its length (src/whole_study.stet).
 - The grade depends on the on-time and late minutes alone. It's the best grade whose threshold is

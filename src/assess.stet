@@ -7,7 +7,8 @@ import ./service { Journey }
 import ./spacing { Bunch }
 import ./survey { Survey }
 import ./tally { AverageWait, Tally, is_late, is_on_time }
-import ./timeline { Timeline, covers }
+import ./timeline { Timeline }
+import ./watching { covers }
 
 pub table Finding         | sentence: Str {
   passes                  | "Passes as it ran."

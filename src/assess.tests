@@ -1,5 +1,5 @@
 import time
-import ./clock { ClockTime }
+import ./clock { ClockTime, ExactTime }
 import ./grades { Grade }
 import ./plan { Dates, Period }
 import ./service { Pattern }
@@ -27,7 +27,12 @@ fn run(pattern: Str, minutes: [Int], date: Int = 0) -> List<StopTime> {
 }
 
 fn watch(from: Int, to: Int, date: Int = 0) -> Watch {
-  Watch { date: day(date), stop: "A", from: minute(from), to: minute(to) }
+  Watch {
+    date: day(date),
+    stop: "A",
+    from: ExactTime { seconds: from * 60 },
+    to: ExactTime { seconds: to * 60 },
+  }
 }
 
 fn pass_at_ninety(promise: Int) -> Standard {

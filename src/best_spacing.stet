@@ -3,7 +3,8 @@
 import ./clock { Span }
 import ./spacing { on_time_if_even, spare_among }
 import ./tally { Promise, Tally, is_late, is_on_time }
-import ./timeline { Timeline, covers }
+import ./timeline { Timeline }
+import ./watching { covers }
 
 spec fn timetable(line: Timeline) -> [Int] { line.buses.map(bus => Int(bus.minute)) }
 

@@ -3,6 +3,7 @@
 import time
 
 pub const minutes_per_day = 24 * 60
+const seconds_per_day = minutes_per_day * 60
 
 // The days of 0000-01-01 and 9999-12-31, which are the ends of the calendar.
 const first_day = -719_528
@@ -13,6 +14,12 @@ pub type Minute = Int where first_day * minutes_per_day <= it < (last_day + 1) *
 
 // The minutes from `start` up to, but not including, `end`.
 pub data Span { start: Minute, end: Minute } where start < end
+
+// Seconds since the start of 1970. Only watches need them.
+pub type Second = Int where first_day * seconds_per_day <= it < (last_day + 1) * seconds_per_day
+
+// The seconds from `start` up to, but not including, `end`.
+pub data Stretch { start: Second, end: Second } where start < end
 
 // The date that a timetable's day begins on. Its latest time, 99:59, has to be in the calendar too.
 pub type ServiceDate = time.Date where it.day_number() <= last_day - 4, "is too far in the future"
@@ -26,17 +33,37 @@ pub ClockTime is Shown {
   }
 }
 
+const time_misfit = "must be a time such as 07:05, 07:05:30 or 25:10"
+
 pub ClockTime is FromText {
-  misfit = "must be a time such as 07:05, 07:05:30 or 25:10"
+  misfit = time_misfit
 
   // Seconds are dropped, since a rider who arrives as a minute begins catches any bus within it.
   fn read(text: Str) -> ClockTime? {
+    exact = try ExactTime.read(text)
+    ClockTime { minutes: exact.seconds / 60 }
+  }
+}
+
+// A time of a service day, to the second.
+pub data ExactTime { seconds: Int } where 0 <= seconds < 100 * 60 * 60
+
+pub ExactTime is Shown {
+  fn text(self) -> Text {
+    "{ClockTime { minutes: @seconds / 60 }}:{(@seconds % 60).zero_pad(2)}"
+  }
+}
+
+pub ExactTime is FromText {
+  misfit = time_misfit
+
+  fn read(text: Str) -> ExactTime? {
     (hour_digits, some(rest)) = text.cut(':') else return none
     (minute_digits, second_digits) = rest.cut(':')
-    if second_digits is some(digits) { _ = try read_sixtieths(digits) }
     hours = try hour_digits.parse_digits(10)
     if hours > 99 { return none }
-    ClockTime { minutes: Int(hours) * 60 + try read_sixtieths(minute_digits) }
+    minutes = Int(hours) * 60 + try read_sixtieths(minute_digits)
+    ExactTime { seconds: minutes * 60 + try read_sixtieths(second_digits else "00") }
   }
 }
 
@@ -50,6 +77,12 @@ pub fn at(date: ServiceDate, clock_time: ClockTime) -> Minute {
   claim result == time.epoch_day(date) * 1440 + clock_time.minutes
 
   date.day_number() * minutes_per_day + clock_time.minutes
+}
+
+pub fn second_at(date: ServiceDate, exact: ExactTime) -> Second {
+  claim result == time.epoch_day(date) * 86_400 + exact.seconds
+
+  date.day_number() * seconds_per_day + exact.seconds
 }
 
 pub fn date_of(minute: Minute) -> time.Date {

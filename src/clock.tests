@@ -21,6 +21,11 @@ test "a time reads back from its text" (clock_time: ClockTime) {
   expect ClockTime.read("{clock_time}") == clock_time
 }
 
+test "an exact time keeps its seconds" (exact: ExactTime) {
+  expect ExactTime.read("{exact}") == exact
+  expect ExactTime.read("7:05:59") == ExactTime { seconds: 425 * 60 + 59 }
+}
+
 test "a time past 24:00 is on the next date" {
   expect minute_at("2027-01-04", "24:10") == minute_at("2027-01-05", "00:10")
   expect stamp(minute_at("2026-12-31", "25:10")) == "2027-01-01 01:10"

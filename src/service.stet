@@ -1,6 +1,7 @@
 // Decides which of the buses that left a stop were of use for a journey.
-import ./clock { Span }
-import ./timeline { Bus, Timeline, covers, has_bus_at }
+import ./clock { Stretch }
+import ./timeline { Bus, Timeline, has_bus_at }
+import ./watching { covers, is_watched_throughout }
 
 // One way that a route runs. A short turn, an express or the other direction has its own pattern.
 pub data Pattern { id: Text, route: Text, stops: List<Text> }
@@ -33,11 +34,14 @@ pub fn Departure.serves(self, journey: Journey) -> Bool {
 }
 
 // All that was observed at one stop.
-pub data StopLog { departures: List<Departure> = [], watches: List<Span> = [] }
+pub data StopLog { departures: List<Departure> = [], watches: List<Stretch> = [] }
 
 // Combines the buses of every route that serves the journey, which starts at this stop.
 pub fn StopLog.timeline(self, journey: Journey) -> Timeline {
-  claim every minute: Int { covers(result.watches, minute) == covers(@watches, minute) }
+  claim every minute: Int {
+    covers(result.watches, minute) == is_watched_throughout(@watches, minute)
+  }
+
   claim every minute: Int {
     has_bus_at(result.buses, minute) == any departure in @departures {
       departure.bus.minute == minute and departure.carries(journey)

@@ -1,4 +1,4 @@
-import ./sketch { run_named, span }
+import ./sketch { run_named, stretch }
 
 fn stops_of(letters: Str) -> List<Text> { letters.char_list().map(letter => "{letter}") }
 
@@ -43,7 +43,7 @@ test "routes that share both ends are combined, and the others are left out" {
       departure("ABCD", 0, 1, minute: 15),
       departure("DCBA", 3, 3, minute: 16),
     ],
-    watches: [span(0, 30)],
+    watches: [stretch(0, 30)],
   }
 
   line = log.timeline(journey("A", "D"))

@@ -1,16 +1,18 @@
 // Short ways to write timelines in tests, in minutes since midnight.
 import time
-import ./clock { Span }
+import ./clock { Span, Stretch }
 import ./timeline { Bus, Run, Timeline }
 
 pub fn span(start: Int, end: Int) -> Span { Span { start, end } }
+
+pub fn stretch(start: Int, end: Int) -> Stretch { Stretch { start: start * 60, end: end * 60 } }
 
 pub fn run_named(trip: Str) -> Run { Run { date: time.Date.from_day_number(0), trip } }
 
 pub fn sketch(buses: [Int], watches: [(Int, Int)]) -> Timeline {
   Timeline.new(
     List.filled_by(buses.size, i => Bus { minute: buses[i], route: "14", run: run_named("t{i}") }),
-    watches.map(((start, end)) => span(start, end)),
+    watches.map(((start, end)) => stretch(start, end)),
   )
 }
 

@@ -1,7 +1,8 @@
 // How a span's buses were spaced, and what the same buses could have done if they'd come evenly.
 import ./clock { Span }
 import ./tally { Promise, Tally }
-import ./timeline { Bus, Run, Timeline, covers }
+import ./timeline { Bus, Run, Timeline }
+import ./watching { covers }
 
 // Counts the buses that left in the span's observed minutes. Two that left together are two here.
 pub fn buses_seen(line: Timeline, span: Span) -> Size {

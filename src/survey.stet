@@ -2,14 +2,14 @@
 part proofs/survey
 
 import csv
-import ./clock { ClockTime, ServiceDate, Span }
+import ./clock { ExactTime, ServiceDate, Stretch }
 import ./service { Departure, Journey, Pattern, StopLog }
-import ./timeline { covers }
 import ./trips { StopTime, TripProblem, fits, reaches, run_hours }
+import ./watching { includes }
 
-// A time in which every bus at a stop was recorded. `to` is the first minute that wasn't watched.
-pub data Watch { date: ServiceDate, stop: Text, from: ClockTime, to: ClockTime }
-  where from.minutes < to.minutes, "must end after it starts, so write 24:30 for half past midnight"
+// A time in which every bus at a stop was recorded. `to` is the first second that wasn't watched.
+pub data Watch { date: ServiceDate, stop: Text, from: ExactTime, to: ExactTime }
+  where from.seconds < to.seconds, "must end after it starts, so write 24:30 for half past midnight"
 
 pub Watch is csv.Csv
 
@@ -71,10 +71,10 @@ pub spec fn rows_show_service(
   }
 }
 
-pub spec fn rows_show_watch(watches: [Watch], stop: Str, minute: Int) -> Bool {
+pub spec fn rows_show_watch(watches: [Watch], stop: Str, second: Int) -> Bool {
   any watch in watches {
     watch.stop == stop
-      and clock.at(watch.date, watch.from) <= minute < clock.at(watch.date, watch.to)
+      and clock.second_at(watch.date, watch.from) <= second < clock.second_at(watch.date, watch.to)
   }
 }
 
@@ -114,8 +114,8 @@ spec fn has_service(logs: Map<Text, StopLog>, journey: Journey, minute: Int) -> 
   }
 }
 
-spec fn has_watch(logs: Map<Text, StopLog>, stop: Str, minute: Int) -> Bool {
-  logs.get(stop) is some(log) and covers(log.watches, minute)
+spec fn has_watch(logs: Map<Text, StopLog>, stop: Str, second: Int) -> Bool {
+  logs.get(stop) is some(log) and includes(log.watches, second)
 }
 
 // A pattern whose stops are shared among all of its departures.
@@ -143,8 +143,8 @@ pub fn Survey.new(
 
   claim if succeeds {
     every stop: Text {
-      every minute: Int {
-        has_watch(result.logs, stop, minute) == rows_show_watch(watches, stop, minute)
+      every second: Int {
+        has_watch(result.logs, stop, second) == rows_show_watch(watches, stop, second)
       }
     }
   }
@@ -174,9 +174,9 @@ pub fn Survey.new(
 
     // A misspelled stop would otherwise turn observed minutes into unobserved ones.
     edit log = logs.get(watch.stop) else fail SurveyProblem.unknown_watched_stop(watch.stop)
-    log.watches.push(Span {
-      start: clock.at(watch.date, watch.from),
-      end: clock.at(watch.date, watch.to),
+    log.watches.push(Stretch {
+      start: clock.second_at(watch.date, watch.from),
+      end: clock.second_at(watch.date, watch.to),
     })
   }
 
@@ -247,8 +247,8 @@ fn file_trip(edit logs: Map<Text, StopLog>, rows: [StopTime], patterns: Map<Text
 
   claim every stop: Text { logs.has(stop) == (old logs).has(stop) }
   claim every stop: Text {
-    every minute: Int {
-      has_watch(logs, stop, minute) == has_watch(old logs, stop, minute)
+    every second: Int {
+      has_watch(logs, stop, second) == has_watch(old logs, stop, second)
     }
   }
 
@@ -273,8 +273,8 @@ fn file_trip(edit logs: Map<Text, StopLog>, rows: [StopTime], patterns: Map<Text
   for at, departure in departures {
     invariant every stop: Text { logs.has(stop) == (old logs).has(stop) }
     invariant every stop: Text {
-      every minute: Int {
-        has_watch(logs, stop, minute) == has_watch(old logs, stop, minute)
+      every second: Int {
+        has_watch(logs, stop, second) == has_watch(old logs, stop, second)
       }
     }
 

@@ -1,4 +1,5 @@
 import time
+import ./clock { ClockTime }
 
 fn patterns() -> List<Pattern> {
   [
@@ -14,7 +15,12 @@ fn row(date: Int, minutes: Int, trip: Str, pattern: Str) -> StopTime {
 }
 
 fn watch(date: Int, stop: Str, from: Int, to: Int) -> Watch {
-  Watch { date: day(date), stop, from: ClockTime { minutes: from }, to: ClockTime { minutes: to } }
+  Watch {
+    date: day(date),
+    stop,
+    from: ExactTime { seconds: from * 60 },
+    to: ExactTime { seconds: to * 60 },
+  }
 }
 
 fn journey(from: Str, to: Str) -> Journey { Journey { name: "j", from, to } }

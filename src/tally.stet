@@ -1,6 +1,7 @@
 // Sorts the minutes of a span by what a rider who arrived in each would have found.
 import ./clock { Minute, Span, minutes_per_day }
-import ./timeline { Timeline, Wait, covers, has_bus_at }
+import ./timeline { Timeline, Wait, has_bus_at }
+import ./watching { covers }
 
 // The advertised minutes between buses. It's kept for a rider who waits less than that.
 pub type Promise = Int where 1 <= it <= minutes_per_day

@@ -1,5 +1,6 @@
 // What a rider of one journey faces: when the useful buses left, and when anyone was there to see.
-import ./clock { Minute, ServiceDate, Span }
+import ./clock { Minute, ServiceDate, Span, Stretch }
+import ./watching { are_apart, covers, is_watched_throughout }
 
 // A bus as it leaves the stop. On a loop, one run can leave the same stop more than once.
 pub data Bus { minute: Minute, route: Text, run: Run }
@@ -22,54 +23,22 @@ spec fn is_in_order(buses: [Bus]) -> Bool {
   }
 }
 
-spec fn are_apart(spans: [Span]) -> Bool {
-  every i in 0..spans.size {
-    every j in i + 1..spans.size { spans[i].end < spans[j].start }
-  }
-}
-
-pub spec fn covers(spans: [Span], minute: Int) -> Bool {
-  any span in spans { span.start <= minute < span.end }
-}
-
 pub spec fn has_bus_at(buses: [Bus], minute: Int) -> Bool {
   any bus in buses { bus.minute == minute }
 }
 
 // Both lists may be in any order, and watches may overlap.
-pub fn Timeline.new(buses: [Bus], watches: [Span]) -> Timeline {
+pub fn Timeline.new(buses: [Bus], watches: [Stretch]) -> Timeline {
   claim is_permutation(result.buses, buses)
   claim every minute: Int {
     has_bus_at(result.buses, minute) == has_bus_at(buses, minute)
   }
 
-  claim every minute: Int { covers(result.watches, minute) == covers(watches, minute) }
-
-  Timeline { buses: buses.sorted_by(bus => bus.minute), watches: merge(watches) }
-}
-
-// Joins spans that overlap or touch, so that a change of observers doesn't interrupt a wait.
-fn merge(spans: [Span]) -> List<Span> {
-  claim are_apart(result)
-  claim every minute: Int { covers(result, minute) == covers(spans, minute) }
-
-  sorted = spans.sorted_by(span => span.start)
-  var merged = List<Span>()
-  for at, span in sorted {
-    invariant every done in merged {
-      every later in sorted[at..] { done.start <= later.start }
-    }
-
-    invariant every minute: Int { covers(merged, minute) == covers(sorted[..at], minute) }
-
-    if merged.last() is some(last) and span.start <= last.end {
-      merged[merged.size - 1] = Span { start: last.start, end: max(last.end, span.end) }
-    } else {
-      merged.push(span)
-    }
+  claim every minute: Int {
+    covers(result.watches, minute) == is_watched_throughout(watches, minute)
   }
 
-  merged
+  Timeline { buses: buses.sorted_by(bus => bus.minute), watches: watching.whole_minutes(watches) }
 }
 
 // Returns the whole unbroken watch that this minute is in.
@@ -128,7 +97,7 @@ pub proof fn two_together_count_as_one(
   buses: [Bus],
   twin: Bus,
   with_twin: [Bus],
-  watches: [Span],
+  watches: [Stretch],
   minute: Minute,
 ) {
   require has_bus_at(buses, twin.minute), is_permutation(with_twin, buses + [twin])

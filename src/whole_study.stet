@@ -6,8 +6,9 @@ import ./plan { Dates, Period, Plan }
 import ./service { Journey, Pattern }
 import ./survey { Survey, Watch, rows_show_service, rows_show_watch }
 import ./tally { Promise, Tally, is_late, is_on_time }
-import ./timeline { Timeline, covers, has_bus_at }
+import ./timeline { Timeline, has_bus_at }
 import ./trips { StopTime }
+import ./watching { covers }
 
 // A journey, and all that the observers wrote down.
 spec data Evidence {
@@ -19,7 +20,7 @@ spec data Evidence {
 
 spec fn Evidence.is_watched(self, minute: Int) -> Bool {
   opaque
-  rows_show_watch(@watches, @journey.from, minute)
+  every second in minute * 60..minute * 60 + 60 { rows_show_watch(@watches, @journey.from, second) }
 }
 
 spec fn Evidence.has_bus(self, minute: Int) -> Bool {

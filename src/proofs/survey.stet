@@ -145,8 +145,8 @@ proof fn chunk_stands_for_trip(
 
 spec fn watches_match(logs: Map<Text, StopLog>, watches: [Watch]) -> Bool {
   every stop: Text {
-    every minute: Int {
-      has_watch(logs, stop, minute) == rows_show_watch(watches, stop, minute)
+    every second: Int {
+      has_watch(logs, stop, second) == rows_show_watch(watches, stop, second)
     }
   }
 }
