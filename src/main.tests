@@ -96,6 +96,39 @@ test "only the largest bunches are listed" with scenarios {
   })
 }
 
+// Grades two whole days, in which a bus comes every ten minutes except at the `missing` minutes.
+fn all_day_report(missing: [Int], extra: [Int] = []) -> Text {
+  write_file(
+    "plan",
+    plan_json
+      .replace(`"from": "23:30", "to": "24:30"`, `"from": "00:00", "to": "24:00"`)
+      .replace(`"last": "2027-01-04"`, `"last": "2027-01-05"`),
+  )
+  write_file("watches", "date,stop,from,to\n2027-01-04,Elm St,00:00,48:01\n")
+  minutes = List.filled_by(289, i => i * 10).filter(minute => not missing.has(minute)) + extra
+  rows = minutes.map(at => "2027-01-04,{at / 60}:{(at % 60).zero_pad(2)},Elm St,t{at},14\n")
+  write_file("times", "date,time,stop,trip,pattern\n{rows.join("")}")
+  report().stdout
+}
+
+test "a period of 24 hours lists a gap across midnight once" with scenarios {
+  with_example(() => {
+    expect all_day_report(missing: [610, 620, 1430, 1440, 1450, 1460, 1470]).contains("""
+          Worst gaps     2027-01-04 23:40 to 2027-01-05 00:40, 60 min
+                         2027-01-04 10:00 to 10:30, 30 min
+      """)
+  })
+}
+
+test "a period of 24 hours lists a bunch across midnight once" with scenarios {
+  with_example(() => {
+    expect all_day_report(missing: [], extra: [1438, 1439]).contains("""
+          Bunches        1
+                         2027-01-04 23:58 to 2027-01-05 00:00, routes 14 + 14 + 14
+      """)
+  })
+}
+
 test "a name can't send escape codes to the terminal" with scenarios {
   with_example(() => {
     edit_plan("To town", `To \u001b[2J town`)
