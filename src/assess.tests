@@ -330,3 +330,37 @@ test "even spacing gives looping buses just what each would serve if it ran alon
     expect Set.of(bunch.buses.map(bus => bus.run)).size == bunch.buses.size
   }
 }
+
+fn all_gaps_and_bunches(scene: Scene, spans: [Span]) -> (List<Gap>, List<Bunch>) {
+  standard = Standard { ..pass_at_ninety(10), worst_gaps: 1000 }
+  report = grade_period("", scene.timeline(), sketch([], []), spans, standard)
+  (report.worst_gaps, report.bunches)
+}
+
+test "each wait of a period lies in just one of its gaps, however near its days are" (
+  scene: Scene,
+  days: List<(Lap, Brief)>,
+) {
+  var spans = List<Span>(), end = 0
+  for (pause, length) in days {
+    spans.push(span(end + pause, end + pause + length))
+    end += pause + length
+  }
+
+  (found, _) = all_gaps_and_bunches(scene, spans)
+  for day_span in spans {
+    for arrival in day_span.start..day_span.end {
+      (waited, _) = scene.stand_at_stop(arrival)
+      around = found.filter(gap => gap.start <= arrival < gap.end)
+      if waited > 0 { expect around.map(gap => Int(gap.end)) == [arrival + waited] }
+    }
+  }
+}
+
+test "where one day of a period runs into the next, midnight changes no gap or bunch" (
+  scene: Scene,
+  lengths: [Brief; 4],
+) {
+  spans = List.filled_by(4, i => span(lengths[..i].sum(), lengths[..=i].sum()))
+  expect all_gaps_and_bunches(scene, spans) == all_gaps_and_bunches(scene, [span(0, lengths.sum())])
+}
