@@ -40,6 +40,8 @@
   period, spare their minutes for both.
 - A period's last riders wait for a bus that comes after it, so a gap can run past the period's
   end. It's measured from no earlier than the period's start. Of equal gaps, the earlier is worse.
+- A gap that lasts into the period's next day is listed once. The days of a 24-hour period run into
+  each other, so no gap or bunch is cut in two where they meet.
 - Only useful buses make a bunch. A bus that follows too closely counts in its own period, even if
   its leader was in the one before. The report lists a period's three largest bunches.
 - A bus that leaves the stop twice on a loop is two chances to board, and counts twice among the

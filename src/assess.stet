@@ -142,10 +142,9 @@ fn grade_period(
   // The rest of the report is worked out from the same spans, by the standard's own settings.
   claim result.period == name
   claim result.average_wait == tally.average_wait(line, spans, standard.promise)
-  claim result.worst_gaps
-    == gaps.worst(spans.flat_map(span => gaps.during(line, span)), standard.worst_gaps)
+  claim result.worst_gaps == gaps.worst(gaps.among(line, join_touching(spans)), standard.worst_gaps)
   claim result.bunches
-    == spans.flat_map(span => spacing.bunches(line, span, standard.bunch_minutes))
+    == join_touching(spans).flat_map(span => spacing.bunches(line, span, standard.bunch_minutes))
 
   var minutes = Tally {}, on_time_if_even = 0
   for at, span in spans {
@@ -161,15 +160,34 @@ fn grade_period(
     on_time_if_even += spacing.on_time_if_even(line, span, standard.promise, day)
   }
 
+  unbroken = join_touching(spans)
   PeriodReport {
     period: name,
     minutes,
     verdict: judge(minutes, on_time_if_even, standard.scale),
     average_wait: tally.average_wait(line, spans, standard.promise),
     buses: count_buses(line, others, spans),
-    worst_gaps: gaps.worst(spans.flat_map(span => gaps.during(line, span)), standard.worst_gaps),
-    bunches: spans.flat_map(span => spacing.bunches(line, span, standard.bunch_minutes)),
+    worst_gaps: gaps.worst(gaps.among(line, unbroken), standard.worst_gaps),
+    bunches: unbroken.flat_map(span => spacing.bunches(line, span, standard.bunch_minutes)),
   }
+}
+
+// Each day of a 24-hour period runs into the next, and no gap or bunch ends there.
+fn join_touching(spans: [Span]) -> List<Span> {
+  claim every minute: Int { covers(result, minute) == covers(spans, minute) }
+
+  var joined = List<Span>()
+  for at, span in spans {
+    invariant every minute: Int { covers(joined, minute) == covers(spans[..at], minute) }
+
+    if joined.last() is some(last) and last.end == span.start {
+      joined[joined.size - 1] = Span { start: last.start, end: span.end }
+    } else {
+      joined.push(span)
+    }
+  }
+
+  joined
 }
 
 fn count_buses(line: Timeline, others: Timeline, spans: [Span]) -> BusCounts {

@@ -9,9 +9,16 @@ pub data Gap { start: Minute, end: Minute, opened_by: Edge, closed_by: Edge }
 
 pub fn Gap.minutes(self) -> Int { @end - @start }
 
+// Returns the gaps of spans that are in order. One that lasts into later spans is listed once.
+pub fn among(line: Timeline, spans: [Span]) -> List<Gap> {
+  var gaps = spans.flat_map(span => during(line, span))
+  gaps.dedup_by(gap => gap.end)
+  gaps
+}
+
 // A gap starts no earlier than the span, so that the night isn't the morning's worst gap. It runs
 // on past the span's end, because the span's last riders have to wait that out.
-pub fn during(line: Timeline, span: Span) -> List<Gap> {
+fn during(line: Timeline, span: Span) -> List<Gap> {
   var gaps = List<Gap>()
   for watch in line.watches[line.watches.partition_point(watch => watch.end <= span.start)..] {
     if watch.start >= span.end { break }
