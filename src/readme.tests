@@ -1,13 +1,12 @@
-// README.md's example of using the library, as it's written there.
-import ./assess
-import ./input
-import ./survey { Survey }
+// README.md's example of using the library, as it's written there. Importing busgrade by its name
+// shows only what another project would see.
+import busgrade { Survey }
 
 fn grades_of(plan_json: Str, stop_times_csv: Str, watches_csv: Str) -> List<Text> {
-  (plan, patterns) = input.read_plan(plan_json)
-  stop_times = input.read_stop_times(stop_times_csv)
-  survey = Survey.new(patterns, stop_times, input.read_watches(watches_csv))
-  periods = assess.study(plan, survey).flat_map(journey => journey.periods)
+  (plan, patterns) = busgrade.read_plan(plan_json)
+  stop_times = busgrade.read_stop_times(stop_times_csv)
+  survey = Survey.new(patterns, stop_times, busgrade.read_watches(watches_csv))
+  periods = busgrade.study(plan, survey).flat_map(journey => journey.periods)
   periods.map(period => period.verdict?.actual.grade else "none")
 }
 
@@ -18,4 +17,12 @@ const watches_file: [u8] = embed "../example/watches.csv"
 test "the library grades the example" {
   expect grades_of(plan_file.utf8_lossy(), stop_times_file.utf8_lossy(), watches_file.utf8_lossy())
     == ["A", "D", "F", "F"]
+}
+
+test "the library gives one rider's wait" {
+  (plan, patterns) = busgrade.read_plan(plan_file.utf8_lossy())
+  stop_times = busgrade.read_stop_times(stop_times_file.utf8_lossy())
+  survey = Survey.new(patterns, stop_times, busgrade.read_watches(watches_file.utf8_lossy()))
+  (journey, date, time) = (plan.journeys[1], plan.dates.first, busgrade.ClockTime { minutes: 422 })
+  expect survey.log_for(journey).timeline(journey).wait_at(busgrade.at(date, time)) == :exactly(26)
 }
