@@ -103,24 +103,24 @@ Each row says that every bus at that stop was recorded in that time. Either CSV 
 a `note` column, which is ignored.
 
 ## Using the library
-The modules in src/, apart from main, do no input or output. Build a `Plan` and a `Survey` from
-your own values, or read them with `input`:
+Add it to your project with `stet add FOLDER riders/busgrade`. It does no input or output, and
+[busgrade.stet](busgrade.stet) lists what it offers. Build a `Plan` and a `Survey` from your own
+values, or read them from the files' text:
 
 ```stet
-import ./assess
-import ./input
-import ./survey { Survey }
+import riders/busgrade { Survey }
 
 fn grades_of(plan_json: Str, stop_times_csv: Str, watches_csv: Str) -> List<Text> {
-  (plan, patterns) = input.read_plan(plan_json)
-  stop_times = input.read_stop_times(stop_times_csv)
-  survey = Survey.new(patterns, stop_times, input.read_watches(watches_csv))
-  periods = assess.study(plan, survey).flat_map(journey => journey.periods)
+  (plan, patterns) = busgrade.read_plan(plan_json)
+  stop_times = busgrade.read_stop_times(stop_times_csv)
+  survey = Survey.new(patterns, stop_times, busgrade.read_watches(watches_csv))
+  periods = busgrade.study(plan, survey).flat_map(journey => journey.periods)
   periods.map(period => period.verdict?.actual.grade else "none")
 }
 ```
 
-For one rider's wait, call `survey.log_for(journey).timeline(journey).wait_at(clock.at(date, time))`.
+For one rider's wait, call
+`survey.log_for(journey).timeline(journey).wait_at(busgrade.at(date, time))`.
 
 ## What's proved, and what's tested
 Proved for every input, starting from the rows and the plan as they were decoded:

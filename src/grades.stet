@@ -25,7 +25,7 @@ pub ScaleProblem is Shown {
 }
 
 // The grades may be in any order.
-pub fn Scale.new(grades: [Grade], passing_grade: Str) -> Scale {
+pub fn Scale.new(grades: [Grade], passing_grade: Str) -> Scale fails ScaleProblem {
   claim if succeeds { is_permutation(result.grades, grades) }
   claim if succeeds {
     any grade in grades {

@@ -122,11 +122,8 @@ spec fn has_watch(logs: Map<Text, StopLog>, stop: Str, second: Int) -> Bool {
 data SharedPattern { route: Text, stops: Frozen<List<Text>> }
 
 // The stop times and the watches may be in any order.
-pub fn Survey.new(
-  patterns: [Pattern],
-  take stop_times: List<StopTime>,
-  watches: [Watch],
-) -> Survey {
+pub fn Survey.new(patterns: [Pattern], take stop_times: List<StopTime>, watches: [Watch]) -> Survey
+    fails SurveyProblem {
   claim succeeds == is_clear(patterns, old stop_times, watches)
   claim if succeeds { result.patterns == patterns }
 
@@ -293,7 +290,7 @@ fn file_trip(edit logs: Map<Text, StopLog>, rows: [StopTime], patterns: Map<Text
 
 // Returns what was seen where the journey starts. A journey that no pattern makes is refused,
 // since it's likelier to be misspelled or reversed than to deserve a failing grade.
-pub fn Survey.log_for(self, journey: Journey) -> read StopLog {
+pub fn Survey.log_for(self, journey: Journey) -> read StopLog fails SurveyProblem {
   claim never panics
   claim succeeds == @patterns.any(pattern => pattern.links(journey))
   claim if succeeds {
