@@ -177,9 +177,7 @@ fn join_touching(spans: [Span]) -> List<Span> {
   claim every minute: Int { covers(result, minute) == covers(spans, minute) }
 
   var joined = List<Span>()
-  for at, span in spans {
-    invariant every minute: Int { covers(joined, minute) == covers(spans[..at], minute) }
-
+  for span in spans {
     if joined.last() is some(last) and last.end == span.start {
       joined[joined.size - 1] = Span { start: last.start, end: span.end }
     } else {

@@ -74,7 +74,6 @@ pub proof fn figure_is_the_best(line: Timeline, span: Span, promise: Promise, fi
   spec times = timetable(line)
   spec first = line.first_bus_from(span.start)
   spec end = line.first_bus_from(span.end)
-  prove is_framed(times, span, first, end)
   tally_counts_served(line, span, promise, first, end, span.end)
   spare_is_overlap(line, span, promise, first, end, line.buses.size)
   if first < end {

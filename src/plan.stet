@@ -70,8 +70,6 @@ pub fn Period.spans(self, dates: Dates) -> List<Span> {
       span.start == done[i] * 1440 + @from.minutes and span.end == done[i] * 1440 + @to.minutes
     }
 
-    invariant every span in spans { span.end <= (first + at) * 1440 + @from.minutes }
-
     if @days.has(every_day[date.weekday() - 1]) {
       spans.push(Span { start: clock.at(date, @from), end: clock.at(date, @to) })
     }

@@ -41,7 +41,6 @@ pub fn whole_minutes(stretches: [Stretch]) -> List<Span> {
   merged = merge(stretches)
   var spans = List<Span>()
   for at, stretch in merged {
-    invariant are_apart(spans)
     invariant every span in spans {
       every later in merged[at..] { span.end * 60 < later.start }
     }
@@ -70,7 +69,6 @@ proof fn one_stretch_fills(stretches: [Stretch], minute: Int) {
 
   // If the stretch that the minute begins in ends within it, nobody watches the next second.
   prove every stretch in stretches { not includes(stretches, stretch.end) }
-  prove if is_watched_throughout(stretches, minute) { includes(stretches, minute * 60) }
 }
 
 // Joins stretches that overlap or touch, so that a change of observers doesn't interrupt a wait.

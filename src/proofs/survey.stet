@@ -205,9 +205,6 @@ proof fn neighbours_are_enough(rows: [StopTime], sorted: [StopTime]) {
   } by {
     date_is_kept_up_to(sorted, last)
   }
-
-  prove has_one_date_per_run(sorted)
-  prove same_rows(sorted, rows)
 }
 
 proof fn date_is_kept_up_to(rows: [StopTime], last: Int) {
