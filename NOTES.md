@@ -1,15 +1,24 @@
 # Notes
 
 ## Open questions
-- Should a trip be refused if it leaves a later stop before an earlier one? Today it's accepted, and
-  each row counts at its own time. That forgives observers' clocks, but also hides a name that two
-  runs shared on one date.
+- Should a trip be refused if it leaves a later stop before an earlier one, and by how many minutes?
+  Today it's accepted, and each row counts at its own time, which forgives observers' clocks. But a
+  bus that's written at 00:03 in place of 24:03 lands a day early. And if two runs share a name on
+  one date, a turn-back by one takes the other out of service.
 - Is 3 hours the right line between one run and the next use of its name? A name under two dates is
   refused if its rows are closer than that. If they're further apart it's two trips, so a longer run
   that's dated wrongly loses its turn-back.
-- Is an estimate of even spacing enough where buses leave the stop twice on a loop? A bus spares
-  nothing against itself. But its calls can only move together, so the figure can still be more than
-  any timetable reaches, which falls short of rule 8. An exact one would need a search.
+- Is an estimate of even spacing enough where buses leave the stop twice on a loop? A bus's calls
+  can only move together, so the figure can be more than any timetable reaches. Two buses that both
+  leave at 07:00 and 07:15 are given 100% for 07:00 to 07:30, and can reach 86.66%. An exact figure
+  would need a search, or the report could give no finding there.
+- Should `last_stop` be able to name a visit? On the loop A, B, A, C, a bus that's seen only as it
+  first leaves A, with `last_stop` A, is taken to have ended there and then. So it doesn't serve B.
+- Should a `note` with a line break be refused? Today it's accepted, as a spreadsheet writes it. But
+  in a file typed by hand, two ditto marks (") make one note of all that's between them, and the
+  buses on those lines are lost without warning.
+- Should the plan list its stops? A destination that's misspelled in just one pattern is another
+  stop today, so that pattern's buses are only reported as having gone elsewhere.
 
 ## Rules that must always hold
 1. A bus that doesn't go on from my stop to my destination never counts as service.
@@ -45,7 +54,7 @@
 - Only useful buses make a bunch. A bus that follows too closely counts in its own period, even if
   its leader was in the one before. The report lists a period's three largest bunches.
 - A bus that leaves the stop twice on a loop is two chances to board, and counts twice among the
-  period's buses. It's never twice in one bunch, which ends where one of its buses comes round again.
+  period's buses. A bunch ends where one of its buses comes round again.
 - A percentage is rounded down to two places. The average wait is of the graded minutes, to the
   nearest tenth, and says "at least" if one of those waits outlasted its watch.
 - Rows with the same date, trip, stop, visit and minute are one bus. If a loop passes a trip's

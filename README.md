@@ -57,16 +57,16 @@ two buses together spare 10.
   before the period matters, and so does the one just after.
 - Someone must have been watching when the first left, and without a break until the second did. A
   second bus in the very minute that the watch ends counts.
-- A bus that comes round a loop can't be spaced apart from itself. If it last left the stop 3 minutes
-  ago, those 3 minutes take the place of the promise. So it spares 1 if another bus left 2 minutes
-  ago, and nothing if none came between.
+- A bus that comes round a loop can't be spaced apart from itself. If it last left the stop
+  3 minutes ago, those 3 minutes take the place of the promise. So it spares 1 if another bus left
+  2 minutes ago, and nothing if none came between.
 - Each spare minute turns one of that day's late minutes in the period into an on-time one, until
   none is late. What's left over goes to no other day, and each period is worked out by itself.
 
 The days are then pooled and graded as usual, which gives the *evenly spaced* figure. If you watch
-from the last useful bus before the period until the first one after it, that figure is the best that
-the agency could reach by moving the period's buses within it, without making an earlier rider late.
-Where buses leave the stop twice on a loop, it's an estimate, and may be more than can be reached.
+from the last useful bus before the period until the first one after it, that figure is the best
+that the agency could reach by moving the period's buses within it, without making an earlier rider
+late. Where buses leave the stop twice on a loop, it's an estimate, and may be too high.
 
 ## The three files
 Dates are written as `2027-01-04`, and times as `07:05` or `07:05:30`. As in a timetable, a date's
@@ -156,8 +156,8 @@ Where the proofs stop:
 - They know a trip by its date and name. A name under two dates is refused if its rows are less
   than 3 hours apart, and is otherwise two trips.
 - They show in which minutes useful buses left, and that a trip's repeated rows make one bus. That
-  the survey then keeps each bus just once is only tested. It matters to the evenly spaced figure,
-  the bunches and the bus counts, and not to the grade.
+  the survey then keeps each bus just once, with its own run, is only tested. It matters to the
+  evenly spaced figure, the bunches and the bus counts, and not to the grade.
 - They're about calls that finish. Overflow and indexes are checked at run time wherever the
   compiler can't rule them out.
 
@@ -167,4 +167,4 @@ Generated studies go from the three files' text to each period's figures and the
 and are compared with a model that follows each rider. They have loops, several starting stops, trip
 names that recur on other dates, rows in different orders and varied settings. The report's wording
 is tested on examples, and the evenly spaced figure against every way to move a short period's
-buses. A script grades a year of 790,000 stop times, which takes about 1.5 seconds and 300 MB.
+buses. A script grades a year of 790,000 stop times, which takes a few seconds and about 360 MB.
