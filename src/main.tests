@@ -226,3 +226,88 @@ test "--minutes prints no rows if a later journey is refused" with scenarios {
       == refusal(`no pattern goes from "Elm St" to "Park"`)
   })
 }
+
+const monday_plan = """
+  \{
+    'promise_minutes': 10,
+    'grades': [
+      \{ 'name': 'A', 'min_percent': 95 },
+      \{ 'name': 'B', 'min_percent': 85 },
+      \{ 'name': 'C', 'min_percent': 75 },
+      \{ 'name': 'D', 'min_percent': 60 },
+      \{ 'name': 'F', 'min_percent': 0 }
+    ],
+    'passing_grade': 'A',
+    'dates': \{ 'first': '2027-01-04', 'last': '2027-01-04' },
+    'periods': [PERIOD],
+    'journeys': [JOURNEY],
+    'patterns': [
+      \{ 'id': 'out', 'route': '1', 'stops': ['A', 'B', 'C'] },
+      \{ 'id': 'loop', 'route': '2', 'stops': ['A', 'B', 'A', 'C'] }
+    ]
+  }
+  """
+
+// Writes a study of one period and one journey, with a watch where the journey starts.
+fn write_monday(period: (Str, Str), watch: (Str, Str), from: Str = "A", to: Str = "C") {
+  plan = monday_plan
+    .replace("PERIOD", "\{ 'name': 'Monday', 'from': '{period.0}', 'to': '{period.1}' }")
+    .replace("JOURNEY", "\{ 'name': 'Ride', 'from': '{from}', 'to': '{to}' }")
+  write_file("plan", plan.replace("'", "\""))
+  write_file("watches", "date,stop,from,to\n2027-01-04,{from},{watch.0},{watch.1}\n")
+}
+
+// Each call has its trip, pattern, time, stop and visit.
+fn report_on(calls: [Str]) -> CommandResult {
+  rows = calls.map(call => "2027-01-04,{call}\n").join("")
+  write_file("times", "date,trip,pattern,time,stop,visit\n{rows}")
+  report()
+}
+
+const perfect = "Monday: grade A, 100.00% on time. Passes as it ran.\n"
+
+fn backwards(later: Str, earlier: Str) -> CommandResult {
+  refusal(
+    "trip \"x\" on 2027-01-04: it runs backwards. It leaves {later}, but its pattern has that "
+      + "after {earlier}"
+  )
+}
+
+test "a trip that runs backwards is refused" with scenarios {
+  with_example(() => {
+    write_monday(period: ("07:00", "07:10"), watch: ("07:00", "07:30"))
+    expect report_on(["x,out,06:50,C,", "x,out,07:09,A,"])
+      == backwards(`"C" at 06:50`, `"A" at 07:09`)
+    expect run_command("plan times watches --minutes") == report()
+    expect report_on(["x,loop,07:15,A,1", "x,loop,07:00,A,2"])
+      == backwards(`"A" at 07:00`, `"A" at 07:15`)
+  })
+}
+
+test "two minutes backwards are forgiven, once the seconds are dropped" with scenarios {
+  with_example(() => {
+    write_monday(period: ("07:00", "07:10"), watch: ("07:00", "07:30"))
+    expect report_on(["x,out,07:09:59,A,", "x,out,07:07:00,B,"]).stdout.contains(perfect)
+    expect report_on(["x,out,07:09:59,A,", "x,out,07:06:59,B,"])
+      == backwards(`"B" at 07:06`, `"A" at 07:09`)
+  })
+}
+
+test "small steps backwards add up, in any order of the rows" with scenarios {
+  with_example(() => {
+    write_monday(period: ("07:00", "07:10"), watch: ("07:00", "07:30"))
+    calls = ["x,out,07:09,A,", "x,out,07:07,B,", "x,out,07:05,C,"]
+    (first, step) = (each(0..3), each(1, 2))
+    expect report_on([calls[first], calls[(first + step) % 3], calls[(first + 2 * step) % 3]])
+      == backwards(`"C" at 07:05`, `"A" at 07:09`)
+  })
+}
+
+test "00:03 in place of 24:03 is refused" with scenarios {
+  with_example(() => {
+    write_monday(period: ("23:55", "24:04"), watch: ("23:55", "24:30"), from: "B")
+    expect report_on(["x,out,23:58,A,", "x,out,00:03,B,"])
+      == backwards(`"B" at 00:03`, `"A" at 23:58`)
+    expect report_on(["x,out,23:58,A,", "x,out,24:03,B,"]).stdout.contains(perfect)
+  })
+}
