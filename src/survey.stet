@@ -79,7 +79,6 @@ pub spec fn rows_show_watch(watches: [Watch], stop: Str, second: Int) -> Bool {
 }
 
 // Whether the observations fit the patterns and each other.
-// A trip's times don't have to be in the order of its stops.
 spec fn is_clear(patterns: [Pattern], stop_times: [StopTime], watches: [Watch]) -> Bool {
   every j in 0..patterns.size {
     every i in 0..j { patterns[i].id != patterns[j].id }

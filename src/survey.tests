@@ -135,3 +135,30 @@ test "however a run is dated, it's never taken for two" (runs: List<NightRun>) {
     expect bus_minutes(survey, "B") == to_b.sorted() and bus_minutes(survey, "C") == to_c.sorted()
   }
 }
+
+// A call of a loop that somebody saw, at a time that may be out of step with the others.
+type Slip = Int where 0 <= it <= 6
+type Turn = Int where 0 <= it <= 9
+data Call { slip: Slip, place_in_file: Turn }
+
+test "a trip is refused just if its clock ever falls over two minutes behind" (calls: [Call?; 5]) {
+  loop_pattern = Pattern { id: "loop", route: "7", stops: ["A", "B", "A", "B", "C"] }
+  var rows = List<(Int, StopTime)>(), at_a = List<Int>(), latest = 0, runs_backwards = false
+  for position, maybe in calls {
+    call = maybe else continue
+    (minute, stop) = (position + call.slip, loop_pattern.stops[position])
+    visit = loop_pattern.stops[..=position].count(other => other == stop)
+    rows.push((call.place_in_file, StopTime { ..row(0, minute, "t", "loop"), stop, visit }))
+    if stop == "A" { at_a.push(minute) }
+    latest = max(latest, minute)
+    if latest - minute > 2 { runs_backwards = true }
+  }
+
+  shuffled = rows.sorted_by(placed => placed.0).map(placed => placed.1)
+  if runs_backwards {
+    expect Survey.new([loop_pattern], shuffled, []) fails :trip(_, "t", _)
+  } else {
+    // Each row counts at its own time.
+    expect bus_minutes(Survey.new([loop_pattern], shuffled, []), "C") == at_a.sorted()
+  }
+}

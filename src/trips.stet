@@ -76,7 +76,10 @@ pub spec fn reaches(trip: [StopTime], stops: [Text], position: Int) -> Bool {
 
 // Whether the rows of a trip fit its stops and each other.
 pub spec fn fits(trip: [StopTime], stops: [Text]) -> Bool {
-  is_placed(trip, stops) and has_one_end(trip, stops) and has_one_time_per_call(trip, stops)
+  is_placed(trip, stops)
+    and has_one_end(trip, stops)
+    and has_one_time_per_call(trip, stops)
+    and runs_forwards(trip, stops)
 }
 
 spec fn is_placed(trip: [StopTime], stops: [Text]) -> Bool {
@@ -103,6 +106,24 @@ spec fn has_one_time_per_call(trip: [StopTime], stops: [Text]) -> Bool {
         }
       }
     }
+  }
+}
+
+// Whether no call was left more than two minutes before any earlier call of the pattern.
+spec fn runs_forwards(trip: [StopTime], stops: [Text]) -> Bool {
+  every row in trip {
+    every other in trip {
+      if comes_before(row, other, stops) {
+        clock.at(row.date, row.time) <= clock.at(other.date, other.time) + 2
+      }
+    }
+  }
+}
+
+spec fn comes_before(row: StopTime, other: StopTime, stops: [Text]) -> Bool {
+  any position in 0..stops.size {
+    row.is_call_at(stops, position)
+      and any later in position + 1..stops.size { other.is_call_at(stops, later) }
   }
 }
 
