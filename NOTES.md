@@ -1,10 +1,6 @@
 # Notes
 
 ## Open questions
-- Should a trip be refused if it leaves a later stop before an earlier one, and by how many minutes?
-  Today it's accepted, and each row counts at its own time, which forgives observers' clocks. But a
-  bus that's written at 00:03 in place of 24:03 lands a day early. And if two runs share a name on
-  one date, a turn-back by one takes the other out of service.
 - Is 3 hours the right line between one run and the next use of its name? A name under two dates is
   refused if its rows are closer than that. If they're further apart it's two trips, so a longer run
   that's dated wrongly loses its turn-back.
@@ -32,6 +28,8 @@
 8. Where one watch saw the whole period and the useful bus on each side of it, the evenly spaced
    figure is the best that moving the period's buses within the period can reach without making an
    earlier rider late. For loops, see the open questions.
+9. No grade comes from a trip that runs backwards by more than 2 minutes, and no other trip is
+   refused for its order.
 
 ## Other rules
 - Every day has 1,440 minutes. A wait across a change of the clocks is out by that change.
@@ -63,5 +61,5 @@
 - Nothing is graded if the data is unclear. That covers an unknown field, column, pattern or stop,
   two patterns with one id, a trip with no name, a visit that's missing or isn't on the pattern, a
   trip whose rows disagree on its pattern, its last stop or the minute of a call, one trip name
-  under two dates less than 3 hours apart, a bus seen beyond its last stop, and a journey that no
-  pattern makes.
+  under two dates less than 3 hours apart, a bus seen beyond its last stop, a trip that runs
+  backwards, and a journey that no pattern makes.

@@ -98,6 +98,11 @@ to leave a stop. Only the stops where journeys start have to be observed.
 | `last_stop` (optional) | Where it turned back, if that was before the end of its pattern |
 | `visit` (optional) | 1 for its first call at this stop, and so on. It's needed if the pattern has the stop twice |
 
+A trip is refused if it leaves a later call of its pattern more than 2 minutes before any earlier
+one. Up to 2 minutes is forgiven, as observers' clocks differ, and each row then counts at its own
+time. A trip that was seen only once can't be checked, so a wrong pattern, or 00:03 in place of
+24:03, goes unnoticed there.
+
 **[The watches](example/watches.csv)** are CSV, with the columns `date`, `stop`, `from` and `to`.
 Each row says that every bus at that stop was recorded in that time. Either CSV file may also have
 a `note` column, which is ignored.
@@ -150,7 +155,8 @@ Proved for every input, starting from the rows and the plan as they were decoded
   worked out with, and `--minutes` uses that promise too.
 - Decoded observations are refused if they don't fit the patterns or each other, as
   [NOTES.md](NOTES.md) lists, and a journey is refused if no pattern makes it. Neither is refused
-  for anything else.
+  for anything else. So a trip is refused for its order exactly when it runs backwards by more than
+  2 minutes.
 
 Where the proofs stop:
 - They know a trip by its date and name. A name under two dates is refused if its rows are less

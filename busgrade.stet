@@ -89,5 +89,6 @@ pub type Wait = timeline.Wait
 // Why the data was refused.
 pub type ColumnProblem = input.ColumnProblem
 pub type ScaleProblem = grades.ScaleProblem
+pub type Sighting = trips.Sighting
 pub type SurveyProblem = survey.SurveyProblem
 pub type TripProblem = trips.TripProblem

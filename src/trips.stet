@@ -21,6 +21,12 @@ pub StopTime is csv.Csv
 // frequent route takes, and far shorter than the day after which a timetable's names recur.
 pub const run_hours = 3
 
+// Observers' clocks differ, so a trip may seem to run backwards by this many minutes.
+const forgiven_minutes = 2
+
+// Where and when a bus left, as it was written.
+pub data Sighting { stop: Text, time: ClockTime }
+
 // Each of these leaves it unclear where or when the bus went, and a guess could change a grade.
 pub type TripProblem =
   | no_name
@@ -33,6 +39,7 @@ pub type TripProblem =
   | two_times(Text)
   | two_last_stops
   | last_stop_not_ahead(Text)
+  | backwards(earlier_call: Sighting, later_call: Sighting)
 
 pub TripProblem is Shown {
   fn text(self) -> Text {
@@ -48,6 +55,9 @@ pub TripProblem is Shown {
       :two_times(stop) => "it leaves \"{stop}\" at two different times"
       :two_last_stops => "its rows name different last stops"
       :last_stop_not_ahead(stop) => "it was seen beyond its last stop, \"{stop}\""
+      :backwards(earlier, later) =>
+        "it runs backwards. It leaves \"{later.stop}\" at {later.time}, "
+          + "but its pattern has that after \"{earlier.stop}\" at {earlier.time}"
     }
   }
 }
@@ -185,7 +195,29 @@ pub fn departures(rows: [StopTime], route: Str, stops: Frozen<List<Text>>) -> Li
     seen.push(Departure { bus, stops, position, last_position })
   }
 
+  check_order(seen)
   seen
+}
+
+// Every two calls are compared, since steps that are each forgiven can add up.
+fn check_order(calls: [Departure]) {
+  for earlier in calls {
+    clash = calls.first_where(later => {
+      earlier.position < later.position and earlier.bus.minute - later.bus.minute > forgiven_minutes
+    })
+
+    if clash is some(later) {
+      fail TripProblem.backwards(sighting(earlier), sighting(later))
+    }
+  }
+}
+
+fn sighting(call: Departure) -> Sighting {
+  midnight = clock.at(call.bus.run.date, ClockTime { minutes: 0 })
+  Sighting {
+    stop: call.stops[call.position],
+    time: ClockTime { minutes: call.bus.minute - midnight },
+  }
 }
 
 fn find_position(row: StopTime, stops: [Text]) -> Size {
