@@ -311,3 +311,44 @@ test "00:03 in place of 24:03 is refused" with scenarios {
     expect report_on(["x,out,23:58,A,", "x,out,24:03,B,"]).stdout.contains(perfect)
   })
 }
+
+fn line_break_in(file: Str, line: Int) -> CommandResult {
+  refusal("{file}: a cell holds a line break, on line {line}. A ditto mark (\") may be the cause")
+}
+
+// A perfect morning, with this note on lines 3 and 5 of its stop times.
+fn report_with_notes(note: Str, line_ending: Str) -> CommandResult {
+  write_monday(period: ("07:00", "07:40"), watch: ("07:00", "07:50"))
+  var times = "date,time,stop,trip,pattern,note{line_ending}"
+  for i in 0..5 {
+    times += "2027-01-04,07:{i}0,A,t{i},out,{if i % 2 == 1 { note } else { "" }}{line_ending}"
+  }
+
+  write_file("times", times)
+  report()
+}
+
+test "ditto marks in the stop times are refused, and quoted notes aren't" with scenarios {
+  with_example(() => {
+    line_ending = each("\n", "\r\n")
+    expect report_with_notes(`"full, ""again"""`, line_ending).stdout.contains(perfect)
+    expect report_with_notes(`"`, line_ending) == line_break_in("times", 3)
+    expect run_command("plan times watches --minutes") == report()
+  })
+}
+
+test "ditto marks in the watches are refused" with scenarios {
+  with_example(() => {
+    write_file(
+      "watches",
+      """
+        date,stop,from,to,note
+        2027-01-04,Elm St,07:00,07:20,rain
+        2027-01-04,Elm St,07:20,07:40,"
+        2027-01-04,Elm St,07:40,08:00,"
+
+        """,
+    )
+    expect report() == line_break_in("watches", 3)
+  })
+}
