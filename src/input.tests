@@ -114,3 +114,77 @@ test "a minute is observed just if somebody was watching in every second of it" 
     expect (line.wait_at(minute) is not :unobserved) == is_watched
   }
 }
+
+// What a person or a spreadsheet may put in a cell.
+table Remark     | written: Str        | breaks_line: Bool {
+  empty          | ""                  | false
+  quoted_empty   | `""`                | false
+  comma          | `"full, late"`      | false
+  doubled_quotes | `"""full"", again"` | false
+  ditto          | `"`                 | true
+  line_feed      | "\"full\nlate\""    | true
+  windows_break  | "\"full\r\nlate\""  | true
+  old_mac_break  | "\"full\rlate\""    | true
+  only_a_break   | "\"\n\""            | true
+}
+
+// A blank line, a row of empty cells, or a row with a remark as its note or in place of its stop.
+type Line = blank | empty_cells | noted(Remark) | as_stop(Remark)
+
+// Returns the stop of each row that's read, or else why the file was refused.
+fn stops_read(is_watches: Bool, text: Str) -> List<Text> {
+  (if is_watches {
+    read_watches(text).map(watch => watch.stop)
+  } else {
+    read_stop_times(text).map(row => row.stop)
+  }) catch e {
+    ["{e}"]
+  }
+}
+
+fn line_break_on(line: Int) -> List<Text> {
+  ["a cell holds a line break, on line {line}. A ditto mark (\") may be the cause"]
+}
+
+test "each line is read as a row of its own, or the file is refused at the first that can't be" (
+  lines: List<Line>,
+  is_watches: Bool,
+  is_from_windows: Bool,
+) {
+  (names, cells, no_cells) = if is_watches {
+    ("date,from,to", "2027-01-04,07:00,08:00", ",,")
+  } else {
+    ("date,time,trip,pattern", "2027-01-04,07:00,t,p", ",,,")
+  }
+
+  var written: List<Text> = ["stop,{names},note"], stops = List<Text>(), first_break: Int? = none
+  for line in lines {
+    number = written.size + 1
+    if line is :noted(remark) | :as_stop(remark) and remark.breaks_line {
+      first_break = first_break else number
+    }
+
+    match line {
+      :blank => written.push("")
+      :empty_cells => written.push(",{no_cells},")
+      :noted(remark) => {
+        written.push("s{number},{cells},{remark.written}")
+        stops.push("s{number}")
+      }
+      :as_stop(remark) => {
+        written.push("{remark.written},{cells},")
+        stops.push(remark.written.trim_prefix(`"`).trim_suffix(`"`).replace(`""`, `"`))
+      }
+    }
+  }
+
+  text = written.join(if is_from_windows { "\r\n" } else { "\n" })
+  expect stops_read(is_watches, text)
+    == if first_break is some(line) { line_break_on(line) } else { stops }
+}
+
+test "a line break is refused in the header, and in a row that's otherwise blank" {
+  expect stops_read(true, "\u{FEFF}\"date\n\",stop,from,to\n") == line_break_on(1)
+  expect stops_read(true, "\n\ndate,stop,from,to,\"note\n\"\n") == line_break_on(3)
+  expect stops_read(true, "date,stop,from,to\n,\"\n\",,\n") == line_break_on(2)
+}
