@@ -10,9 +10,6 @@
   would need a search, or the report could give no finding there.
 - Should `last_stop` be able to name a visit? On the loop A, B, A, C, a bus that's seen only as it
   first leaves A, with `last_stop` A, is taken to have ended there and then. So it doesn't serve B.
-- Should a `note` with a line break be refused? Today it's accepted, as a spreadsheet writes it. But
-  in a file typed by hand, two ditto marks (") make one note of all that's between them, and the
-  buses on those lines are lost without warning.
 - Should the plan list its stops? A destination that's misspelled in just one pattern is another
   stop today, so that pattern's buses are only reported as having gone elsewhere.
 
@@ -30,6 +27,7 @@
    earlier rider late. For loops, see the open questions.
 9. No grade comes from a trip that runs backwards by more than 2 minutes, and no other trip is
    refused for its order.
+10. No line of a CSV file is lost inside another line's cell.
 
 ## Other rules
 - Every day has 1,440 minutes. A wait across a change of the clocks is out by that change.
@@ -58,6 +56,8 @@
 - Rows with the same date, trip, stop, visit and minute are one bus. If a loop passes a trip's
   `last_stop` twice, the trip ends at the earliest visit that fits where it was seen.
 - Names have to match exactly, apart from spaces around a CSV cell and the case of a column's name.
+- A quote that isn't closed on its own line counts as a line break in a cell, even on the last line.
+  So does a carriage return inside quotes.
 - Nothing is graded if the data is unclear. That covers an unknown field, column, pattern or stop,
   two patterns with one id, a trip with no name, a visit that's missing or isn't on the pattern, a
   trip whose rows disagree on its pattern, its last stop or the minute of a call, one trip name

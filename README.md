@@ -107,6 +107,10 @@ time. A trip that was seen only once can't be checked, so a wrong pattern, or 00
 Each row says that every bus at that stop was recorded in that time. Either CSV file may also have
 a `note` column, which is ignored.
 
+A CSV file is refused if any cell holds a line break, even a note from a spreadsheet. Otherwise two
+ditto marks (`"`) would make one note of all the rows between them. Quoted commas, doubled quotes
+and Windows line endings are accepted.
+
 ## Using the library
 Add it to your project with `stet add FOLDER riders/busgrade`. It does no input or output, and
 [busgrade.stet](busgrade.stet) lists what it offers. Build a `Plan` and a `Survey` from your own
@@ -167,7 +171,7 @@ Where the proofs stop:
 - They're about calls that finish. Overflow and indexes are checked at run time wherever the
   compiler can't rule them out.
 
-Only tested: decoding the JSON and CSV, the command's handing of files to the library, finding the
+Only tested: decoding the JSON and CSV, with the refusal of line breaks, the command's handing of files to the library, finding the
 gaps and the bunches, the lists of routes, the bus counts, and writing the report and the sheet.
 Generated studies go from the three files' text to each period's figures and the `--minutes` sheet,
 and are compared with a model that follows each rider. They have loops, several starting stops, trip

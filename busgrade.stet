@@ -27,12 +27,12 @@ pub fn read_plan(text: Str) -> (Plan, List<Pattern>) fails ScaleProblem | json.E
 }
 
 pub fn read_stop_times(text: Str) -> List<StopTime>
-    fails csv.ParseError | csv.RecordError | ColumnProblem {
+    fails csv.ParseError | csv.RecordError | ColumnProblem | LineBreakProblem {
   input.read_stop_times(text)
 }
 
 pub fn read_watches(text: Str) -> List<Watch>
-    fails csv.ParseError | csv.RecordError | ColumnProblem {
+    fails csv.ParseError | csv.RecordError | ColumnProblem | LineBreakProblem {
   input.read_watches(text)
 }
 
@@ -88,6 +88,7 @@ pub type Wait = timeline.Wait
 
 // Why the data was refused.
 pub type ColumnProblem = input.ColumnProblem
+pub type LineBreakProblem = input.LineBreakProblem
 pub type ScaleProblem = grades.ScaleProblem
 pub type Sighting = trips.Sighting
 pub type SurveyProblem = survey.SurveyProblem

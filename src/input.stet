@@ -72,7 +72,17 @@ pub ColumnProblem is Shown {
   }
 }
 
+// `line` is where the cell's row begins, counted from 1.
+pub data LineBreakProblem { line: Size }
+
+pub LineBreakProblem is Shown {
+  fn text(self) -> Text {
+    "a cell holds a line break, on line {@line}. A ditto mark (\") may be the cause"
+  }
+}
+
 fn read_rows<Row: csv.Csv + Owned>(text: Str, optional: [Str] = []) -> List<Row> {
+  check_line_breaks(text)
   var reader = csv.named_reader(text, ',')
   reader.rename_columns(name => name.trim().lower_ascii())
   check_columns(reader.names, csv.column_names<Row>(), optional)
@@ -85,6 +95,20 @@ fn read_rows<Row: csv.Csv + Owned>(text: Str, optional: [Str] = []) -> List<Row>
   }
 
   rows
+}
+
+// Two ditto marks would make one cell of all the rows between them. Each line is tried by itself,
+// so that the mark is named even if what it swallows isn't valid CSV.
+fn check_line_breaks(text: Str) {
+  for index, line in text.lines() {
+    if line.has('"') and has_line_break_in_cell(line) { fail LineBreakProblem { line: index + 1 } }
+  }
+}
+
+fn has_line_break_in_cell(line: Str) -> Bool {
+  // Any other mistake is reported when the row is read.
+  rows = csv.rows(line, ',') catch problem { return problem.kind is :unclosed_quote }
+  rows.any(row => row.any(cell => cell.has('\r')))
 }
 
 fn check_columns(found: [Text], known: [Text], optional: [Str]) {

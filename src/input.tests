@@ -188,3 +188,9 @@ test "a line break is refused in the header, and in a row that's otherwise blank
   expect stops_read(true, "\n\ndate,stop,from,to,\"note\n\"\n") == line_break_on(3)
   expect stops_read(true, "date,stop,from,to\n,\"\n\",,\n") == line_break_on(2)
 }
+
+test "a quote in the middle of a cell isn't taken for a line break" {
+  expect read_watches(
+    "date,stop,from,to,note\n2027-01-04,A,07:00,08:00,5\" of snow\n"
+  ) fails csv.ParseError { line: 2, kind: :bare_quote }
+}

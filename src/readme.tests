@@ -26,3 +26,18 @@ test "the library gives one rider's wait" {
   (journey, date, time) = (plan.journeys[1], plan.dates.first, busgrade.ClockTime { minutes: 422 })
   expect survey.log_for(journey).timeline(journey).wait_at(busgrade.at(date, time)) == :exactly(26)
 }
+
+fn example_with(rows: Str) -> List<Text> {
+  grades_of(plan_file.utf8_lossy(), stop_times_file.utf8_lossy() + rows, watches_file.utf8_lossy())
+}
+
+test "the library refuses a trip that runs backwards, and a ditto mark" {
+  expect example_with("2027-01-04,06:57,Market,1401,14,,\n") fails busgrade.SurveyProblem.trip(
+    _,
+    "1401",
+    :backwards(_, _),
+  )
+  expect example_with("2027-01-04,07:05,Market,1401,14,,\"\n") fails busgrade.LineBreakProblem {
+    line: 15,
+  }
+}
