@@ -352,3 +352,51 @@ test "ditto marks in the watches are refused" with scenarios {
     expect report() == line_break_in("watches", 3)
   })
 }
+
+// Two buses run the loop together, and six others run straight out.
+fn report_on_loops(period: (Str, Str), to: Str = "C") -> Text {
+  write_monday(period, watch: ("06:45", "08:30"), to: to)
+  report_on([
+    "x,loop,07:00,A,1",
+    "x,loop,07:15,A,2",
+    "y,loop,07:00,A,1",
+    "y,loop,07:15,A,2",
+    "a,out,06:50,A,",
+    "b,out,07:40,A,",
+    "c,out,07:50,A,",
+    "d,out,08:00,A,",
+    "e,out,08:00,A,",
+    "f,out,08:20,A,",
+  ]).stdout
+}
+
+test "on a loop, even spacing only might pass" with scenarios {
+  with_example(() => {
+    // The best that these buses can reach is 86.66%.
+    expect report_on_loops(("07:00", "07:30")).contains("""
+        Monday: grade F, 36.66% on time. Even spacing alone might pass.
+          Evenly spaced  grade A, 100.00% on time, an estimate on a loop
+
+      """)
+  })
+}
+
+test "a loop at another hour makes no estimate" with scenarios {
+  with_example(() => {
+    expect report_on_loops(("08:00", "08:20")).contains("""
+        Monday: grade F, 50.00% on time. Even spacing alone would pass.
+          Evenly spaced  grade A, 100.00% on time
+
+      """)
+  })
+}
+
+test "a loop that's useful for the journey only once makes no estimate" with scenarios {
+  with_example(() => {
+    expect report_on_loops(("07:00", "07:30"), to: "B").contains("""
+        Monday: grade F, 3.33% on time. Even spacing alone would not pass.
+          Evenly spaced  grade F, 36.66% on time
+
+      """)
+  })
+}
