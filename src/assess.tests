@@ -3,8 +3,10 @@ import ./clock { ClockTime, ExactTime }
 import ./grades { Grade }
 import ./plan { Dates, Period }
 import ./service { Pattern }
-import ./sketch { Early, Length, Scene, sketch, span }
+import ./sketch { Early, Length, Scene, run_named, sketch, span, stretch }
 import ./survey { Watch }
+import ./text_report
+import ./timeline { Bus }
 import ./trips { StopTime }
 
 fn day(number: Int) -> time.Date { time.Date.from_day_number(number) }
@@ -329,6 +331,63 @@ test "even spacing gives looping buses just what each would serve if it ran alon
   for bunch in report.bunches {
     expect Set.of(bunch.buses.map(bus => bus.run)).size == bunch.buses.size
   }
+}
+
+// Tries every way to move the trips that leave in minutes 0 to `length`, each with all of its
+// calls. `settled` has the calls of the trips that were moved already.
+fn best_by_moving_trips(
+  trips: [List<Int>],
+  settled: [Int],
+  as_it_ran: [Int],
+  length: Int,
+  promise: Int,
+) -> Int {
+  calls = trips.first() else {
+    strands_a_rider = any arrival in -promise..0 {
+      is_served(as_it_ran, arrival, promise) and not is_served(settled, arrival, promise)
+    }
+
+    if strands_a_rider { return 0 }
+    return List.filled_by(length, i => i).count(i => is_served(settled, i, promise))
+  }
+
+  inside = calls.filter(call => 0 <= call < length)
+  var best = 0
+  for shift in -(inside.min() else 0)..length - (inside.max() else length - 1) {
+    moved = settled + calls.map(call => call + shift)
+    best = max(best, best_by_moving_trips(trips[1..], moved, as_it_ran, length, promise))
+  }
+
+  best
+}
+
+// A trip near a short period. It may come round again, on either side of the period or within it.
+type Nearby = Int where -6 <= it <= 14
+data Circuit { start: Nearby, lap: Brief? }
+type Circuits = List<Circuit> where it.size <= 3
+
+test "a figure that the report doesn't call an estimate is the best that moving whole trips reaches" (
+  circuits: Circuits,
+  length: Brief,
+  promise: Brief,
+) {
+  var trips: List<List<Int>> = [[-7], [27]], buses = List<Bus>()
+  for Circuit { start, lap } in circuits {
+    trips.push(if lap is some(minutes) { [start, start + minutes] } else { [start] })
+  }
+
+  for i, calls in trips {
+    buses += calls.map(call => Bus { minute: call, route: "7", run: run_named("t{i}") })
+  }
+
+  line = Timeline.new(buses, [stretch(-7, 27)])
+  report = grade_period("", line, sketch([], []), [span(0, length)], pass_at_ninety(promise))
+  journey = Journey { name: "", from: "A", to: "C" }
+  printed = text_report.write([JourneyReport { journey, routes: [], periods: [report] }], promise)
+  if printed.contains("an estimate") { return }
+
+  as_it_ran = buses.map(bus => Int(bus.minute))
+  expect_evenly_spaced(report, best_by_moving_trips(trips, [], as_it_ran, length, promise))
 }
 
 fn all_gaps_and_bunches(scene: Scene, spans: [Span]) -> (List<Gap>, List<Bunch>) {
