@@ -4,10 +4,6 @@
 - Is 3 hours the right line between one run and the next use of its name? A name under two dates is
   refused if its rows are closer than that. If they're further apart it's two trips, so a longer run
   that's dated wrongly loses its turn-back.
-- Is an estimate of even spacing enough where buses leave the stop twice on a loop? A bus's calls
-  can only move together, so the figure can be more than any timetable reaches. Two buses that both
-  leave at 07:00 and 07:15 are given 100% for 07:00 to 07:30, and can reach 86.66%. An exact figure
-  would need a search, or the report could give no finding there.
 - Should `last_stop` be able to name a visit? On the loop A, B, A, C, a bus that's seen only as it
   first leaves A, with `last_stop` A, is taken to have ended there and then. So it doesn't serve B.
 - Should the plan list its stops? A destination that's misspelled in just one pattern is another
@@ -22,9 +18,9 @@
 6. A period gets the best grade whose threshold it meets, and rounding never lifts it.
 7. Spacing is blamed only if two different useful buses were seen closer together than promised,
    and evening it out never makes a period look worse.
-8. Where one watch saw the whole period and the useful bus on each side of it, the evenly spaced
-   figure is the best that moving the period's buses within the period can reach without making an
-   earlier rider late. For loops, see the open questions.
+8. Where one watch saw the whole period and the useful bus on each side of it, an evenly spaced
+   figure that isn't marked as an estimate is the best that moving the period's buses within the
+   period can reach without making an earlier rider late.
 9. No grade comes from a trip that runs backwards by more than 2 minutes, and no other trip is
    refused for its order.
 10. No line of a CSV file is lost inside another line's cell.

@@ -66,7 +66,14 @@ two buses together spare 10.
 The days are then pooled and graded as usual, which gives the *evenly spaced* figure. If you watch
 from the last useful bus before the period until the first one after it, that figure is the best
 that the agency could reach by moving the period's buses within it, without making an earlier rider
-late. Where buses leave the stop twice on a loop, it's an estimate, and may be too high.
+late.
+
+Loops are the exception, since a bus's calls can only move together. A period's figure is an
+*estimate* if, on any of its days, a useful bus that left in it, watched or not, belongs to a trip
+that was recorded as useful for the journey twice or more. It may then be more than any timetable
+reaches. Its line ends with ", an estimate on a loop", and "Even spacing alone would pass." becomes
+"Even spacing alone might pass." In the library, those are a verdict's `is_estimate` and the finding
+`:even_spacing_might_pass`.
 
 ## The three files
 Dates are written as `2027-01-04`, and times as `07:05` or `07:05:30`. As in a timetable, a date's
@@ -148,13 +155,14 @@ Proved for every input, starting from the rows and the plan as they were decoded
 - The average wait is that of the graded minutes, to the nearest tenth. The figure for the caution
   counts every cut-short minute as late.
 - The evenly spaced figure pools each day's count by the rule above, and the finding follows from
-  that figure and the actual one.
+  that figure and the actual one. The figure is an estimate exactly when a useful bus in the period
+  shares its run with another, and an estimate never gives "would pass".
 - Where one watch saw a day's whole period and the useful bus on each side, that day's count is the
   best that moving the period's buses within it can reach without making an earlier rider late.
-  That's for journeys on which no useful bus leaves the stop twice.
-- Even spacing never lowers a period's share. It's found to be enough for a failing period only if
-  two different useful buses in a row, one of them in the period, were seen closer together than
-  promised.
+  That's for every period that isn't an estimate, whatever loops run at other hours.
+- Even spacing never lowers a period's share. It's found that it would or might be enough for a
+  failing period only if two different useful buses in a row, one of them in the period, were seen
+  closer together than promised.
 - The plan's promise, grades, `bunch_minutes` and `worst_gaps` are the ones that each period is
   worked out with, and `--minutes` uses that promise too.
 - Decoded observations are refused if they don't fit the patterns or each other, as
@@ -167,7 +175,7 @@ Where the proofs stop:
   than 3 hours apart, and is otherwise two trips.
 - They show in which minutes useful buses left, and that a trip's repeated rows make one bus. That
   the survey then keeps each bus just once, with its own run, is only tested. It matters to the
-  evenly spaced figure, the bunches and the bus counts, and not to the grade.
+  evenly spaced figure and its mark, the bunches and the bus counts, and not to the grade.
 - They're about calls that finish. Overflow and indexes are checked at run time wherever the
   compiler can't rule them out.
 

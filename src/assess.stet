@@ -13,12 +13,14 @@ import ./watching { covers }
 pub table Finding         | sentence: Str {
   passes                  | "Passes as it ran."
   even_spacing_would_pass | "Even spacing alone would pass."
+  even_spacing_might_pass | "Even spacing alone might pass."
   even_spacing_would_fail | "Even spacing alone would not pass."
 }
 
 pub data Verdict {
   actual: Score,
   if_evenly_spaced: Score,
+  is_estimate: Bool,  // `if_evenly_spaced` may be out of reach, since a loop's calls move together.
   if_cut_short_were_late: Score,
   finding: Finding,
 }
@@ -48,13 +50,16 @@ pub fn study(plan: Plan, survey: Survey) -> List<JourneyReport> {
   claim if succeeds { result.size == plan.journeys.size }
 
   // Each period is graded on its own dates and hours, from what was seen where the journey starts.
-  // whole_study.stet proves what that means in terms of the observers' rows.
+  // whole_study.stet proves what that means in terms of the observers' rows. It needs to be told
+  // that the timelines were built, since their Sets could fill up.
   claim if succeeds {
     every j, report in result {
       journey = plan.journeys[j]
       log = survey.log_for(journey)
       report.journey == journey
         and report.periods.size == plan.periods.size
+        and log.timeline(journey) returns _
+        and log.other_buses(journey) returns _
         and every p, period in plan.periods {
           report.periods[p] == grade_period(
             period.name,
@@ -126,6 +131,14 @@ fn grade_period(
         == not meets(if_even, on_time + late, standard.scale.pass_percent)
   }
 
+  // It's an estimate just if one of the period's buses loops, and then it can't promise a pass.
+  // best_spacing.stet proves that any other figure is the best.
+  claim if result.verdict is some(verdict) {
+    verdict.is_estimate == spans.any(span => line.has_loop_in(span))
+      and (if verdict.finding is :even_spacing_would_pass { not verdict.is_estimate })
+      and (if verdict.finding is :even_spacing_might_pass { verdict.is_estimate })
+  }
+
   // The caution counts every cut-short minute as late, and no unobserved one.
   claim if result.verdict is some(verdict) {
     verdict.if_cut_short_were_late == standard.scale.score(
@@ -135,7 +148,8 @@ fn grade_period(
   }
 
   // Spacing is blamed only if useful buses were seen closer together than promised.
-  claim if result.verdict is some(verdict) and verdict.finding is :even_spacing_would_pass {
+  claim if result.verdict is some(verdict)
+      and verdict.finding is :even_spacing_would_pass | :even_spacing_might_pass {
     any span in spans { spacing.has_close_pair(line, span, standard.promise) }
   }
 
@@ -160,11 +174,12 @@ fn grade_period(
     on_time_if_even += spacing.on_time_if_even(line, span, standard.promise, day)
   }
 
+  is_estimate = spans.any(span => line.loops_during(span))
   unbroken = join_touching(spans)
   PeriodReport {
     period: name,
     minutes,
-    verdict: judge(minutes, on_time_if_even, standard.scale),
+    verdict: judge(minutes, on_time_if_even, is_estimate, standard.scale),
     average_wait: tally.average_wait(line, spans, standard.promise),
     buses: count_buses(line, others, spans),
     worst_gaps: gaps.worst(gaps.among(line, unbroken), standard.worst_gaps),
@@ -197,7 +212,7 @@ fn count_buses(line: Timeline, others: Timeline, spans: [Span]) -> BusCounts {
   }
 }
 
-fn judge(minutes: Tally, on_time_if_even: Int, scale: Scale) -> Verdict? {
+fn judge(minutes: Tally, on_time_if_even: Int, is_estimate: Bool, scale: Scale) -> Verdict? {
   graded = minutes.graded()
   if graded == 0 { return none }
 
@@ -206,13 +221,15 @@ fn judge(minutes: Tally, on_time_if_even: Int, scale: Scale) -> Verdict? {
   Verdict {
     actual,
     if_evenly_spaced,
+    is_estimate,
     if_cut_short_were_late: scale.score(minutes.on_time, graded + minutes.cut_short),
-    finding: finding(actual.passes, if_evenly_spaced.passes),
+    finding: finding(actual.passes, if_evenly_spaced.passes, is_estimate),
   }
 }
 
-table finding(passes: Bool, passes_if_even: Bool) -> Finding {
-  true  | _     => :passes
-  false | true  => :even_spacing_would_pass
-  false | false => :even_spacing_would_fail
+table finding(passes: Bool, passes_if_even: Bool, is_estimate: Bool) -> Finding {
+  true  | _     | _     => :passes
+  false | true  | false => :even_spacing_would_pass
+  false | true  | true  => :even_spacing_might_pass
+  false | false | _     => :even_spacing_would_fail
 }

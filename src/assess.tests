@@ -199,15 +199,16 @@ test "a whole study matches following each rider" (runs: List<Run>, shifts: List
 }
 
 // Expects the figure and the finding that go with this many on-time minutes after even spacing.
-fn expect_evenly_spaced(report: PeriodReport, on_time_if_even: Int) {
+fn expect_evenly_spaced(report: PeriodReport, on_time_if_even: Int, is_estimate: Bool = false) {
   verdict = report.verdict else return
   graded_minutes = report.minutes.graded()
   expect verdict.if_evenly_spaced.percent.units == on_time_if_even * 10_000 / graded_minutes
+  expect verdict.is_estimate == is_estimate
   expect verdict.finding
     == if report.minutes.on_time * 10 >= graded_minutes * 9 {
       :passes
     } else if on_time_if_even * 10 >= graded_minutes * 9 {
-      :even_spacing_would_pass
+      if is_estimate { :even_spacing_might_pass } else { :even_spacing_would_pass }
     } else {
       :even_spacing_would_fail
     }
@@ -327,7 +328,7 @@ test "even spacing gives looping buses just what each would serve if it ran alon
   }
 
   report = graded(rows, [watch(0, 90)])
-  expect_evenly_spaced(report, served_alone)
+  expect_evenly_spaced(report, served_alone, is_estimate: buses.any(bus => bus.laps.size > 0))
   for bunch in report.bunches {
     expect Set.of(bunch.buses.map(bus => bus.run)).size == bunch.buses.size
   }

@@ -48,15 +48,10 @@ spec fn is_fully_watched(line: Timeline, span: Span) -> Bool {
   }
 }
 
-// A timetable moves each call by itself, which a bus that calls twice couldn't do.
-spec fn has_no_loop(line: Timeline) -> Bool {
-  every j in 0..line.buses.size {
-    every i in 0..j { line.buses[i].run != line.buses[j].run }
-  }
-}
-
+// A timetable moves each call by itself, which a bus that calls twice couldn't do. So this is for
+// every span whose figure isn't an estimate.
 pub proof fn figure_is_the_best(line: Timeline, span: Span, promise: Promise, figure: Int) {
-  require is_fully_watched(line, span), has_no_loop(line)
+  require is_fully_watched(line, span), not line.has_loop_in(span)
   require figure == on_time_if_even(line, span, promise, Tally.of(line, span, promise))
 
   // No fair move does better, and one does as well.
@@ -75,8 +70,18 @@ pub proof fn figure_is_the_best(line: Timeline, span: Span, promise: Promise, fi
   spec first = line.first_bus_from(span.start)
   spec end = line.first_bus_from(span.end)
   tally_counts_served(line, span, promise, first, end, span.end)
-  spare_is_overlap(line, span, promise, first, end, line.buses.size)
-  if first < end {
+  spec is_narrow = times[end] - times[first - 1] < promise
+  if not is_narrow {
+    spare_is_overlap(line, span, promise, first, end, line.buses.size)
+  }
+
+  if is_narrow {
+    // The bus after the span serves all of it, wherever the others go. That bus may be one that
+    // left just before the span and came round again, and so spares less than it overlaps.
+    prove every minute in span.start..span.end { is_served(times, minute, promise) }
+    prove count_served(times, span.start, span.end, promise) == span.end - span.start
+    prove is_fair_move(times, times, span, promise)
+  } else if first < end {
     served_and_overlap_fill_capacity(times, span, promise, first, end)
 
     // The figure is all that the buses could serve, which no move beats and spreading them reaches.
@@ -167,7 +172,8 @@ proof fn spare_is_overlap(
 ) {
   spec times = timetable(line)
 
-  require is_framed(times, span, first, end), 1 <= count <= times.size, has_no_loop(line)
+  require is_framed(times, span, first, end), 1 <= count <= times.size
+  require not line.has_loop_in(span), times[end] - times[first - 1] >= promise
   require every minute in times[first - 1]..times[end] { covers(line.watches, minute) }
   decreases count
 
@@ -175,6 +181,32 @@ proof fn spare_is_overlap(
     == if first == end { 0 } else { overlap(times, promise, first, min(count, end + 1)) }
 
   if count > 1 { spare_is_overlap(line, span, promise, first, end, count - 1) }
+  if first <= count - 1 <= end {
+    serves_whole_promise(line, span, promise, first, end, count - 1)
+  }
+}
+
+// A bus in the span has no other call, and the next one's last call was before the span.
+proof fn serves_whole_promise(
+  line: Timeline,
+  span: Span,
+  promise: Promise,
+  first: Int,
+  end: Int,
+  position: Int,
+) {
+  spec times = timetable(line)
+
+  require is_framed(times, span, first, end), first <= position <= end
+  require not line.has_loop_in(span), times[end] - times[first - 1] >= promise
+
+  claim spacing.most_served(line, position, promise) == promise
+
+  prove every i in 0..position {
+    if line.buses[i].run == line.buses[position].run {
+      timeline.leaves_twice(line.buses, line.buses[i].run) and i < first and position == end
+    }
+  }
 }
 
 // Between two buses, those served are the riders who come within the promise of the second.

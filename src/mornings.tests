@@ -120,19 +120,43 @@ test "a bus that passes the stop twice isn't bunched with itself, and spares not
   loops = "06:40/06:42 07:00/07:02 07:20/07:22 07:40/07:42 08:00/08:02"
   report = report_on([Morning { loops }])
   expect report.contains("36 on time, 24 late; left out: 0 unobserved, 0 cut short")
-  expect finding(report) == "Even spacing alone would not pass. grade D, 60.00% on time"
+  expect finding(report)
+    == "Even spacing alone would not pass. grade D, 60.00% on time, an estimate on a loop"
   expect not report.contains("Bunches")
 }
 
 test "two buses that loop together spare only what parting them would gain" {
   report = report_on([Morning { loops: "06:50/06:53 07:20/07:23 07:21/07:24 08:10/08:13" }])
   expect report.contains("14 on time, 46 late; left out: 0 unobserved, 0 cut short")
-  expect finding(report) == "Even spacing alone would not pass. grade F, 43.33% on time"
+  expect finding(report)
+    == "Even spacing alone would not pass. grade F, 43.33% on time, an estimate on a loop"
   expect report.contains("07:20 to 07:21, routes 2 + 2\n")
   expect report.contains("07:23 to 07:24, routes 2 + 2\n")
 
   parted = report_on([Morning { loops: "06:50/06:53 07:20/07:23 07:40/07:43 08:10/08:13" }])
   expect parted.contains("Morning: grade F, 43.33% on time.")
+}
+
+test "a looping bus makes an estimate of a period that passes, though its other call is outside it" {
+  loops = each("06:40/07:00", "07:59/08:20")
+  report = report_on([Morning { buses: "07:09 07:19 07:29 07:39 07:49 07:59", loops }])
+  expect finding(report) == "Passes as it ran. grade A, 100.00% on time, an estimate on a loop"
+}
+
+test "a looping bus makes an estimate, even on a day that nobody watched" {
+  report = report_on([
+    Morning { buses: ten_minute_service },
+    Morning { loops: "07:10/07:25", watches: "" },
+  ])
+  expect finding(report)
+    == "Even spacing alone might pass. grade A, 98.33% on time, an estimate on a loop"
+}
+
+test "a loop that was recorded once, or only on either side of the period, makes no estimate" {
+  loops = each("07:12", "06:40/08:00")
+  report = report_on([Morning { buses: ten_minute_service, loops }])
+  expect finding(report).starts_with("Even spacing alone would pass.")
+  expect not report.contains("estimate")
 }
 
 test "a bus that left in a break of some seconds between two watches makes nobody late" {

@@ -49,7 +49,8 @@ fn field(label: Str, value: Str) -> Text { "    {label.pad_end(15)}{value}" }
 fn score_text(score: Score) -> Text { "grade {score.grade}, {score.percent}% on time" }
 
 fn verdict_lines(verdict: Verdict) -> List<Text> {
-  var lines: List<Text> = [field("Evenly spaced", score_text(verdict.if_evenly_spaced))]
+  mark = if verdict.is_estimate { ", an estimate on a loop" } else { "" }
+  var lines: List<Text> = [field("Evenly spaced", score_text(verdict.if_evenly_spaced) + mark)]
   worst_case = verdict.if_cut_short_were_late
   if worst_case.grade != verdict.actual.grade {
     lines.push(field("Caution", "{score_text(worst_case)}, if the cut-short minutes were all late"))

@@ -22,6 +22,7 @@ test "the caution is given just when cut-short minutes could lower the grade" {
   verdict = Verdict {
     actual: Score { percent: 94, grade: "B", passes: true },
     if_evenly_spaced: Score { percent: 99, grade: "A", passes: true },
+    is_estimate: false,
     if_cut_short_were_late: Score { percent: 85, grade: "B", passes: true },
     finding: :passes,
   }

@@ -14,8 +14,20 @@ pub type Wait =
   | at_least(Int)  // The watch ended before a bus came.
   | unobserved
 
-pub type Timeline { pub readonly buses: List<Bus>, pub readonly watches: List<Span> }
+pub type Timeline {
+  pub readonly buses: List<Bus>,
+  pub readonly watches: List<Span>,
+  looping_runs: Set<Run>,
+}
   claim is_in_order(@buses), are_apart(@watches)
+  claim every run: Run { @looping_runs.has(run) == leaves_twice(@buses, run) }
+
+// Whether two or more of the buses are calls of this one run.
+pub spec fn leaves_twice(buses: [Bus], run: Run) -> Bool {
+  any j in 0..buses.size {
+    buses[j].run == run and any i in 0..j { buses[i].run == run }
+  }
+}
 
 spec fn is_in_order(buses: [Bus]) -> Bool {
   every i in 0..buses.size {
@@ -38,7 +50,23 @@ pub fn Timeline.new(buses: [Bus], watches: [Stretch]) -> Timeline {
     covers(result.watches, minute) == is_watched_throughout(watches, minute)
   }
 
-  Timeline { buses: buses.sorted_by(bus => bus.minute), watches: watching.whole_minutes(watches) }
+  in_order = buses.sorted_by(bus => bus.minute)
+  looping_runs = find_looping_runs(in_order)
+  Timeline { buses: in_order, watches: watching.whole_minutes(watches), looping_runs }
+}
+
+fn find_looping_runs(buses: [Bus]) -> Set<Run> {
+  claim every run: Run { result.has(run) == leaves_twice(buses, run) }
+
+  var seen = Set<Run>(), looping = Set<Run>()
+  for at, bus in buses {
+    invariant every run: Run { seen.has(run) == buses[..at].any(done => done.run == run) }
+    invariant every run: Run { looping.has(run) == leaves_twice(buses[..at], run) }
+
+    if seen.has(bus.run) { looping.add(bus.run) } else { seen.add(bus.run) }
+  }
+
+  looping
 }
 
 // Returns the whole unbroken watch that this minute is in.
@@ -62,6 +90,19 @@ pub fn Timeline.first_bus_from(self, minute: Int) -> Size {
 
 pub fn Timeline.buses_during(self, span: Span) -> [Bus] {
   @buses[@first_bus_from(span.start)..@first_bus_from(span.end)]
+}
+
+// Whether a bus that left in the span, watched or not, is of a run that leaves twice or more.
+pub spec fn Timeline.has_loop_in(self, span: Span) -> Bool {
+  any bus in @buses {
+    span.start <= bus.minute < span.end and leaves_twice(@buses, bus.run)
+  }
+}
+
+pub fn Timeline.loops_during(self, span: Span) -> Bool {
+  claim result == @has_loop_in(span)
+
+  @buses_during(span).any(bus => @looping_runs.has(bus.run))
 }
 
 // Whether someone watched from `start` until `end`, and no bus left in that time.

@@ -81,12 +81,23 @@ pub proof fn grades_follow_the_rows(
   }
 
   spec line = survey.log_for(seen.journey).timeline(seen.journey)
+  line_matches_rows(seen, survey, line)
   counts_agree(report.minutes, line, period.spans(plan.dates), seen, period, plan.dates, promise)
 }
 
 spec fn Evidence.matches(self, line: Timeline) -> Bool {
   every minute: Int { covers(line.watches, minute) == @is_watched(minute) }
     and every minute: Int { has_bus_at(line.buses, minute) == @has_bus(minute) }
+}
+
+proof fn line_matches_rows(seen: Evidence, survey: Survey, line: Timeline) {
+  require Survey.new(seen.patterns, seen.stop_times, seen.watches) returns made
+    and identical(made, survey)
+  require survey.log_for(seen.journey) returns log
+    and log.timeline(seen.journey) returns _
+    and identical(log.timeline(seen.journey), line)
+
+  claim seen.matches(line)
 }
 
 spec fn are_hours_of(spans: [Span], period: Period, dates: Dates) -> Bool {

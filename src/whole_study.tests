@@ -147,7 +147,19 @@ fn gaps_of(curb: Curb, start: Int, end: Int) -> List<(Int, Int)> {
   found
 }
 
-fn expect_verdict(report: PeriodReport, riders: [Rider], mended: Int, pass_percent: Int) {
+fn has_looping_bus(curb: Curb, start: Int, end: Int) -> Bool {
+  any i in 0..curb.useful.size {
+    start <= curb.useful[i] < end and curb.runs.count(run => run == curb.runs[i]) >= 2
+  }
+}
+
+fn expect_verdict(
+  report: PeriodReport,
+  riders: [Rider],
+  mended: Int,
+  is_estimate: Bool,
+  pass_percent: Int,
+) {
   (on_time, late) = (count_of(riders, "on_time"), count_of(riders, "late"))
   expect (report.verdict is none) == (on_time + late == 0)
   verdict = report.verdict else return
@@ -163,6 +175,9 @@ fn expect_verdict(report: PeriodReport, riders: [Rider], mended: Int, pass_perce
 
   expect (verdict.finding is :passes) == verdict.actual.passes
   expect (verdict.finding is :even_spacing_would_fail) == not verdict.if_evenly_spaced.passes
+  expect (verdict.finding is :even_spacing_might_pass)
+    == (is_estimate and verdict.if_evenly_spaced.passes and not verdict.actual.passes)
+  expect verdict.is_estimate == is_estimate
 }
 
 fn expect_average(report: PeriodReport, riders: [Rider]) {
@@ -192,7 +207,9 @@ fn expect_period(report: PeriodReport, curb: Curb, settings: Settings, hours: Ho
     unobserved: count_of(riders, "unobserved"),
   }
 
-  expect_verdict(report, riders, mended, settings.pass_percent)
+  is_estimate =
+    settings.starts(hours).any(start => has_looping_bus(curb, start, start + hours.length))
+  expect_verdict(report, riders, mended, is_estimate, settings.pass_percent)
   expect_average(report, riders)
 
   seen = riders.filter(rider => rider.outcome != "unobserved").map(rider => rider.arrival)
