@@ -400,3 +400,19 @@ test "a loop that's useful for the journey only once makes no estimate" with sce
       """)
   })
 }
+
+test "a period on none of the study's dates says so, and one that nobody watched doesn't"
+    with scenarios {
+  with_example(() => {
+    edit_plan(`"name": "Late"`, `"name": "Weekend", "days": ["sat"]`)
+    write_file("watches", "date,stop,from,to\n")
+    text = report().stdout
+    expect text.contains("  Morning: no grade, since too little was observed.\n")
+    expect text.contains("""
+        Weekend: no grade, since it falls on none of the study's dates.
+          Minutes        0 on time, 0 late; left out: 0 unobserved, 0 cut short
+          Buses          0 useful
+
+      """)
+  })
+}
