@@ -5,6 +5,7 @@ import ./corridor { Corridor, Course, Curb, Day, date_text, evening, time_text }
 import ./input
 import ./minute_sheet
 import ./sketch { Early, Length }
+import ./text_report
 
 // Friday 2027-01-08, in minutes since the start of 1970.
 const first_minute = 20_826 * 1440
@@ -246,6 +247,34 @@ test "every period of every journey matches following each rider" (
     curb = corridor.curb(from, to)
     for p, hours in settings.periods { expect_period(reports[j].periods[p], curb, settings, hours) }
   }
+}
+
+// Says why the period has no grade, or returns none if it has one.
+fn reason_for_no_grade(curb: Curb, settings: Settings, hours: Hours) -> Text? {
+  starts = settings.starts(hours)
+  if starts.is_empty() { return "it falls on none of the study's dates." }
+
+  riders = starts.flat_map(start => riders_of(curb, start, hours.length, settings.promise))
+  if riders.any(rider => rider.outcome is "on_time" | "late") { return none }
+  "too little was observed."
+}
+
+test "too little observation is blamed only where more watching would give a grade" (
+  corridor: Corridor,
+  settings: Settings,
+) {
+  var expected = List<Text>()
+  for (from, to) in journeys {
+    for p, hours in settings.periods {
+      if reason_for_no_grade(corridor.curb(from, to), settings, hours) is some(reason) {
+        expected.push("  p{p}: no grade, since {reason}")
+      }
+    }
+  }
+
+  (plan, survey) = load(corridor, settings)
+  printed = text_report.write(assess.study(plan, survey), settings.promise)
+  expect printed.lines().filter(line => line.contains("no grade")).join("\n") == expected.join("\n")
 }
 
 fn sheet_cells(rider: Rider) -> Text {
