@@ -45,8 +45,9 @@ A rider arrives as each minute begins, and can catch a bus that leaves within th
 | unobserved | Nobody was watching the stop, for all or part of the minute | no |
 
 The grade goes by the on-time share of the graded minutes, over all of the study's dates. To avoid
-cut-short minutes, keep watching after the period ends, until the next useful bus.
-[NOTES.md](NOTES.md) has the finer rules.
+cut-short minutes, keep watching after the period ends, until the next useful bus. A period with no
+graded minute has no grade, and the report says whether too little was observed, or the period falls
+on none of the study's dates. [NOTES.md](NOTES.md) has the finer rules.
 
 ## Would even spacing alone pass?
 When a bus comes sooner after the last one than promised, it could have come later and still kept

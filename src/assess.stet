@@ -33,7 +33,7 @@ pub data BusCounts {
 
 pub data PeriodReport {
   period: Text,
-  minutes: Tally,
+  minutes: Tally,     // It has no minutes at all if it falls on none of the study's dates.
   verdict: Verdict?,  // A period has none if no minute of it could be graded.
   average_wait: AverageWait?,
   buses: BusCounts,

@@ -30,6 +30,8 @@ fn period_lines(report: PeriodReport) -> List<Text> {
   if report.verdict is some(verdict) {
     lines.push("  {report.period}: {score_text(verdict.actual)}. {verdict.finding.sentence}")
     lines += verdict_lines(verdict)
+  } else if report.minutes.total() == 0 {
+    lines.push("  {report.period}: no grade, since it falls on none of the study's dates.")
   } else {
     lines.push("  {report.period}: no grade, since too little was observed.")
   }
