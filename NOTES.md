@@ -1,13 +1,6 @@
 # Notes
 
 ## Open questions
-- Is 3 hours the right line between one run and the next use of its name? A name under two dates is
-  refused if its rows are closer than that. If they're further apart it's two trips, so a longer run
-  that's dated wrongly loses its turn-back.
-- Should `last_stop` be able to name a visit? On the loop A, B, A, C, a bus that's seen only as it
-  first leaves A, with `last_stop` A, is taken to have ended there and then. So it doesn't serve B.
-- Should the plan list its stops? A destination that's misspelled in just one pattern is another
-  stop today, so that pattern's buses are only reported as having gone elsewhere.
 
 ## Rules that must always hold
 1. A bus that doesn't go on from my stop to my destination never counts as service.

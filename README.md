@@ -108,8 +108,7 @@ to leave a stop. Only the stops where journeys start have to be observed.
 
 A trip is refused if it leaves a later call of its pattern more than 2 minutes before any earlier
 one. Up to 2 minutes is forgiven, as observers' clocks differ, and each row then counts at its own
-time. A trip that was seen only once can't be checked, so a wrong pattern, or 00:03 in place of
-24:03, goes unnoticed there.
+time.
 
 **[The watches](example/watches.csv)** are CSV, with the columns `date`, `stop`, `from` and `to`.
 Each row says that every bus at that stop was recorded in that time. Either CSV file may also have
@@ -118,6 +117,20 @@ a `note` column, which is ignored.
 A CSV file is refused if any cell holds a line break, even a note from a spreadsheet. Otherwise two
 ditto marks (`"`) would make one note of all the rows between them. Quoted commas, doubled quotes
 and Windows line endings are accepted.
+
+## Limits
+- A trip that was seen only once can't be checked for its order. So a wrong pattern, or 00:03 in
+  place of 24:03, goes unnoticed there.
+- Three hours is the line between two uses of a trip's name. A name under two dates is refused if
+  its rows are closer than that, and is otherwise two trips. So a longer run that's dated wrongly
+  can lose its turn-back.
+- `last_stop` doesn't name a visit. On a loop, the trip is taken to end at the earliest visit that
+  fits its rows. A trip that ends at a later visit needs a row there, or a pattern of its own.
+- The plan doesn't list its stops, so a stop that's misspelled in a pattern is another stop. Check
+  each journey's "by route" list in the report for a route that's missing.
+- `--minutes` writes names as they were given, control characters and all.
+- A closed pipe, as after `| head`, ends the command quietly as it does any other, with 141 and
+  not 3.
 
 ## Using the library
 Add it to your project with `stet add FOLDER riders/busgrade`. It does no input or output, and
@@ -172,8 +185,7 @@ Proved for every input, starting from the rows and the plan as they were decoded
   2 minutes.
 
 Where the proofs stop:
-- They know a trip by its date and name. A name under two dates is refused if its rows are less
-  than 3 hours apart, and is otherwise two trips.
+- They know a trip by its date and name, with the three-hour line that's given under Limits.
 - They show in which minutes useful buses left, and that a trip's repeated rows make one bus. That
   the survey then keeps each bus just once, with its own run, is only tested. It matters to the
   evenly spaced figure and its mark, the bunches and the bus counts, and not to the grade.
