@@ -1,6 +1,11 @@
 # Notes
 
 ## Open questions
+- Should a period whose days run into each other be an estimate too? Rule 8 holds for each day by
+  itself, but two buses on either side of midnight spare their minutes for both days of a 24-hour
+  period. So the pooled figure can be out of reach, with no loop and no mark. Take two days with a
+  bus every 10 minutes, one bus missing on each, and buses at 23:59 and 00:00 between them. They're
+  given 99.93%, and can reach 99.61%. Today only a loop makes an estimate.
 
 ## Rules that must always hold
 1. A bus that doesn't go on from my stop to my destination never counts as service.

@@ -67,9 +67,10 @@ two buses together spare 10.
 The days are then pooled and graded as usual, which gives the *evenly spaced* figure. If you watch
 from the last useful bus before the period until the first one after it, that figure is the best
 that the agency could reach by moving the period's buses within it, without making an earlier rider
-late.
+late. That's with each day taken by itself. Where a period's days meet, as in one of 24 hours, both
+can count on the same spare minutes.
 
-Loops are the exception, since a bus's calls can only move together. A period's figure is an
+Loops are an exception, since a bus's calls can only move together. A period's figure is an
 *estimate* if, on any of its days, a useful bus that left in it, watched or not, belongs to a trip
 that was recorded as useful for the journey twice or more. It may then be more than any timetable
 reaches. Its line ends with ", an estimate on a loop", and "Even spacing alone would pass." becomes
