@@ -80,7 +80,6 @@ pub proof fn figure_is_the_best(line: Timeline, span: Span, promise: Promise, fi
     // left just before the span and came round again, and so spares less than it overlaps.
     prove every minute in span.start..span.end { is_served(times, minute, promise) }
     prove count_served(times, span.start, span.end, promise) == span.end - span.start
-    prove is_fair_move(times, times, span, promise)
   } else if first < end {
     served_and_overlap_fill_capacity(times, span, promise, first, end)
 
@@ -201,12 +200,6 @@ proof fn serves_whole_promise(
   require not line.has_loop_in(span), times[end] - times[first - 1] >= promise
 
   claim spacing.most_served(line, position, promise) == promise
-
-  prove every i in 0..position {
-    if line.buses[i].run == line.buses[position].run {
-      timeline.leaves_twice(line.buses, line.buses[i].run) and i < first and position == end
-    }
-  }
 }
 
 // Between two buses, those served are the riders who come within the promise of the second.

@@ -102,10 +102,6 @@ proof fn order_of_rows_is_ignored(a: [StopTime], b: [StopTime], stops: [Text]) {
 
   claim fits(a, stops) == fits(b, stops)
   claim every position: Int { reaches(a, stops, position) == reaches(b, stops, position) }
-
-  prove every position: Int {
-    trips.turns_back_at(a, stops, position) == trips.turns_back_at(b, stops, position)
-  }
 }
 
 spec fn has_each_pattern(by_id: Map<Text, SharedPattern>, patterns: [Pattern]) -> Bool {
