@@ -193,10 +193,11 @@ Where the proofs stop:
 - They're about calls that finish. Overflow and indexes are checked at run time wherever the
   compiler can't rule them out.
 
-Only tested: decoding the JSON and CSV, with the refusal of line breaks, the command's handing of files to the library, finding the
-gaps and the bunches, the lists of routes, the bus counts, and writing the report and the sheet.
-Generated studies go from the three files' text to each period's figures and the `--minutes` sheet,
-and are compared with a model that follows each rider. They have loops, several starting stops, trip
-names that recur on other dates, rows in different orders and varied settings. The report's wording
-is tested on examples, and the evenly spaced figure against every way to move a short period's
-buses. A script grades a year of 790,000 stop times, which takes a few seconds and about 360 MB.
+Only tested: decoding the JSON and CSV, with the refusal of line breaks, the command's handing of
+files to the library, finding the gaps and the bunches, the lists of routes, the bus counts, and
+writing the report and the sheet. Generated studies go from the three files' text to each period's
+figures and the `--minutes` sheet, and are compared with a model that follows each rider. They have
+loops, several starting stops, trip names that recur on other dates, rows in different orders and
+varied settings. The report's wording is tested on examples, and the evenly spaced figure against
+every way to move a short period's buses. A script grades a year of 790,000 stop times, which takes
+a few seconds and about 360 MB.

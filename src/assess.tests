@@ -367,7 +367,7 @@ type Nearby = Int where -6 <= it <= 14
 data Circuit { start: Nearby, lap: Brief? }
 type Circuits = List<Circuit> where it.size <= 3
 
-test "a figure that the report doesn't call an estimate is the best that moving whole trips reaches" (
+test "a figure that isn't called an estimate is the best that moving whole trips reaches" (
   circuits: Circuits,
   length: Brief,
   promise: Brief,

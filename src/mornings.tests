@@ -137,7 +137,7 @@ test "two buses that loop together spare only what parting them would gain" {
   expect parted.contains("Morning: grade F, 43.33% on time.")
 }
 
-test "a looping bus makes an estimate of a period that passes, though its other call is outside it" {
+test "a passing period is an estimate too, even if the bus's other call is outside it" {
   loops = each("06:40/07:00", "07:59/08:20")
   report = report_on([Morning { buses: "07:09 07:19 07:29 07:39 07:49 07:59", loops }])
   expect finding(report) == "Passes as it ran. grade A, 100.00% on time, an estimate on a loop"
