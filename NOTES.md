@@ -1,11 +1,9 @@
 # Notes
 
 ## Open questions
-- Should a period whose days run into each other be an estimate too? Rule 8 holds for each day by
-  itself, but two buses on either side of midnight spare their minutes for both days of a 24-hour
-  period. So the pooled figure can be out of reach, with no loop and no mark. Take two days with a
-  bus every 10 minutes, one bus missing on each, and buses at 23:59 and 00:00 between them. They're
-  given 99.93%, and can reach 99.61%. Today only a loop makes an estimate.
+- Should `--cards` refuse a plan that lists no corridor, and has two journeys with one name? Each is
+  then a corridor under that name, and two listed corridors can't share one. But such plans have
+  always been accepted, so today they still are, and get two cards with the same name.
 
 ## Rules that must always hold
 1. A bus that doesn't go on from my stop to my destination never counts as service.
@@ -17,16 +15,28 @@
 7. Spacing is blamed only if two different useful buses were seen closer together than promised,
    and evening it out never makes a period look worse.
 8. Where one watch saw the whole period and the useful bus on each side of it, an evenly spaced
-   figure that isn't marked as an estimate is the best that moving the period's buses within the
-   period can reach without making an earlier rider late.
+   figure that isn't marked as an estimate is the best, for each day by itself, that moving the
+   period's buses within the period can reach without making an earlier rider late. A period isn't
+   an estimate just because its days meet.
 9. No grade comes from a trip that runs backwards by more than 2 minutes, and no other trip is
    refused for its order.
 10. No line of a CSV file is lost inside another line's cell.
+11. On a card, each minute of a journey counts once, under the strictest promise that covers it.
+    Reordering or repeating periods, or splitting one in two, changes no card.
+12. Each of a corridor's four counts is the sum of its journeys', and the sum of its days'.
+13. A corridor has a grade only if each of its journeys has.
+14. Every rule about a period's waits and grade holds under its own promise, and on a card.
 
 ## Other rules
 - Every day has 1,440 minutes. A wait across a change of the clocks is out by that change.
 - A period lasts at most 24 hours, and belongs to the weekday that it starts on. Periods may
-  overlap, and each is graded by itself. The report shows calendar dates and times.
+  overlap, and the report grades each by itself. It shows calendar dates and times.
+- A card shows the study's dates, and not the calendar's. A minute takes the strictest promise that
+  covers it, even if that's from a later date than the one it belongs to. A date whose minutes all
+  belong to earlier dates isn't a day.
+- A day's graded minutes are pooled before they're compared with `min_graded_minutes`, so a day can
+  have a grade though one of its journeys wasn't watched.
+- An empty list of `corridors` is the same as none.
 - Watches at a stop that touch or overlap are one watch, even across dates. A minute that was only
   partly watched is unobserved, and a bus in it is outside every watch.
 - A bus outside every watch is no service, and the report counts it as a sign of a missing watch.
@@ -56,4 +66,5 @@
   two patterns with one id, a trip with no name, a visit that's missing or isn't on the pattern, a
   trip whose rows disagree on its pattern, its last stop or the minute of a call, one trip name
   under two dates less than 3 hours apart, a bus seen beyond its last stop, a trip that runs
-  backwards, and a journey that no pattern makes.
+  backwards, a corridor that's unclear, and a journey that no pattern makes, even if it's on no
+  card.
