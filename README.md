@@ -49,6 +49,9 @@ cut-short minutes, keep watching after the period ends, until the next useful bu
 graded minute has no grade, and the report says whether too little was observed, or the period falls
 on none of the study's dates. [NOTES.md](NOTES.md) has the finer rules.
 
+A period with its own `promise_minutes` has all of its figures go by that, and so does `--minutes`.
+If it differs from the plan's, the report says so, as in "Evening (15-minute promise)".
+
 ## Would even spacing alone pass?
 When a bus comes sooner after the last one than promised, it could have come later and still kept
 the promise. Those are *spare minutes*. On a 10-minute promise, buses 7 minutes apart spare 3, and
@@ -90,7 +93,7 @@ matter only in a watch, and are dropped elsewhere.
 | `grades` | Each has a `name`, and the `min_percent` of on-time minutes that earns it. One must be 0 |
 | `passing_grade` | The lowest grade that passes |
 | `dates` | The `first` and `last` dates of the study |
-| `periods` | Each has a `name`, `from`, `to`, and optionally `days`, from `"mon"` to `"sun"` |
+| `periods` | Each has a `name`, `from`, `to`, and optionally `days`, from `"mon"` to `"sun"`, and its own `promise_minutes` |
 | `journeys` | Each has a `name`, and the stops that it goes `from` and `to` |
 | `patterns` | Each has an `id`, a `route` and its `stops` in order. Give each direction and each short turn its own |
 | `bunch_minutes` | A bus at most this far behind another is bunched. The default is 2 |

@@ -6,7 +6,7 @@ import ./plan { Plan, Standard }
 import ./service { Journey }
 import ./spacing { Bunch }
 import ./survey { Survey }
-import ./tally { AverageWait, Tally, is_late, is_on_time }
+import ./tally { AverageWait, Promise, Tally, is_late, is_on_time }
 import ./timeline { Timeline }
 import ./watching { covers }
 
@@ -33,6 +33,7 @@ pub data BusCounts {
 
 pub data PeriodReport {
   period: Text,
+  promise: Promise,   // All of its figures go by this, which is its own or else the plan's.
   minutes: Tally,     // It has no minutes at all if it falls on none of the study's dates.
   verdict: Verdict?,  // A period has none if no minute of it could be graded.
   average_wait: AverageWait?,
@@ -66,7 +67,7 @@ pub fn study(plan: Plan, survey: Survey) -> List<JourneyReport> {
             log.timeline(journey),
             log.other_buses(journey),
             period.spans(plan.dates),
-            plan.standard,
+            plan.standard_for(period),
           )
         }
     }
@@ -80,7 +81,7 @@ pub fn study(plan: Plan, survey: Survey) -> List<JourneyReport> {
       journey,
       routes: Set.of(patterns.map(pattern => pattern.route)).keys(),
       periods: plan.periods.map(period => {
-        grade_period(period.name, line, others, period.spans(plan.dates), plan.standard)
+        grade_period(period.name, line, others, period.spans(plan.dates), plan.standard_for(period))
       }),
     }
   })
@@ -154,7 +155,7 @@ fn grade_period(
   }
 
   // The rest of the report is worked out from the same spans, by the standard's own settings.
-  claim result.period == name
+  claim result.period == name and result.promise == standard.promise
   claim result.average_wait == tally.average_wait(line, spans, standard.promise)
   claim result.worst_gaps == gaps.worst(gaps.among(line, join_touching(spans)), standard.worst_gaps)
   claim result.bunches
@@ -178,6 +179,7 @@ fn grade_period(
   unbroken = join_touching(spans)
   PeriodReport {
     period: name,
+    promise: standard.promise,
     minutes,
     verdict: judge(minutes, on_time_if_even, is_estimate, standard.scale),
     average_wait: tally.average_wait(line, spans, standard.promise),

@@ -1,7 +1,8 @@
 // Writes the wait at every minute as CSV, so that anyone can check a grade in a spreadsheet.
 import csv
 import ./clock { Minute }
-import ./plan { Plan }
+import ./plan { Period, Plan }
+import ./service { Journey }
 import ./survey { Survey }
 import ./tally { Promise }
 import ./timeline { Timeline }
@@ -10,7 +11,7 @@ const header: List<Text> = ["journey", "period", "date", "time", "outcome", "wai
 
 // Passes the sheet to `add` in pieces, since a long study has millions of rows.
 pub fn write<E>(plan: Plan, survey: Survey, add: fn([u8]) fails E) {
-  claim before cells(_, _, promise) { promise == plan.standard.promise }
+  claim before row(_, period, _, _, promise) { promise == plan.promise_for(period) }
 
   // Any refusal comes before the first row.
   for journey in plan.journeys { _ = survey.log_for(journey) }
@@ -21,9 +22,10 @@ pub fn write<E>(plan: Plan, survey: Survey, add: fn([u8]) fails E) {
   for journey in plan.journeys {
     line = survey.log_for(journey).timeline(journey)
     for period in plan.periods {
+      promise = plan.promise_for(period)
       for span in period.spans(plan.dates) {
         for minute in span.start..span.end {
-          sheet.write_row([journey.name, period.name] + cells(line, minute, plan.standard.promise))
+          sheet.write_row(row(journey, period, line, minute, promise))
         }
 
         add(sheet.take_text())
@@ -32,9 +34,17 @@ pub fn write<E>(plan: Plan, survey: Survey, add: fn([u8]) fails E) {
   }
 }
 
-fn cells(line: Timeline, minute: Minute, promise: Promise) -> List<Text> {
+fn row(
+  journey: Journey,
+  period: Period,
+  line: Timeline,
+  minute: Minute,
+  promise: Promise,
+) -> List<Text> {
   wait = line.wait_at(minute)
   [
+    journey.name,
+    period.name,
     "{clock.date_of(minute)}",
     "{clock.time_of(minute)}",
     tally.outcome(wait, promise).name,

@@ -9,7 +9,13 @@ pub type Weekday = mon | tue | wed | thu | fri | sat | sun
 pub const every_day: List<Weekday> = [:mon, :tue, :wed, :thu, :fri, :sat, :sun]
 
 // The same hours on some days of the week. If it lasted over a day, a minute could count twice.
-pub data Period { name: Text, from: ClockTime, to: ClockTime, days: List<Weekday> = every_day }
+pub data Period {
+  name: Text,
+  from: ClockTime,
+  to: ClockTime,
+  days: List<Weekday> = every_day,
+  promise_minutes: Promise? = none,  // Without one of its own, it has the plan's.
+}
   where from.minutes < to.minutes,
     "must end after it starts, so write 24:30 for half past midnight",
     to.minutes - from.minutes <= minutes_per_day, "can't last more than 24 hours"
@@ -26,6 +32,20 @@ pub data Standard {
 }
 
 pub data Plan { dates: Dates, periods: List<Period>, journeys: List<Journey>, standard: Standard }
+
+pub fn Plan.promise_for(self, period: Period) -> Promise {
+  // Other claims use this function to say what was promised, so it needs one of its own.
+  claim result == if period.promise_minutes is some(own) { own } else { @standard.promise }
+
+  period.promise_minutes else @standard.promise
+}
+
+// The plan's standard, with the period's own promise.
+pub fn Plan.standard_for(self, period: Period) -> Standard {
+  claim result == Standard { ..@standard, promise: @promise_for(period) }
+
+  Standard { ..@standard, promise: @promise_for(period) }
+}
 
 // Days are numbered from 1970-01-01, which was a Thursday.
 spec fn weekday_of(day: Int) -> Weekday {

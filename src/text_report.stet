@@ -11,29 +11,34 @@ import ./tally { AverageWait, Promise, Tally }
 const bunches_shown = 3
 
 pub fn write(reports: [JourneyReport], promise: Promise) -> Text {
+  has_exception = reports.any(report => report.periods.any(period => period.promise != promise))
+  unless = if has_exception { ", unless the period says otherwise" } else { "" }
   var lines: List<Text> = [
-    "A minute is on time if a rider who arrived then waited under {promise} min.",
+    "A minute is on time if a rider who arrived then waited under {promise} min{unless}.",
   ]
   for report in reports {
     journey = report.journey
     routes = report.routes.join(" or ")
     lines += ["", "{journey.name}: {journey.from} to {journey.to}, by route {routes}"]
-    for period in report.periods { lines += [""] + period_lines(period) }
+    for period in report.periods { lines += [""] + period_lines(period, promise) }
   }
 
   // Names come from the group's files, and mustn't reach a terminal as escape codes.
   lines.map(line => "{printf.replace_control_chars(line)}\n").join("")
 }
 
-fn period_lines(report: PeriodReport) -> List<Text> {
+fn period_lines(report: PeriodReport, plan_promise: Promise) -> List<Text> {
+  var name = report.period
+  if report.promise != plan_promise { name += " ({report.promise}-minute promise)" }
+
   var lines = List<Text>()
   if report.verdict is some(verdict) {
-    lines.push("  {report.period}: {score_text(verdict.actual)}. {verdict.finding.sentence}")
+    lines.push("  {name}: {score_text(verdict.actual)}. {verdict.finding.sentence}")
     lines += verdict_lines(verdict)
   } else if report.minutes.total() == 0 {
-    lines.push("  {report.period}: no grade, since it falls on none of the study's dates.")
+    lines.push("  {name}: no grade, since it falls on none of the study's dates.")
   } else {
-    lines.push("  {report.period}: no grade, since too little was observed.")
+    lines.push("  {name}: no grade, since too little was observed.")
   }
 
   if report.average_wait is some(wait) { lines.push(field("Average wait", wait_text(wait))) }

@@ -71,7 +71,7 @@ pub proof fn grades_follow_the_rows(
 
   spec seen = Evidence { journey: plan.journeys[j], patterns, stop_times, watches }
   spec period = plan.periods[p]
-  spec promise = plan.standard.promise
+  spec promise = plan.promise_for(period)
   spec report = reports[j].periods[p]
 
   claim seen.bears_out(report.minutes, period, plan.dates, promise)

@@ -15,7 +15,7 @@ const journeys: List<(Text, Text)> = [("A", "C"), ("B", "A"), ("A", "D"), ("B", 
 type Few = Int where 0 <= it <= 6
 type Threshold = Int where 1 <= it <= 100
 
-data Hours { start: Early, length: Length, day_off: Day? }
+data Hours { start: Early, length: Length, day_off: Day?, promise: Length? }
 
 data Settings {
   promise: Length,
@@ -31,6 +31,8 @@ fn Settings.days(self) -> List<Int> {
   [0, 1, 2].filter(day => not (day == 0 and @skips_friday or day == 2 and @skips_sunday))
 }
 
+fn Settings.promise_in(self, hours: Hours) -> Int { hours.promise else @promise }
+
 // The first minute of the period on each of its days.
 fn Settings.starts(self, hours: Hours) -> List<Int> {
   @days().filter(day => hours.day_off != day).map(day => day * 1440 + evening + hours.start)
@@ -44,7 +46,8 @@ fn Settings.plan_json(self) -> Text {
       [0, 1, 2].filter(day => hours.day_off != day).map(day => ["'fri'", "'sat'", "'sun'"][day])
     from = evening + hours.start
     times = "'from': '{time_text(from)}', 'to': '{time_text(from + hours.length)}'"
-    periods.push("\{ 'name': 'p{p}', {times}, 'days': [{days.join(", ")}] }")
+    promise = if hours.promise is some(own) { ", 'promise_minutes': {own}" } else { "" }
+    periods.push("\{ 'name': 'p{p}', {times}{promise}, 'days': [{days.join(", ")}] }")
   }
 
   trips = journeys.map(((from, to)) => "\{ 'name': '{from}{to}', 'from': '{from}', 'to': '{to}' }")
@@ -191,11 +194,14 @@ fn expect_average(report: PeriodReport, riders: [Rider]) {
 }
 
 fn expect_period(report: PeriodReport, curb: Curb, settings: Settings, hours: Hours) {
+  promise = settings.promise_in(hours)
+  expect report.promise == promise
+
   var riders = List<Rider>(), mended = 0, bunched = List<Int>(), gaps = List<(Int, Int)>()
   for start in settings.starts(hours) {
     end = start + hours.length
-    today = riders_of(curb, start, hours.length, settings.promise)
-    mended += min(spare_minutes(curb, start, end, settings.promise), count_of(today, "late"))
+    today = riders_of(curb, start, hours.length, promise)
+    mended += min(spare_minutes(curb, start, end, promise), count_of(today, "late"))
     riders += today
     bunched += followers(curb, start, end, settings.bunch_minutes)
     gaps += gaps_of(curb, start, end)
@@ -254,7 +260,8 @@ fn reason_for_no_grade(curb: Curb, settings: Settings, hours: Hours) -> Text? {
   starts = settings.starts(hours)
   if starts.is_empty() { return "it falls on none of the study's dates." }
 
-  riders = starts.flat_map(start => riders_of(curb, start, hours.length, settings.promise))
+  riders =
+    starts.flat_map(start => riders_of(curb, start, hours.length, settings.promise_in(hours)))
   if riders.any(rider => rider.outcome is "on_time" | "late") { return none }
   "too little was observed."
 }
@@ -267,7 +274,9 @@ test "too little observation is blamed only where more watching would give a gra
   for (from, to) in journeys {
     for p, hours in settings.periods {
       if reason_for_no_grade(corridor.curb(from, to), settings, hours) is some(reason) {
-        expected.push("  p{p}: no grade, since {reason}")
+        promise = settings.promise_in(hours)
+        mark = if promise == settings.promise { "" } else { " ({promise}-minute promise)" }
+        expected.push("  p{p}{mark}: no grade, since {reason}")
       }
     }
   }
@@ -295,7 +304,7 @@ test "the sheet has a row for each rider" (corridor: Corridor, settings: Setting
     curb = corridor.curb(from, to)
     for p, hours in settings.periods {
       for start in settings.starts(hours) {
-        for rider in riders_of(curb, start, hours.length, settings.promise) {
+        for rider in riders_of(curb, start, hours.length, settings.promise_in(hours)) {
           expected += "{from}{to},p{p},{sheet_cells(rider)}\n"
         }
       }
