@@ -95,9 +95,13 @@ matter only in a watch, and are dropped elsewhere.
 | `dates` | The `first` and `last` dates of the study |
 | `periods` | Each has a `name`, `from`, `to`, and optionally `days`, from `"mon"` to `"sun"`, and its own `promise_minutes` |
 | `journeys` | Each has a `name`, and the stops that it goes `from` and `to` |
+| `corridors` (optional) | Each has a `name`, and the names of its `journeys`. A journey may be in several, or none |
 | `patterns` | Each has an `id`, a `route` and its `stops` in order. Give each direction and each short turn its own |
 | `bunch_minutes` | A bus at most this far behind another is bunched. The default is 2 |
 | `worst_gaps` | How many gaps to list for each period. The default is 3 |
+
+A plan is refused if two corridors share a name, or if one has no journeys, a name that fits no
+journey or several, or two journeys with the same `from` and `to`.
 
 **[The stop times](example/stop_times.csv)** are CSV, with a row for each time that a bus was seen
 to leave a stop. Only the stops where journeys start have to be observed.

@@ -5,6 +5,7 @@ import csv
 import json
 import ./src/assess
 import ./src/clock
+import ./src/corridors
 import ./src/gaps
 import ./src/grades
 import ./src/input
@@ -22,7 +23,8 @@ pub fn study(plan: Plan, survey: Survey) -> List<JourneyReport> fails SurveyProb
 }
 
 // These read the text of the three files that README.md describes.
-pub fn read_plan(text: Str) -> (Plan, List<Pattern>) fails ScaleProblem | json.Error {
+pub fn read_plan(text: Str) -> (Plan, List<Pattern>)
+    fails ScaleProblem | CorridorProblem | json.Error {
   input.read_plan(text)
 }
 
@@ -49,6 +51,7 @@ pub type Span = clock.Span
 pub type Stretch = clock.Stretch
 
 // What to grade, and by which standard.
+pub type Corridor = corridors.Corridor
 pub type Dates = plan.Dates
 pub type Grade = grades.Grade
 pub type Journey = service.Journey
@@ -88,6 +91,7 @@ pub type Wait = timeline.Wait
 
 // Why the data was refused.
 pub type ColumnProblem = input.ColumnProblem
+pub type CorridorProblem = corridors.CorridorProblem
 pub type LineBreakProblem = input.LineBreakProblem
 pub type ScaleProblem = grades.ScaleProblem
 pub type Sighting = trips.Sighting

@@ -118,3 +118,18 @@ test "a period's promise is from 1 to 1440 minutes" with scenarios {
     }
   })
 }
+
+fn elm(journeys: Str) -> Text { "'corridors': [\{ 'name': 'Elm', 'journeys': {journeys} }]," }
+
+test "a plan with an unclear corridor is refused" with scenarios {
+  on_machine(() => {
+    (settings, message) = each(
+      (elm("['Up']"), `there's no journey "Up"`),
+      (elm("['Out', 'Out']"), `two of its journeys go from "A" to "C"`),
+      (elm("[]"), "it has no journeys"),
+      ("'corridors': [\{ 'name': 'Elm' }],", "it has no journeys"),
+    )
+    study = Study { periods: [period("P", "07:00", "08:00")], settings }
+    expect study.run(each("", "--minutes")) == refusal("plan: corridor \"Elm\": {message}")
+  })
+}

@@ -1,6 +1,7 @@
 // Reads the group's three files: a plan in JSON, and its stop times and watches in CSV.
 import csv
 import json { Json }
+import ./corridors { Corridor }
 import ./grades { Grade, Scale }
 import ./plan { Dates, Period, Plan, Standard }
 import ./service { Journey, Pattern }
@@ -20,6 +21,7 @@ data PlanFile {
   dates: Dates,
   periods: Periods,
   journeys: Journeys,
+  corridors: List<Corridor> = [],
   patterns: List<Pattern>,
 }
 
@@ -27,13 +29,17 @@ PlanFile is Json
 
 // Returns the plan, and the route patterns that come in the same file.
 pub fn read_plan(text: Str) -> (Plan, List<Pattern>) {
+  claim if succeeds { corridors.are_clear(result.0.corridors, result.0.journeys) }
+
   // Every setting arrives as it was decoded.
   claim if json.decode_strict<PlanFile>(text) returns file
-      and Scale.new(file.grades, file.passing_grade) returns scale {
+      and Scale.new(file.grades, file.passing_grade) returns scale
+      and corridors.are_clear(file.corridors, file.journeys) {
     succeeds
       and result.0.dates == file.dates
       and result.0.periods == file.periods
       and result.0.journeys == file.journeys
+      and result.0.corridors == file.corridors
       and result.0.standard.promise == file.promise_minutes
       and result.0.standard.scale == scale
       and result.0.standard.bunch_minutes == file.bunch_minutes
@@ -49,10 +55,17 @@ pub fn read_plan(text: Str) -> (Plan, List<Pattern>) {
     worst_gaps: file.worst_gaps,
   }
 
-  (
-    Plan { dates: file.dates, periods: file.periods, journeys: file.journeys, standard },
-    file.patterns,
-  )
+  // An unclear corridor is refused even if no cards are asked for.
+  _ = corridors.groups(file.corridors, file.journeys)
+  plan = Plan {
+    dates: file.dates,
+    periods: file.periods,
+    journeys: file.journeys,
+    standard,
+    corridors: file.corridors,
+  }
+
+  (plan, file.patterns)
 }
 
 pub fn read_stop_times(text: Str) -> List<StopTime> {

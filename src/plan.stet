@@ -1,5 +1,6 @@
 // What the group wants graded, and by which standard.
 import ./clock { ClockTime, ServiceDate, Span, minutes_per_day }
+import ./corridors { Corridor }
 import ./grades { Scale }
 import ./service { Journey }
 import ./tally { Promise }
@@ -31,7 +32,13 @@ pub data Standard {
   worst_gaps: Size,     // How many gaps to report for each period.
 }
 
-pub data Plan { dates: Dates, periods: List<Period>, journeys: List<Journey>, standard: Standard }
+pub data Plan {
+  dates: Dates,
+  periods: List<Period>,
+  journeys: List<Journey>,
+  standard: Standard,
+  corridors: List<Corridor> = [],
+}
 
 pub fn Plan.promise_for(self, period: Period) -> Promise {
   // Other claims use this function to say what was promised, so it needs one of its own.
