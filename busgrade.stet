@@ -4,6 +4,7 @@ pub module
 import csv
 import json
 import ./src/assess
+import ./src/card
 import ./src/clock
 import ./src/corridors
 import ./src/gaps
@@ -20,6 +21,11 @@ import ./src/trips
 // Grades each period of each of the plan's journeys.
 pub fn study(plan: Plan, survey: Survey) -> List<JourneyReport> fails SurveyProblem {
   assess.study(plan, survey)
+}
+
+// Gives each of the plan's corridors a card.
+pub fn cards(plan: Plan, survey: Survey) -> List<Card> fails CorridorProblem | SurveyProblem {
+  card.cards(plan, survey)
 }
 
 // These read the text of the three files that README.md describes.
@@ -55,6 +61,7 @@ pub type Corridor = corridors.Corridor
 pub type Dates = plan.Dates
 pub type Grade = grades.Grade
 pub type Journey = service.Journey
+pub type MinuteCount = plan.MinuteCount
 pub type Percent = grades.Percent
 pub type Period = plan.Period
 pub type Plan = plan.Plan
@@ -78,9 +85,13 @@ pub type Watch = survey.Watch
 pub type AverageWait = tally.AverageWait
 pub type Bunch = spacing.Bunch
 pub type BusCounts = assess.BusCounts
+pub type Card = card.Card
+pub type CardVerdict = card.CardVerdict
+pub type DayGrade = card.DayGrade
 pub type Edge = gaps.Edge
 pub type Finding = assess.Finding
 pub type Gap = gaps.Gap
+pub type JourneyGrade = card.JourneyGrade
 pub type JourneyReport = assess.JourneyReport
 pub type PeriodReport = assess.PeriodReport
 pub type Score = grades.Score

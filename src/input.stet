@@ -3,7 +3,7 @@ import csv
 import json { Json }
 import ./corridors { Corridor }
 import ./grades { Grade, Scale }
-import ./plan { Dates, Period, Plan, Standard }
+import ./plan { Dates, MinuteCount, Period, Plan, Standard }
 import ./service { Journey, Pattern }
 import ./survey { Watch }
 import ./tally { Promise }
@@ -18,6 +18,7 @@ data PlanFile {
   passing_grade: Text,
   bunch_minutes: Size = 2,
   worst_gaps: Size = 3,
+  min_graded_minutes: MinuteCount = 1,
   dates: Dates,
   periods: Periods,
   journeys: Journeys,
@@ -44,6 +45,7 @@ pub fn read_plan(text: Str) -> (Plan, List<Pattern>) {
       and result.0.standard.scale == scale
       and result.0.standard.bunch_minutes == file.bunch_minutes
       and result.0.standard.worst_gaps == file.worst_gaps
+      and result.0.standard.min_graded_minutes == file.min_graded_minutes
       and result.1 == file.patterns
   }
 
@@ -53,6 +55,7 @@ pub fn read_plan(text: Str) -> (Plan, List<Pattern>) {
     scale: Scale.new(file.grades, file.passing_grade),
     bunch_minutes: file.bunch_minutes,
     worst_gaps: file.worst_gaps,
+    min_graded_minutes: file.min_graded_minutes,
   }
 
   // An unclear corridor is refused even if no cards are asked for.

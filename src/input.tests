@@ -18,6 +18,7 @@ test "a plan is read, with defaults for what it leaves out" {
   (plan, patterns) = read_plan(example_plan())
   expect plan.standard.promise == 10 and plan.standard.scale.pass_percent == 85
   expect plan.standard.bunch_minutes == 2 and plan.standard.worst_gaps == 3
+  expect plan.standard.min_graded_minutes == 1
   expect plan.periods.map(period => period.days.size) == [5, 7]
   expect plan.journeys.size == 2 and patterns[1].stops == ["Elm St", "Market"]
 }

@@ -25,11 +25,16 @@ pub data Period {
 pub data Dates { first: ServiceDate, last: ServiceDate }
   where first <= last, "the last date is before the first"
 
+pub type MinuteCount = Int where it >= 1
+
 pub data Standard {
   promise: Promise,
   scale: Scale,
   bunch_minutes: Size,  // A bus at most this far behind another is bunched.
   worst_gaps: Size,     // How many gaps to report for each period.
+
+  // On a card, a journey or a day needs this many graded minutes to get a grade.
+  min_graded_minutes: MinuteCount = 1,
 }
 
 pub data Plan {

@@ -57,6 +57,12 @@ pub fn Tally.plus(self, other: Tally) -> Tally {
   }
 }
 
+pub fn Tally.sum(tallies: [Tally]) -> Tally {
+  var sum = Tally {}
+  for tally in tallies { sum = sum.plus(tally) }
+  sum
+}
+
 pub fn Tally.of(line: Timeline, span: Span, promise: Promise) -> Tally {
   spec minutes = range_list(span.start, span.end)
 

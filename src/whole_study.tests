@@ -1,7 +1,10 @@
 // Compares generated studies, from the three files on, with a model that follows each rider. The
 // model calls none of the real code.
 import ./assess { BusCounts, PeriodReport }
+import ./card
+import ./clock { ClockTime }
 import ./corridor { Corridor, Course, Curb, Day, date_text, evening, time_text }
+import ./grades { Percent, Score }
 import ./input
 import ./minute_sheet
 import ./sketch { Early, Length }
@@ -12,6 +15,12 @@ const first_minute = 20_826 * 1440
 
 const journeys: List<(Text, Text)> = [("A", "C"), ("B", "A"), ("A", "D"), ("B", "C"), ("C", "B")]
 
+// The second shares a journey with the first, and "BC" is in neither.
+const listed_corridors: List<(Text, List<Text>)> = [
+  ("Oak", ["BA", "AC"]),
+  ("Elm", ["AC", "CB", "AD"]),
+]
+
 type Few = Int where 0 <= it <= 6
 type Threshold = Int where 1 <= it <= 100
 
@@ -21,7 +30,9 @@ data Settings {
   promise: Length,
   bunch_minutes: Few,
   worst_gaps: Few,
+  min_graded_minutes: Length,
   pass_percent: Threshold,
+  lists_corridors: Bool,
   skips_friday: Bool,
   skips_sunday: Bool,
   periods: [Hours; 2],
@@ -56,10 +67,15 @@ fn Settings.plan_json(self) -> Text {
     "\{ 'id': '{course.name}', 'route': '{course.route}', 'stops': [{stops}] }"
   })
 
+  corridors = listed_corridors.filter(_ => @lists_corridors).map(((name, members)) => {
+    "\{ 'name': '{name}', 'journeys': ['{members.join("', '")}'] }"
+  })
+
   days = @days()
   text = """
     \{
       'promise_minutes': {@promise}, 'bunch_minutes': {@bunch_minutes}, 'worst_gaps': {@worst_gaps},
+      'min_graded_minutes': {@min_graded_minutes},
       'grades': [
         \{ 'name': 'F', 'min_percent': 0 },
         \{ 'name': 'P', 'min_percent': {@pass_percent} }
@@ -68,6 +84,7 @@ fn Settings.plan_json(self) -> Text {
       'dates': \{ 'first': '{date_text(days[0])}', 'last': '{date_text(days[days.size - 1])}' },
       'periods': [{periods.join(", ")}],
       'journeys': [{trips.join(", ")}],
+      'corridors': [{corridors.join(", ")}],
       'patterns': [{patterns.join(", ")}]
     }
     """
@@ -94,6 +111,15 @@ fn riders_of(curb: Curb, start: Int, length: Int, promise: Int) -> List<Rider> {
 
 fn count_of(riders: [Rider], outcome: Str) -> Int {
   riders.count(rider => rider.outcome == outcome)
+}
+
+fn tally_of(riders: [Rider]) -> Tally {
+  Tally {
+    on_time: count_of(riders, "on_time"),
+    late: count_of(riders, "late"),
+    cut_short: count_of(riders, "cut_short"),
+    unobserved: count_of(riders, "unobserved"),
+  }
 }
 
 fn is_watched(curb: Curb, start: Int, end: Int) -> Bool {
@@ -207,12 +233,7 @@ fn expect_period(report: PeriodReport, curb: Curb, settings: Settings, hours: Ho
     gaps += gaps_of(curb, start, end)
   }
 
-  expect report.minutes == Tally {
-    on_time: count_of(riders, "on_time"),
-    late: count_of(riders, "late"),
-    cut_short: count_of(riders, "cut_short"),
-    unobserved: count_of(riders, "unobserved"),
-  }
+  expect report.minutes == tally_of(riders)
 
   is_estimate =
     settings.starts(hours).any(start => has_looping_bus(curb, start, start + hours.length))
@@ -315,4 +336,99 @@ test "the sheet has a row for each rider" (corridor: Corridor, settings: Setting
   var sheet = List<u8>()
   minute_sheet.write(plan, survey, piece => sheet.extend(piece))
   expect sheet.utf8_lossy() == expected
+}
+
+// One rider for each minute of the day that's in any period. No two days' periods meet here.
+fn pooled_riders(curb: Curb, settings: Settings, day: Int) -> List<Rider> {
+  var riders = List<Rider>()
+  for minute in evening..evening + 100 {
+    holding = settings.periods.filter(hours => {
+      hours.day_off != day and 0 <= minute - evening - hours.start < hours.length
+    })
+
+    promise = holding.map(hours => settings.promise_in(hours)).min() else continue
+    riders.push(stand_at(curb, day * 1440 + minute, promise))
+  }
+
+  riders
+}
+
+fn Settings.score(self, good: Int, all: Int) -> Score {
+  passes = good * 100 >= @pass_percent * all
+  Score {
+    percent: Percent.units(good * 10_000 / all),
+    grade: if passes { "P" } else { "F" },
+    passes,
+  }
+}
+
+fn Settings.score_of(self, riders: [Rider]) -> Score? {
+  (on_time, late) = (count_of(riders, "on_time"), count_of(riders, "late"))
+  if on_time + late >= @min_graded_minutes { @score(on_time, on_time + late) } else { none }
+}
+
+fn expect_card(found: card.Card, members: [Text], corridor: Corridor, settings: Settings) {
+  curbs = members.map(name => corridor.curb(name[..1], name[1..]))
+  by_journey =
+    curbs.map(curb => settings.days().flat_map(day => pooled_riders(curb, settings, day)))
+  expect found.journeys.map(one => one.journey.name) == members
+  expect found.journeys.map(one => (one.minutes, one.score))
+    == by_journey.map(riders => (tally_of(riders), settings.score_of(riders)))
+
+  var days = List<(Text, Tally, Score?)>()
+  for day in settings.days() {
+    riders = curbs.flat_map(curb => pooled_riders(curb, settings, day))
+    if riders.size > 0 {
+      days.push((date_text(day), tally_of(riders), settings.score_of(riders)))
+    }
+  }
+
+  expect found.days.map(day => ("{day.date}", day.minutes, day.score)) == days
+  expect found.failed_days().map(day => "{day.date}")
+    == days
+      .filter(day => day.2?.passes == false)
+      .sorted_by(day => F64(day.1.on_time) / F64(day.1.on_time + day.1.late))
+      .map(day => day.0)
+
+  all = tally_of(by_journey.flat_map(riders => riders))
+  expect found.minutes == all
+  expect (found.verdict is none) == by_journey.any(riders => settings.score_of(riders) is none)
+  verdict = found.verdict else return
+  expect verdict.actual == settings.score(all.on_time, all.on_time + all.late)
+  expect verdict.if_cut_short_were_late
+    == settings.score(all.on_time, all.on_time + all.late + all.cut_short)
+}
+
+test "every card matches following each rider" (corridor: Corridor, settings: Settings) {
+  (plan, survey) = load(corridor, settings)
+  cards = card.cards(plan, survey)
+  expected: List<(Text, List<Text>)> = if settings.lists_corridors {
+    listed_corridors
+  } else {
+    journeys.map(((from, to)) => ("{from}{to}", ["{from}{to}"]))
+  }
+
+  expect cards.map(found => found.corridor) == expected.map(listed => listed.0)
+  for c, (_, members) in expected { expect_card(cards[c], members, corridor, settings) }
+}
+
+test "reordering, repeating or splitting periods changes no card" (
+  corridor: Corridor,
+  settings: Settings,
+  cut: Length,
+) {
+  (plan, survey) = load(corridor, settings)
+  (one, other) = (plan.periods[0], plan.periods[1])
+  middle = ClockTime { minutes: one.from.minutes + cut % (one.to.minutes - one.from.minutes) }
+  var variants: List<List<Period>> = [
+    [other, one],
+    [one, other, one, other],
+    [Period { ..one, days: one.days[..1] }, other, Period { ..one, days: one.days[1..] }],
+  ]
+  if middle != one.from {
+    variants.push([Period { ..one, from: middle }, other, Period { ..one, to: middle }])
+  }
+
+  cards = card.cards(plan, survey)
+  for periods in variants { expect card.cards(Plan { ..plan, periods }, survey) == cards }
 }
