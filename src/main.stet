@@ -3,6 +3,8 @@ import cli
 import io
 import system
 import ./assess
+import ./card
+import ./corridors { CorridorProblem }
 import ./input
 import ./minute_sheet
 import ./plan { Plan }
@@ -15,7 +17,8 @@ data Options {
   stop_times: cli.File,  // CSV: the buses that were seen
   watches: cli.File,     // CSV: when each stop was watched
   minutes: Bool,         // print the wait at every minute as CSV, in place of the report
-}
+  cards: Bool,           // print a card for each corridor, in place of the report
+} where not (minutes and cards), "give --minutes or --cards, but not both"
 
 Options is cli.Cli {
   plan as "PLAN", stop_times as "STOP_TIMES", watches as "WATCHES"
@@ -44,11 +47,14 @@ fn run(options: Options) {
   io.with_stdout(add => {
     if options.minutes {
       minute_sheet.write(plan, survey, add)
+    } else if options.cards {
+      add(text_report.write_cards(card.cards(plan, survey)))
     } else {
       add(text_report.write(assess.study(plan, survey), plan.standard.promise))
     }
   }) catch e {
     match e {
+      CorridorProblem(problem) => fail Failure.invalid_input("{problem}")
       SurveyProblem(problem) => fail Failure.invalid_input("{problem}")
       io.Error(problem) => fail Failure.write_failed("the output is incomplete: {problem}")
     }

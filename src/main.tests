@@ -134,6 +134,9 @@ test "a name can't send escape codes to the terminal" with scenarios {
     edit_plan("To town", `To \u001b[2J town`)
     result = report()
     expect result.exit_code == 0 and not result.stdout.contains("\u{1b}")
+
+    cards = run_command("plan times watches --cards")
+    expect cards.exit_code == 0 and not cards.stdout.contains("\u{1b}")
   })
 }
 

@@ -1,6 +1,7 @@
 // Writes a study's findings for people to read.
 import printf
 import ./assess { BusCounts, JourneyReport, PeriodReport, Verdict }
+import ./card { Card }
 import ./clock { Minute }
 import ./gaps { Gap }
 import ./grades { Score }
@@ -9,6 +10,7 @@ import ./tally { AverageWait, Promise, Tally }
 
 // A month can have hundreds of bunches, so only the largest are listed.
 const bunches_shown = 3
+const failed_days_shown = 3
 
 pub fn write(reports: [JourneyReport], promise: Promise) -> Text {
   has_exception = reports.any(report => report.periods.any(period => period.promise != promise))
@@ -23,8 +25,52 @@ pub fn write(reports: [JourneyReport], promise: Promise) -> Text {
     for period in report.periods { lines += [""] + period_lines(period, promise) }
   }
 
-  // Names come from the group's files, and mustn't reach a terminal as escape codes.
+  join_lines(lines)
+}
+
+pub fn write_cards(cards: [Card]) -> Text {
+  cards.map(card => join_lines(card_lines(card))).join("\n")
+}
+
+// Names come from the group's files, and mustn't reach a terminal as escape codes.
+fn join_lines(lines: [Text]) -> Text {
   lines.map(line => "{printf.replace_control_chars(line)}\n").join("")
+}
+
+fn card_lines(card: Card) -> List<Text> {
+  var lines = List<Text>()
+  if card.verdict is some(verdict) {
+    sentence = if verdict.actual.passes { "Passes." } else { "Does not pass." }
+    lines.push("{card.corridor}: {score_text(verdict.actual)}. {sentence}")
+    if caution(verdict.actual, verdict.if_cut_short_were_late) is some(text) {
+      lines.push(card_field("Caution", text))
+    }
+  } else {
+    lines.push("{card.corridor}: {no_grade_text(card.minutes)}")
+  }
+
+  lines.push(card_field("Minutes", minutes_text(card.minutes)))
+  for i, one in card.journeys {
+    grade = one.score.map(score_text) else "no grade"
+    lines.push(card_field(if i == 0 { "Journeys" } else { "" }, "{one.journey.name}: {grade}"))
+  }
+
+  lines + day_lines(card)
+}
+
+fn day_lines(card: Card) -> List<Text> {
+  failed = card.failed_days()
+  passed = card.days.count(day => day.score?.passes == true)
+  ungraded = card.days.count(day => day.score is none)
+  var lines: List<Text> = [
+    card_field("Days", "{passed} passed, {failed.size} failed, {ungraded} with no grade"),
+  ]
+  for day in failed.first_items(failed_days_shown) {
+    score = day.score else panic("a day that failed has a score")
+    lines.push(card_field("", "{day.date}: {score_text(score)}"))
+  }
+
+  lines
 }
 
 fn period_lines(report: PeriodReport, plan_promise: Promise) -> List<Text> {
@@ -35,10 +81,8 @@ fn period_lines(report: PeriodReport, plan_promise: Promise) -> List<Text> {
   if report.verdict is some(verdict) {
     lines.push("  {name}: {score_text(verdict.actual)}. {verdict.finding.sentence}")
     lines += verdict_lines(verdict)
-  } else if report.minutes.total() == 0 {
-    lines.push("  {name}: no grade, since it falls on none of the study's dates.")
   } else {
-    lines.push("  {name}: no grade, since too little was observed.")
+    lines.push("  {name}: {no_grade_text(report.minutes)}")
   }
 
   if report.average_wait is some(wait) { lines.push(field("Average wait", wait_text(wait))) }
@@ -51,19 +95,33 @@ fn period_lines(report: PeriodReport, plan_promise: Promise) -> List<Text> {
   lines + bunch_lines(report.bunches)
 }
 
-fn field(label: Str, value: Str) -> Text { "    {label.pad_end(15)}{value}" }
+fn card_field(label: Str, value: Str) -> Text { "  {label.pad_end(15)}{value}" }
+
+fn field(label: Str, value: Str) -> Text { "  {card_field(label, value)}" }
+
+fn no_grade_text(minutes: Tally) -> Str {
+  if minutes.total() == 0 {
+    "no grade, since it falls on none of the study's dates."
+  } else {
+    "no grade, since too little was observed."
+  }
+}
 
 fn score_text(score: Score) -> Text { "grade {score.grade}, {score.percent}% on time" }
 
 fn verdict_lines(verdict: Verdict) -> List<Text> {
   mark = if verdict.is_estimate { ", an estimate on a loop" } else { "" }
   var lines: List<Text> = [field("Evenly spaced", score_text(verdict.if_evenly_spaced) + mark)]
-  worst_case = verdict.if_cut_short_were_late
-  if worst_case.grade != verdict.actual.grade {
-    lines.push(field("Caution", "{score_text(worst_case)}, if the cut-short minutes were all late"))
+  if caution(verdict.actual, verdict.if_cut_short_were_late) is some(text) {
+    lines.push(field("Caution", text))
   }
 
   lines
+}
+
+fn caution(actual: Score, worst_case: Score) -> Text? {
+  if worst_case.grade == actual.grade { return none }
+  "{score_text(worst_case)}, if the cut-short minutes were all late"
 }
 
 fn wait_text(wait: AverageWait) -> Text {
