@@ -3,7 +3,7 @@
 A library and a small command that test a promise such as "a bus every ten minutes". For each
 journey, it combines the buses that serve both ends, and works out the wait of a rider who arrives
 at each minute. Each period gets a grade, its worst gaps, its bunched buses, and a finding on
-whether even spacing alone would pass.
+whether even spacing alone would pass. Each corridor gets a card, with a single grade.
 
 ## Running it
 
@@ -29,9 +29,9 @@ To the hospital: Elm St to Hospital, by route 14 or 41
                    2027-01-04 07:49 to 07:51, routes 41 + 14
 ```
 
-Add `--minutes` to get the wait at every minute as CSV instead. The exit code is 0 whatever the
-grades are, 1 for a mistake in the data, 2 for a wrong argument or a file that can't be read, and 3
-if the output couldn't be written.
+Add `--minutes` to get the wait at every minute as CSV instead, or else `--cards` to get each
+corridor's card. The exit code is 0 whatever the grades are, 1 for a mistake in the data, 2 for a
+wrong argument or a file that can't be read, and 3 if the output couldn't be written.
 
 ## How a period is graded
 A rider arrives as each minute begins, and can catch a bus that leaves within that minute. With a
@@ -51,6 +51,30 @@ on none of the study's dates. [NOTES.md](NOTES.md) has the finer rules.
 
 A period with its own `promise_minutes` has all of its figures go by that, and so does `--minutes`.
 If it differs from the plan's, the report says so, as in "Evening (15-minute promise)".
+
+## Corridor cards
+`--cards` prints a card for each of the plan's `corridors`, in order. If none is listed, each
+journey is one by itself, under its own name. Here is the example's:
+
+```
+Elm St: grade D, 67.18% on time. Does not pass.
+  Minutes        129 on time, 63 late; left out: 30 unobserved, 18 cut short
+  Journeys       To town: grade B, 86.45% on time
+                 To the hospital: grade F, 47.91% on time
+  Days           0 passed, 1 failed, 0 with no grade
+                 2027-01-04: grade D, 67.18% on time
+```
+
+- A card pools, for each of its journeys, every minute that's in any period. A minute in several
+  periods counts once, under the smallest of their promises. Waits, outcomes, grades, rounding and
+  the "Caution" line are as in a period.
+- A minute belongs to the earliest of the study's dates whose periods hold it, so 24:15 stays with
+  the evening before. A *day* is a date with at least one minute, pooled over the journeys.
+- A journey or a day with fewer graded minutes than `min_graded_minutes` has no grade. Its minutes
+  still count in every total.
+- A corridor has a grade only if each of its journeys has, so one direction can't speak for both.
+- Under "Days" come the three worst that failed, by their exact share and then by their date.
+- A card says nothing on even spacing, since moving one bus affects several journeys.
 
 ## Would even spacing alone pass?
 When a bus comes sooner after the last one than promised, it could have come later and still kept
@@ -99,6 +123,7 @@ matter only in a watch, and are dropped elsewhere.
 | `patterns` | Each has an `id`, a `route` and its `stops` in order. Give each direction and each short turn its own |
 | `bunch_minutes` | A bus at most this far behind another is bunched. The default is 2 |
 | `worst_gaps` | How many gaps to list for each period. The default is 3 |
+| `min_graded_minutes` | How many graded minutes a journey or a day needs for a grade on a card. It's at least 1, which is the default. The report ignores it |
 
 A plan is refused if two corridors share a name, or if one has no journeys, a name that fits no
 journey or several, or two journeys with the same `from` and `to`.
@@ -156,6 +181,9 @@ fn grades_of(plan_json: Str, stop_times_csv: Str, watches_csv: Str) -> List<Text
   periods.map(period => period.verdict?.actual.grade else "none")
 }
 ```
+
+`busgrade.cards(plan, survey)` gives the cards, each with its `journeys` and `days` and their
+counts. A card's `failed_days()` are all the days that failed, with the worst first.
 
 For one rider's wait, call
 `survey.log_for(journey).timeline(journey).wait_at(busgrade.at(date, time))`.

@@ -17,6 +17,7 @@
     { "name": "To town", "from": "Elm St", "to": "Market" },
     { "name": "To the hospital", "from": "Elm St", "to": "Hospital" }
   ],
+  "corridors": [{ "name": "Elm St", "journeys": ["To town", "To the hospital"] }],
   "patterns": [
     { "id": "14", "route": "14", "stops": ["Elm St", "Market", "Bridge", "Hospital"] },
     { "id": "14 short", "route": "14", "stops": ["Elm St", "Market"] },

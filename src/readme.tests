@@ -41,3 +41,20 @@ test "the library refuses a trip that runs backwards, and a ditto mark" {
     line: 15,
   }
 }
+
+test "the library gives the example's card, with every journey's and day's counts" {
+  (plan, patterns) = busgrade.read_plan(plan_file.utf8_lossy())
+  stop_times = busgrade.read_stop_times(stop_times_file.utf8_lossy())
+  survey = Survey.new(patterns, stop_times, busgrade.read_watches(watches_file.utf8_lossy()))
+  card = busgrade.cards(plan, survey)[0]
+  expect card.minutes == busgrade.Tally { on_time: 129, late: 63, cut_short: 18, unobserved: 30 }
+  expect card.journeys.map(journey => journey.minutes.on_time) == [83, 46]
+  expect card.days.map(day => day.minutes) == [card.minutes] and card.failed_days() == card.days
+
+  // A plan that's built by hand is checked too.
+  corridors = [busgrade.Corridor { name: "Oak", journeys: [] }]
+  expect busgrade.cards(
+    busgrade.Plan { ..plan, corridors },
+    survey,
+  ) fails busgrade.CorridorProblem.no_journeys("Oak")
+}

@@ -55,3 +55,9 @@ expect_lines 10 '261360 on time, 261360 late; left out: 0 unobserved, 0 cut shor
 
 late=$("$PROGRAM" plan.json stop_times.csv watches.csv --minutes | grep -c ',late,')
 [ "$late" = 2613600 ] || { echo "expected 2613600 late minutes, but found $late"; exit 1; }
+
+"$PROGRAM" plan.json stop_times.csv watches.csv --cards > report.txt
+expect_lines 1 'near: grade P, 100.00% on time. Passes.'
+expect_lines 10 'far: grade F, 50.00% on time. Does not pass.'
+expect_lines 10 '261360 on time, 261360 late; left out: 0 unobserved, 0 cut short'
+expect_lines 10 '0 passed, 363 failed, 0 with no grade'
