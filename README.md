@@ -152,6 +152,9 @@ ditto marks (`"`) would make one note of all the rows between them. Quoted comma
 and Windows line endings are accepted.
 
 ## Limits
+- The evenly spaced figure is the best for each day by itself. Where a period's days meet, two buses
+  on either side of the boundary spare their minutes for both days, so the pooled figure can be
+  out of reach. Such a period isn't an estimate.
 - A trip that was seen only once can't be checked for its order. So a wrong pattern, or 00:03 in
   place of 24:03, goes unnoticed there.
 - Three hours is the line between two uses of a trip's name. A name under two dates is refused if

@@ -129,6 +129,16 @@ test "a period of 24 hours lists a bunch across midnight once" with scenarios {
   })
 }
 
+test "a period whose days meet isn't an estimate, though both days count on the same spare minutes"
+    with scenarios {
+  with_example(() => {
+    // The bus at 23:59 spares 10 minutes on the first day, and 9 of them again on the second.
+    report = all_day_report(missing: [600, 2040], extra: [1439])
+    expect report.contains("2860 on time, 20 late")
+    expect report.contains("Evenly spaced  grade A, 99.96% on time\n")
+  })
+}
+
 test "a name can't send escape codes to the terminal" with scenarios {
   with_example(() => {
     edit_plan("To town", `To \u001b[2J town`)
