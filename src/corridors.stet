@@ -94,7 +94,17 @@ fn Corridor.group(self, journeys: [Journey]) -> Group {
   if @journeys.is_empty() { fail CorridorProblem.no_journeys(@name) }
 
   var members = List<Size>()
-  for name in @journeys {
+  for done, name in @journeys {
+    invariant members.size == done
+    invariant every i, member in members {
+      member < journeys.size
+        and every other in journeys { (other.name == @journeys[i]) == (other == journeys[member]) }
+    }
+
+    invariant every j in 0..done {
+      every i in 0..j { not share_stops(journeys, @journeys[i], @journeys[j]) }
+    }
+
     at = journeys.find_where(journey => journey.name == name)
       else fail CorridorProblem.unknown_journey(@name, name)
     if journeys.count(journey => journey.name == name) > 1 {
@@ -103,6 +113,10 @@ fn Corridor.group(self, journeys: [Journey]) -> Group {
 
     // Its riders would count twice.
     journey = journeys[at]
+    prove every i, other in journeys {
+      if other.name == name { i == at }
+    }
+
     if members.any(
       other => journeys[other].from == journey.from and journeys[other].to == journey.to
     ) {

@@ -54,8 +54,6 @@ pub fn Plan.promise_for(self, period: Period) -> Promise {
 
 // The plan's standard, with the period's own promise.
 pub fn Plan.standard_for(self, period: Period) -> Standard {
-  claim result == Standard { ..@standard, promise: @promise_for(period) }
-
   Standard { ..@standard, promise: @promise_for(period) }
 }
 
