@@ -58,7 +58,7 @@ pub fn Plan.standard_for(self, period: Period) -> Standard {
 }
 
 // Days are numbered from 1970-01-01, which was a Thursday.
-spec fn weekday_of(day: Int) -> Weekday {
+pub spec fn weekday_of(day: Int) -> Weekday {
   match day.floor_mod(7) {
     0 => :thu
     1 => :fri
@@ -74,6 +74,18 @@ spec fn weekday_of(day: Int) -> Weekday {
 pub spec fn Period.days_among(self, dates: Dates) -> [Int] {
   range_list(dates.first.day_number(), dates.last.day_number() + 1)
     .filter(day => @days.has(weekday_of(day)))
+}
+
+// Whether the period is on that day, and its hours then include the minute.
+pub spec fn Period.holds(self, day: Int, minute: Int) -> Bool {
+  @days.has(weekday_of(day)) and @from.minutes <= minute - day * 1440 < @to.minutes
+}
+
+// Whether a period of one of the study's days holds the minute, under this promise.
+pub spec fn Plan.promises(self, day: Int, minute: Int, promise: Int) -> Bool {
+  @dates.first.day_number() <= day <= @dates.last.day_number() and any period in @periods {
+    period.holds(day, minute) and @promise_for(period) == promise
+  }
 }
 
 // Returns a span for each date that the period is on, whether or not anyone observed it.

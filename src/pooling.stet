@@ -1,6 +1,6 @@
 // Pools a plan's periods for its cards, so that each minute has one date and one promise.
-import ./clock { Span, minutes_per_day }
-import ./plan { Plan, Weekday, every_day }
+import ./clock { Minute, Span, minutes_per_day }
+import ./plan { Period, Plan, Weekday, every_day, weekday_of }
 import ./tally { Promise }
 
 // A date's times stop at 99:59, which is four days later.
@@ -16,13 +16,63 @@ pub data Slot { span: Span, terms: Terms }
 // For each weekday from Monday on, and each of its times, the strictest promise of its periods.
 type Week = List<List<Promise?>>
 
-// Returns every minute that's in any period, in order.
+pub spec fn is_in_a_period(plan: Plan, minute: Int) -> Bool {
+  any day: Int {
+    any promise: Int { plan.promises(day, minute, promise) }
+  }
+}
+
+// Whether these are the earliest date whose periods hold the minute, and the smallest promise that
+// any date's periods make for it.
+pub spec fn are_terms_of(plan: Plan, minute: Int, terms: Terms) -> Bool {
+  (any promise: Int { plan.promises(terms.day, minute, promise) })
+    and (any day: Int { plan.promises(day, minute, terms.promise) })
+    and every day: Int {
+      every promise: Int {
+        if plan.promises(day, minute, promise) { terms.day <= day and terms.promise <= promise }
+      }
+    }
+}
+
+pub spec fn are_in_order(slots: [Slot]) -> Bool {
+  every j in 0..slots.size {
+    every i in 0..j { slots[i].span.end <= slots[j].span.start }
+  }
+}
+
+// Whether each minute of any period is in just one slot, on its own terms, and no other minute is.
+pub spec fn lay_out(slots: [Slot], plan: Plan) -> Bool {
+  are_in_order(slots)
+    and every slot in slots {
+      every minute in slot.span.start..slot.span.end { are_terms_of(plan, minute, slot.terms) }
+    }
+    and every minute: Int {
+      if is_in_a_period(plan, minute) {
+        any slot in slots { slot.span.start <= minute < slot.span.end }
+      }
+    }
+}
+
 pub fn slots(plan: Plan) -> List<Slot> {
+  claim lay_out(result, plan)
+
   week = every_day.map(weekday => promises_on(plan, weekday))
   (first, last) = (plan.dates.first.day_number(), plan.dates.last.day_number())
   var found = List<Slot>()
   for minute in first * minutes_per_day..last * minutes_per_day + times_per_date {
-    terms = terms_at(week, first, last, minute) else continue
+    invariant are_in_order(found)
+    invariant every slot in found { slot.span.end <= minute }
+    invariant every slot in found {
+      every done in slot.span.start..slot.span.end { are_terms_of(plan, done, slot.terms) }
+    }
+
+    invariant every done: Int {
+      if done < minute and is_in_a_period(plan, done) {
+        any slot in found { slot.span.start <= done < slot.span.end }
+      }
+    }
+
+    terms = terms_at(plan, week, minute) else continue
     if found.last() is some(slot) and slot.span.end == minute and slot.terms == terms {
       found[found.size - 1] = Slot { span: Span { start: slot.span.start, end: minute + 1 }, terms }
     } else {
@@ -33,12 +83,54 @@ pub fn slots(plan: Plan) -> List<Slot> {
   found
 }
 
+spec fn is_on_at(period: Period, weekday: Weekday, time: Int) -> Bool {
+  period.days.has(weekday) and period.from.minutes <= time < period.to.minutes
+}
+
+// Whether it's the smallest promise of the periods that are on then, or none if there aren't any.
+spec fn is_strictest(
+  found: Promise?,
+  plan: Plan,
+  periods: [Period],
+  weekday: Weekday,
+  time: Int,
+) -> Bool {
+  promise = found else return not periods.any(period => is_on_at(period, weekday, time))
+  periods.any(period => is_on_at(period, weekday, time) and plan.promise_for(period) == promise)
+    and every period in periods {
+      if is_on_at(period, weekday, time) { promise <= plan.promise_for(period) }
+    }
+}
+
+spec fn are_promises_on(promises: [Promise?], plan: Plan, weekday: Weekday) -> Bool {
+  promises.size == times_per_date
+    and every time, promise in promises { is_strictest(promise, plan, plan.periods, weekday, time) }
+}
+
 fn promises_on(plan: Plan, weekday: Weekday) -> List<Promise?> {
+  claim are_promises_on(result, plan, weekday)
+
   var promises: List<Promise?> = List.filled(times_per_date, none)
-  for period in plan.periods {
+  for at, period in plan.periods {
+    invariant promises.size == times_per_date
+    invariant every time, so_far in promises {
+      is_strictest(so_far, plan, plan.periods[..at], weekday, time)
+    }
+
+    spec before = promises
     if not period.days.has(weekday) { continue }
     promise = plan.promise_for(period)
     for time in period.from.minutes..period.to.minutes {
+      invariant promises.size == times_per_date
+      invariant every other, so_far in promises {
+        so_far
+          == if period.from.minutes <= other < time {
+            min(before[other] else promise, promise)
+          } else {
+            before[other]
+          }
+      }
+
       promises[time] = min(promises[time] else promise, promise)
     }
   }
@@ -47,15 +139,43 @@ fn promises_on(plan: Plan, weekday: Weekday) -> List<Promise?> {
 }
 
 // The earliest date whose periods hold the minute gets it, but a later one's promise counts too.
-fn terms_at(week: Week, first: Int, last: Int, minute: Int) -> Terms? {
+fn terms_at(plan: Plan, week: Week, minute: Minute) -> Terms? {
+  proved require week.size == 7
+    and every i, promises in week { are_promises_on(promises, plan, every_day[i]) }
+
+  claim if result is some(terms) {
+    are_terms_of(plan, minute, terms)
+  } else {
+    not is_in_a_period(plan, minute)
+  }
+
+  (first, last) = (plan.dates.first.day_number(), plan.dates.last.day_number())
   today = minute.floor_div(minutes_per_day)
   var found: Terms? = none
   for day in max(first, today - days_of_reach)..min(last, today) + 1 {
+    invariant every done: Int {
+      every made: Int {
+        if done < day and plan.promises(done, minute, made) {
+          found is some(terms) and terms.day <= done and terms.promise <= made
+        }
+      }
+    }
+
+    invariant if found is some(terms) {
+      terms.day < day
+        and (any made: Int { plan.promises(terms.day, minute, made) })
+        and any done: Int { plan.promises(done, minute, terms.promise) }
+    }
+
     time = minute - day * minutes_per_day
     if time >= times_per_date { continue }
 
     // Day 0 was a Thursday.
-    promise = week[(day + 3).floor_mod(7)][time] else continue
+    weekday = (day + 3).floor_mod(7)
+    prove every_day[weekday] == weekday_of(day)
+    prove is_strictest(week[weekday][time], plan, plan.periods, weekday_of(day), time)
+    promise = week[weekday][time] else continue
+    prove plan.promises(day, minute, promise)
     earliest = found else Terms { day, promise }
     found = Terms { day: earliest.day, promise: min(earliest.promise, promise) }
   }
