@@ -1,12 +1,14 @@
 // Gives each corridor one grade, from all of its journeys and all of the plan's periods.
+part proofs/card
+
 import ./clock { ServiceDate }
 import ./corridors { CorridorProblem, Group }
 import ./grades { Score }
 import ./plan { Dates, Plan, Standard }
-import ./pooling { Slot }
+import ./pooling { Slot, count_pooled, lay_out }
 import ./service { Journey }
 import ./survey { Survey, SurveyProblem }
-import ./tally { Tally }
+import ./tally { Outcome, Tally, count_of, outcome_of }
 import ./timeline { Timeline }
 
 // A journey or a day has no score if it has fewer graded minutes than the standard asks for.
@@ -30,19 +32,72 @@ pub fn cards(plan: Plan, survey: Survey) -> List<Card> fails CorridorProblem | S
 
   // Each journey is counted once, however many corridors it's in.
   tallies = plan.journeys.map(journey => {
-    tally_by_date(survey.log_for(journey).timeline(journey), slots, plan.dates)
+    tally_by_date(survey.log_for(journey).timeline(journey), slots, plan)
   })
 
   groups.map(group => grade_corridor(group, plan.journeys, tallies, plan.dates, plan.standard))
 }
 
+// How many of a journey's minutes had this outcome, each under its strictest promise.
+pub spec fn count_all(plan: Plan, line: Timeline, kind: Outcome) -> Int {
+  count_pooled(plan, (minute, terms) => outcome_of(line, minute, terms.promise) == kind)
+}
+
+// The same, of the minutes that belong to one day.
+pub spec fn count_on(plan: Plan, line: Timeline, kind: Outcome, day: Int) -> Int {
+  count_pooled(
+    plan,
+    (minute, terms) => terms.day == day and outcome_of(line, minute, terms.promise) == kind,
+  )
+}
+
+spec fn are_tallies_of(tallies: [Tally], plan: Plan, line: Timeline) -> Bool {
+  first = plan.dates.first.day_number()
+  tallies.size == plan.dates.last.day_number() - first + 1 and every kind: Outcome {
+    tallies.sum(tally => count_of(tally, kind)) == count_all(plan, line, kind)
+      and every at, tally in tallies {
+        count_of(tally, kind) == count_on(plan, line, kind, first + at)
+      }
+  }
+}
+
 // Returns a tally for each of the study's dates.
-fn tally_by_date(line: Timeline, slots: [Slot], dates: Dates) -> List<Tally> {
-  first = dates.first.day_number()
-  var tallies = List.filled(dates.last.day_number() - first + 1, Tally {})
-  for Slot { span, terms } in slots {
+fn tally_by_date(line: Timeline, slots: [Slot], plan: Plan) -> List<Tally> {
+  proved require lay_out(slots, plan)
+
+  claim are_tallies_of(result, plan, line)
+
+  (first, last) = (plan.dates.first.day_number(), plan.dates.last.day_number())
+  var tallies = List.filled(last - first + 1, Tally {})
+  for done, Slot { span, terms } in slots {
+    invariant tallies.size == last - first + 1
+    invariant every kind: Outcome {
+      tallies.sum(tally => count_of(tally, kind))
+        == slots[..done].sum(slot => count_in(slot, line, kind))
+    }
+
+    invariant every kind: Outcome {
+      every at, tally in tallies {
+        count_of(tally, kind) == count_on_day(slots[..done], line, kind, first + at)
+      }
+    }
+
     at = terms.day - first
     tallies[at] = tallies[at].plus(Tally.of(line, span, terms.promise))
+  }
+
+  prove every kind: Outcome {
+    slots.sum(slot => count_in(slot, line, kind)) == count_all(plan, line, kind)
+  } by {
+    slots_give_all(slots, plan, line, kind)
+  }
+
+  prove every kind: Outcome {
+    every day: Int {
+      count_on_day(slots, line, kind, day) == count_on(plan, line, kind, day)
+    }
+  } by {
+    slots_give_day(slots, plan, line, kind, day)
   }
 
   tallies

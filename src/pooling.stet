@@ -1,4 +1,6 @@
 // Pools a plan's periods for its cards, so that each minute has one date and one promise.
+part proofs/pooling
+
 import ./clock { Minute, Span, minutes_per_day }
 import ./plan { Period, Plan, Weekday, every_day, weekday_of }
 import ./tally { Promise }
@@ -51,6 +53,17 @@ pub spec fn lay_out(slots: [Slot], plan: Plan) -> Bool {
         any slot in slots { slot.span.start <= minute < slot.span.end }
       }
     }
+}
+
+// Counts the minutes that are in any period and pass the test, each once and on its own terms.
+pub spec fn count_pooled(plan: Plan, counts: fn(Int, Terms) -> Bool) -> Int {
+  range_list(plan.dates.first.day_number() * 1440, (plan.dates.last.day_number() + 5) * 1440)
+    .count(minute => passes(plan, minute, counts))
+}
+
+spec fn passes(plan: Plan, minute: Int, counts: fn(Int, Terms) -> Bool) -> Bool {
+  opaque
+  any terms: Terms { are_terms_of(plan, minute, terms) and counts(minute, terms) }
 }
 
 pub fn slots(plan: Plan) -> List<Slot> {

@@ -33,16 +33,33 @@ pub spec fn is_late(line: Timeline, minute: Int, promise: Int) -> Bool {
   line.is_seen_empty(minute, minute + promise)
 }
 
+pub spec fn outcome_of(line: Timeline, minute: Int, promise: Int) -> Outcome {
+  opaque
+  if not covers(line.watches, minute) { return :unobserved }
+  if is_on_time(line, minute, promise) { return :on_time }
+  if is_late(line, minute, promise) { :late } else { :cut_short }
+}
+
 fn outcome_at(line: Timeline, minute: Minute, promise: Promise) -> Outcome {
   claim (result is :unobserved) == not covers(line.watches, minute)
   claim (result is :on_time) == is_on_time(line, minute, promise)
   claim (result is :late) == is_late(line, minute, promise)
+  claim result == outcome_of(line, minute, promise)
 
   outcome(line.wait_at(minute), promise)
 }
 
 // How many minutes had each outcome.
 pub data Tally { on_time: Size = 0, late: Size = 0, cut_short: Size = 0, unobserved: Size = 0 }
+
+pub spec fn count_of(tally: Tally, kind: Outcome) -> Int {
+  match kind {
+    :on_time => tally.on_time
+    :late => tally.late
+    :cut_short => tally.cut_short
+    :unobserved => tally.unobserved
+  }
+}
 
 pub fn Tally.graded(self) -> Int { @on_time + @late }
 
@@ -58,8 +75,19 @@ pub fn Tally.plus(self, other: Tally) -> Tally {
 }
 
 pub fn Tally.sum(tallies: [Tally]) -> Tally {
+  claim every kind: Outcome {
+    count_of(result, kind) == tallies.sum(tally => count_of(tally, kind))
+  }
+
   var sum = Tally {}
-  for tally in tallies { sum = sum.plus(tally) }
+  for at, tally in tallies {
+    invariant every kind: Outcome {
+      count_of(sum, kind) == tallies[..at].sum(done => count_of(done, kind))
+    }
+
+    sum = sum.plus(tally)
+  }
+
   sum
 }
 
@@ -70,9 +98,17 @@ pub fn Tally.of(line: Timeline, span: Span, promise: Promise) -> Tally {
   claim result.unobserved == minutes.count(minute => not covers(line.watches, minute))
   claim result.on_time == minutes.count(minute => is_on_time(line, minute, promise))
   claim result.late == minutes.count(minute => is_late(line, minute, promise))
+  claim every kind: Outcome {
+    count_of(result, kind) == minutes.count(minute => outcome_of(line, minute, promise) == kind)
+  }
 
   var tally = Tally {}
   for minute in span.start..span.end {
+    invariant every kind: Outcome {
+      count_of(tally, kind)
+        == range_list(span.start, minute).count(done => outcome_of(line, done, promise) == kind)
+    }
+
     match outcome_at(line, minute, promise) {
       :on_time => tally.on_time += 1
       :late => tally.late += 1

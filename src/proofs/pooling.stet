@@ -1,0 +1,75 @@
+// Lemmas for counting minutes slot by slot. Nothing here runs.
+part of pooling
+
+pub spec fn Slot.count(self, counts: fn(Int, Terms) -> Bool) -> Int {
+  range_list(@span.start, @span.end).count(minute => counts(minute, @terms))
+}
+
+pub proof fn slots_count_each_minute(slots: [Slot], plan: Plan, counts: fn(Int, Terms) -> Bool) {
+  require lay_out(slots, plan)
+
+  claim slots.sum(slot => slot.count(counts)) == count_pooled(plan, counts)
+
+  spec start = plan.dates.first.day_number() * 1440
+  spec end = (plan.dates.last.day_number() + 5) * 1440
+  prove every slot in slots { start <= slot.span.start and slot.span.end <= end } by {
+    prove are_terms_of(plan, slot.span.start, slot.terms)
+    prove are_terms_of(plan, slot.span.end - 1, slot.terms)
+  }
+
+  prove every slot in slots {
+    every minute in slot.span.start..slot.span.end {
+      passes(plan, minute, counts) == counts(minute, slot.terms)
+    }
+  } by {
+    terms_are_unique(plan, minute, slot.terms)
+  }
+
+  prove every minute: Int {
+    if passes(plan, minute, counts) { is_in_a_period(plan, minute) }
+  }
+
+  slots_count_up_to(slots, start, end, counts, minute => passes(plan, minute, counts))
+}
+
+pub proof fn terms_are_unique(plan: Plan, minute: Int, terms: Terms) {
+  require are_terms_of(plan, minute, terms)
+
+  claim every other: Terms {
+    if are_terms_of(plan, minute, other) { other == terms }
+  }
+}
+
+proof fn slots_count_up_to(
+  slots: [Slot],
+  start: Int,
+  end: Int,
+  counts: fn(Int, Terms) -> Bool,
+  is_counted: fn(Int) -> Bool,
+) {
+  require are_in_order(slots), start <= end
+  require every slot in slots { start <= slot.span.start and slot.span.end <= end }
+  require every slot in slots {
+    every minute in slot.span.start..slot.span.end {
+      is_counted(minute) == counts(minute, slot.terms)
+    }
+  }
+
+  require every minute in start..end {
+    if is_counted(minute) {
+      any slot in slots { slot.span.start <= minute < slot.span.end }
+    }
+  }
+
+  decreases slots.size
+
+  claim slots.sum(slot => slot.count(counts)) == range_list(start, end).count(is_counted)
+
+  if slots.last() is some(last) {
+    slots_count_up_to(slots[..slots.size - 1], start, last.span.start, counts, is_counted)
+    range_list_join(start, last.span.start, end)
+    range_list_join(last.span.start, last.span.end, end)
+    prove range_list(last.span.start, last.span.end).count(is_counted) == last.count(counts)
+    prove range_list(last.span.end, end).count(is_counted) == 0
+  }
+}
