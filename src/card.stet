@@ -25,17 +25,80 @@ pub data Card {
   days: List<DayGrade>,          // Each date that has a minute, in order.
 }
 
+// Each of the four counts is the sum of the journeys', and the sum of the days'.
+pub spec fn adds_up(card: Card) -> Bool {
+  every kind: Outcome {
+    count_of(card.minutes, kind) == card.journeys.sum(journey => count_of(journey.minutes, kind))
+      and count_of(card.minutes, kind) == card.days.sum(day => count_of(day.minutes, kind))
+  }
+}
+
+pub spec fn has_each_day_once(days: [DayGrade]) -> Bool {
+  every j, day in days {
+    day.minutes.total() > 0
+      and every i in 0..j { days[i].date.day_number() < day.date.day_number() }
+  }
+}
+
+spec fn is_score_of(found: Score?, minutes: Tally, standard: Standard) -> Bool {
+  graded = minutes.on_time + minutes.late
+  given = found else return graded < standard.min_graded_minutes
+  graded >= standard.min_graded_minutes and given == standard.scale.score(minutes.on_time, graded)
+}
+
+// Each grade is the one that a period with those counts would get, if there are enough of them.
+pub spec fn has_its_grades(card: Card, standard: Standard) -> Bool {
+  Tally { on_time, late, cut_short, .. } = card.minutes
+  every journey in card.journeys { is_score_of(journey.score, journey.minutes, standard) }
+    and every day in card.days { is_score_of(day.score, day.minutes, standard) }
+    and (card.verdict is none) == card.journeys.any(journey => journey.score is none)
+    and if card.verdict is some(verdict) {
+      on_time + late > 0
+        and verdict.actual == standard.scale.score(on_time, on_time + late)
+        and verdict.if_cut_short_were_late
+          == standard.scale.score(on_time, on_time + late + cut_short)
+    }
+}
+
 // Returns a card for each corridor, in the plan's order.
 pub fn cards(plan: Plan, survey: Survey) -> List<Card> fails CorridorProblem | SurveyProblem {
+  claim succeeds
+    == (corridors.are_clear(plan.corridors, plan.journeys)
+      and every journey in plan.journeys { survey.patterns.any(pattern => pattern.links(journey)) })
+
+  // whole_study.stet proves what this means in terms of the observers' rows.
+  claim if succeeds {
+    corridors.groups(plan.corridors, plan.journeys) returns listed
+      and tally_journeys(plan, survey) returns counted
+      and result.size == listed.size
+      and every c, card in result {
+        grade_corridor(listed[c], plan.journeys, counted, plan.dates, plan.standard) returns _
+          and card == grade_corridor(listed[c], plan.journeys, counted, plan.dates, plan.standard)
+      }
+  }
+
   groups = corridors.groups(plan.corridors, plan.journeys)
-  slots = pooling.slots(plan)
 
   // Each journey is counted once, however many corridors it's in.
-  tallies = plan.journeys.map(journey => {
-    tally_by_date(survey.log_for(journey).timeline(journey), slots, plan)
-  })
-
+  tallies = tally_journeys(plan, survey)
   groups.map(group => grade_corridor(group, plan.journeys, tallies, plan.dates, plan.standard))
+}
+
+// Returns a row for each of the plan's journeys, with a column for each of its dates.
+fn tally_journeys(plan: Plan, survey: Survey) -> List<List<Tally>> {
+  claim succeeds
+    == every journey in plan.journeys { survey.patterns.any(pattern => pattern.links(journey)) }
+  claim if succeeds {
+    result.size == plan.journeys.size and every j, journey in plan.journeys {
+      survey.log_for(journey).timeline(journey) returns _
+        and are_tallies_of(result[j], plan, survey.log_for(journey).timeline(journey))
+    }
+  }
+
+  slots = pooling.slots(plan)
+  plan.journeys.map(
+    journey => tally_by_date(survey.log_for(journey).timeline(journey), slots, plan)
+  )
 }
 
 // How many of a journey's minutes had this outcome, each under its strictest promise.
@@ -103,7 +166,10 @@ fn tally_by_date(line: Timeline, slots: [Slot], plan: Plan) -> List<Tally> {
   tallies
 }
 
-// `tallies` has a row for each of the plan's journeys, and a column for each of its dates.
+spec fn count_column(members: [Size], tallies: [List<Tally>], at: Int, kind: Outcome) -> Int {
+  members.sum(member => count_of(tallies.get(member)?.get(at) else Tally {}, kind))
+}
+
 fn grade_corridor(
   group: Group,
   all_journeys: [Journey],
@@ -111,6 +177,30 @@ fn grade_corridor(
   dates: Dates,
   standard: Standard,
 ) -> Card {
+  spec first = dates.first.day_number()
+  spec date_count = dates.last.day_number() - first + 1
+
+  proved require every member in group.members {
+    member < tallies.size and tallies[member].size == date_count
+  }
+
+  claim result.corridor == group.name and result.journeys.size == group.members.size
+  claim every i, member in group.members {
+    result.journeys[i].journey == all_journeys[member] and every kind: Outcome {
+      count_of(result.journeys[i].minutes, kind)
+        == tallies[member].sum(tally => count_of(tally, kind))
+    }
+  }
+
+  claim every day in result.days {
+    0 <= day.date.day_number() - first < date_count and every kind: Outcome {
+      count_of(day.minutes, kind)
+        == count_column(group.members, tallies, day.date.day_number() - first, kind)
+    }
+  }
+
+  claim adds_up(result), has_each_day_once(result.days), has_its_grades(result, standard)
+
   journeys = group.members.map(member => {
     minutes = Tally.sum(tallies[member])
     JourneyGrade { journey: all_journeys[member], minutes, score: score(minutes, standard) }
@@ -118,13 +208,38 @@ fn grade_corridor(
 
   var days = List<DayGrade>()
   for at, date in dates.first.through(dates.last) {
+    invariant has_each_day_once(days)
+    invariant every day in days {
+      0 <= day.date.day_number() - first < at
+        and is_score_of(day.score, day.minutes, standard)
+        and every kind: Outcome {
+          count_of(day.minutes, kind)
+            == count_column(group.members, tallies, day.date.day_number() - first, kind)
+        }
+    }
+
+    invariant every kind: Outcome {
+      days.sum(day => count_of(day.minutes, kind))
+        == range_list(0, at).sum(done => count_column(group.members, tallies, done, kind))
+    }
+
     minutes = Tally.sum(group.members.map(member => tallies[member][at]))
+    prove every kind: Outcome {
+      count_of(minutes, kind) == count_column(group.members, tallies, at, kind)
+    }
+
     if minutes.total() > 0 {
       days.push(DayGrade { date, minutes, score: score(minutes, standard) })
     }
   }
 
   minutes = Tally.sum(journeys.map(journey => journey.minutes))
+  prove every kind: Outcome {
+    count_of(minutes, kind) == days.sum(day => count_of(day.minutes, kind))
+  } by {
+    rows_and_columns_agree(journeys, group.members, tallies, date_count, kind)
+  }
+
   Card {
     corridor: group.name,
     minutes,
@@ -135,6 +250,8 @@ fn grade_corridor(
 }
 
 fn score(minutes: Tally, standard: Standard) -> Score? {
+  claim is_score_of(result, minutes, standard)
+
   if minutes.graded() < standard.min_graded_minutes { return none }
   standard.scale.score(minutes.on_time, minutes.graded())
 }

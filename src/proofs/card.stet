@@ -38,3 +38,44 @@ proof fn slots_give_day(slots: [Slot], plan: Plan, line: Timeline, kind: Outcome
     ) == if slot.terms.day == day { count_in(slot, line, kind) } else { 0 }
   }
 }
+
+proof fn rows_and_columns_agree(
+  journeys: [JourneyGrade],
+  members: [Size],
+  tallies: [List<Tally>],
+  date_count: Int,
+  kind: Outcome,
+) {
+  require journeys.size == members.size, date_count >= 0
+  require every i, member in members {
+    member < tallies.size
+      and tallies[member].size == date_count
+      and count_of(journeys[i].minutes, kind) == tallies[member].sum(tally => count_of(tally, kind))
+  }
+
+  decreases members.size
+
+  claim journeys.sum(journey => count_of(journey.minutes, kind))
+    == range_list(0, date_count).sum(at => count_column(members, tallies, at, kind))
+
+  if members.last() is some(last) {
+    spec others = members[..members.size - 1]
+    rows_and_columns_agree(journeys[..journeys.size - 1], others, tallies, date_count, kind)
+    one_more_row(members, tallies, date_count, kind)
+  }
+}
+
+proof fn one_more_row(members: [Size], tallies: [List<Tally>], until: Int, kind: Outcome) {
+  require members.size > 0, members[members.size - 1] < tallies.size
+
+  spec row = tallies[members[members.size - 1]]
+
+  require 0 <= until <= row.size
+  decreases until
+
+  claim range_list(0, until).sum(at => count_column(members, tallies, at, kind))
+    == range_list(0, until).sum(at => count_column(members[..members.size - 1], tallies, at, kind))
+      + row[..until].sum(tally => count_of(tally, kind))
+
+  if until > 0 { one_more_row(members, tallies, until - 1, kind) }
+}
