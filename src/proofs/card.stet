@@ -79,3 +79,68 @@ proof fn one_more_row(members: [Size], tallies: [List<Tally>], until: Int, kind:
 
   if until > 0 { one_more_row(members, tallies, until - 1, kind) }
 }
+
+// `count` may be any way to say how many of a journey's minutes of this day had this outcome.
+pub proof fn day_pools_its_journeys(
+  plan: Plan,
+  survey: Survey,
+  groups: List<Group>,
+  found: List<Card>,
+  c: Size,
+  day: DayGrade,
+  kind: Outcome,
+  count: fn(Journey) -> Int,
+) {
+  require corridors.groups(plan.corridors, plan.journeys) returns listed
+    and identical(listed, groups)
+  require cards(plan, survey) returns made and identical(made, found)
+  require c < found.size and found[c].days.has(day)
+  require every journey in plan.journeys {
+    survey.log_for(journey) returns log
+      and log.timeline(journey) returns _
+      and count(journey) == count_on(plan, log.timeline(journey), kind, day.date.day_number())
+  }
+
+  claim count_of(day.minutes, kind) == found[c].journeys.sum(one => count(one.journey))
+
+  spec at = day.date.day_number() - plan.dates.first.day_number()
+  column_sums_journeys(
+    found[c].journeys,
+    groups[c].members,
+    tally_journeys(plan, survey),
+    at,
+    kind,
+    count,
+  )
+}
+
+proof fn column_sums_journeys(
+  journeys: [JourneyGrade],
+  members: [Size],
+  tallies: [List<Tally>],
+  at: Int,
+  kind: Outcome,
+  count: fn(Journey) -> Int,
+) {
+  require journeys.size == members.size
+  require every i, member in members {
+    member < tallies.size
+      and 0 <= at < tallies[member].size
+      and count_of(tallies[member][at], kind) == count(journeys[i].journey)
+  }
+
+  decreases members.size
+
+  claim count_column(members, tallies, at, kind) == journeys.sum(one => count(one.journey))
+
+  if members.size > 0 {
+    column_sums_journeys(
+      journeys[..members.size - 1],
+      members[..members.size - 1],
+      tallies,
+      at,
+      kind,
+      count,
+    )
+  }
+}

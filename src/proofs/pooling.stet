@@ -73,3 +73,17 @@ proof fn slots_count_up_to(
     prove range_list(last.span.end, end).count(is_counted) == 0
   }
 }
+
+pub proof fn same_tests_count_alike(
+  plan: Plan,
+  one: fn(Int, Terms) -> Bool,
+  other: fn(Int, Terms) -> Bool,
+) {
+  require every minute: Minute {
+    every terms: Terms { one(minute, terms) == other(minute, terms) }
+  }
+
+  claim count_pooled(plan, one) == count_pooled(plan, other)
+
+  prove every minute: Minute { passes(plan, minute, one) == passes(plan, minute, other) }
+}
