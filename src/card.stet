@@ -1,10 +1,10 @@
 // Gives each corridor one grade, from all of its journeys and all of the plan's periods.
-part proofs/card
+part same_cards, proofs/card
 
 import ./clock { ServiceDate }
 import ./corridors { CorridorProblem, Group }
 import ./grades { Score }
-import ./plan { Dates, Plan, Standard }
+import ./plan { Dates, Period, Plan, Standard, Weekday }
 import ./pooling { Slot, count_pooled, lay_out }
 import ./service { Journey }
 import ./survey { Survey, SurveyProblem }

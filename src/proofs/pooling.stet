@@ -87,3 +87,26 @@ pub proof fn same_tests_count_alike(
 
   prove every minute: Minute { passes(plan, minute, one) == passes(plan, minute, other) }
 }
+
+pub proof fn same_promises_count_alike(plan: Plan, other: Plan, counts: fn(Int, Terms) -> Bool) {
+  require plan.dates == other.dates
+  require every day: Int {
+    every minute: Int {
+      every promise: Int {
+        plan.promises(day, minute, promise) == other.promises(day, minute, promise)
+      }
+    }
+  }
+
+  claim count_pooled(plan, counts) == count_pooled(other, counts)
+
+  prove every minute: Int {
+    every terms: Terms {
+      are_terms_of(plan, minute, terms) == are_terms_of(other, minute, terms)
+    }
+  }
+
+  prove every minute: Int {
+    passes(plan, minute, counts) == passes(other, minute, counts)
+  }
+}
