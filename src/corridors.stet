@@ -95,7 +95,6 @@ fn Corridor.group(self, journeys: [Journey]) -> Group {
 
   var members = List<Size>()
   for done, name in @journeys {
-    invariant members.size == done
     invariant every i, member in members {
       member < journeys.size
         and every other in journeys { (other.name == @journeys[i]) == (other == journeys[member]) }
@@ -113,10 +112,6 @@ fn Corridor.group(self, journeys: [Journey]) -> Group {
 
     // Its riders would count twice.
     journey = journeys[at]
-    prove every i, other in journeys {
-      if other.name == name { i == at }
-    }
-
     if members.any(
       other => journeys[other].from == journey.from and journeys[other].to == journey.to
     ) {

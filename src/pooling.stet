@@ -73,11 +73,7 @@ pub fn slots(plan: Plan) -> List<Slot> {
   (first, last) = (plan.dates.first.day_number(), plan.dates.last.day_number())
   var found = List<Slot>()
   for minute in first * minutes_per_day..last * minutes_per_day + times_per_date {
-    invariant are_in_order(found)
     invariant every slot in found { slot.span.end <= minute }
-    invariant every slot in found {
-      every done in slot.span.start..slot.span.end { are_terms_of(plan, done, slot.terms) }
-    }
 
     invariant every done: Int {
       if done < minute and is_in_a_period(plan, done) {
@@ -124,26 +120,10 @@ fn promises_on(plan: Plan, weekday: Weekday) -> List<Promise?> {
   claim are_promises_on(result, plan, weekday)
 
   var promises: List<Promise?> = List.filled(times_per_date, none)
-  for at, period in plan.periods {
-    invariant promises.size == times_per_date
-    invariant every time, so_far in promises {
-      is_strictest(so_far, plan, plan.periods[..at], weekday, time)
-    }
-
-    spec before = promises
+  for period in plan.periods {
     if not period.days.has(weekday) { continue }
     promise = plan.promise_for(period)
     for time in period.from.minutes..period.to.minutes {
-      invariant promises.size == times_per_date
-      invariant every other, so_far in promises {
-        so_far
-          == if period.from.minutes <= other < time {
-            min(before[other] else promise, promise)
-          } else {
-            before[other]
-          }
-      }
-
       promises[time] = min(promises[time] else promise, promise)
     }
   }
@@ -185,8 +165,6 @@ fn terms_at(plan: Plan, week: Week, minute: Minute) -> Terms? {
 
     // Day 0 was a Thursday.
     weekday = (day + 3).floor_mod(7)
-    prove every_day[weekday] == weekday_of(day)
-    prove is_strictest(week[weekday][time], plan, plan.periods, weekday_of(day), time)
     promise = week[weekday][time] else continue
     prove plan.promises(day, minute, promise)
     earliest = found else Terms { day, promise }

@@ -31,8 +31,6 @@ pub proof fn same_promises_give_same_cards(
   prove every j, journey in plan.journeys { rows[j] == other_rows[j] } by {
     same_tallies(rows[j], other_rows[j], plan, other, survey.log_for(journey).timeline(journey))
   }
-
-  prove rows == other_rows
 }
 
 pub proof fn reordering_or_repeating_keeps_promises(plan: Plan, periods: List<Period>) {
@@ -83,12 +81,5 @@ proof fn same_tallies(row: [Tally], other_row: [Tally], plan: Plan, other: Plan,
     pooling.same_promises_count_alike(plan, other, (minute, terms) => {
       terms.day == day and outcome_of(line, minute, terms.promise) == kind
     })
-  }
-
-  prove every at, tally in row { tally == other_row[at] } by {
-    prove count_of(tally, :on_time) == count_of(other_row[at], :on_time)
-    prove count_of(tally, :late) == count_of(other_row[at], :late)
-    prove count_of(tally, :cut_short) == count_of(other_row[at], :cut_short)
-    prove count_of(tally, :unobserved) == count_of(other_row[at], :unobserved)
   }
 }

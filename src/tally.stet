@@ -80,13 +80,7 @@ pub fn Tally.sum(tallies: [Tally]) -> Tally {
   }
 
   var sum = Tally {}
-  for at, tally in tallies {
-    invariant every kind: Outcome {
-      count_of(sum, kind) == tallies[..at].sum(done => count_of(done, kind))
-    }
-
-    sum = sum.plus(tally)
-  }
+  for tally in tallies { sum = sum.plus(tally) }
 
   sum
 }

@@ -14,30 +14,9 @@ pub proof fn slots_count_each_minute(slots: [Slot], plan: Plan, counts: fn(Int, 
   spec end = (plan.dates.last.day_number() + 5) * 1440
   prove every slot in slots { start <= slot.span.start and slot.span.end <= end } by {
     prove are_terms_of(plan, slot.span.start, slot.terms)
-    prove are_terms_of(plan, slot.span.end - 1, slot.terms)
-  }
-
-  prove every slot in slots {
-    every minute in slot.span.start..slot.span.end {
-      passes(plan, minute, counts) == counts(minute, slot.terms)
-    }
-  } by {
-    terms_are_unique(plan, minute, slot.terms)
-  }
-
-  prove every minute: Int {
-    if passes(plan, minute, counts) { is_in_a_period(plan, minute) }
   }
 
   slots_count_up_to(slots, start, end, counts, minute => passes(plan, minute, counts))
-}
-
-pub proof fn terms_are_unique(plan: Plan, minute: Int, terms: Terms) {
-  require are_terms_of(plan, minute, terms)
-
-  claim every other: Terms {
-    if are_terms_of(plan, minute, other) { other == terms }
-  }
 }
 
 proof fn slots_count_up_to(
@@ -69,7 +48,6 @@ proof fn slots_count_up_to(
     slots_count_up_to(slots[..slots.size - 1], start, last.span.start, counts, is_counted)
     range_list_join(start, last.span.start, end)
     range_list_join(last.span.start, last.span.end, end)
-    prove range_list(last.span.start, last.span.end).count(is_counted) == last.count(counts)
     prove range_list(last.span.end, end).count(is_counted) == 0
   }
 }
@@ -99,12 +77,6 @@ pub proof fn same_promises_count_alike(plan: Plan, other: Plan, counts: fn(Int, 
   }
 
   claim count_pooled(plan, counts) == count_pooled(other, counts)
-
-  prove every minute: Int {
-    every terms: Terms {
-      are_terms_of(plan, minute, terms) == are_terms_of(other, minute, terms)
-    }
-  }
 
   prove every minute: Int {
     passes(plan, minute, counts) == passes(other, minute, counts)
