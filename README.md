@@ -216,8 +216,19 @@ Proved for every input, starting from the rows and the plan as they were decoded
 - Even spacing never lowers a period's share. It's found that it would or might be enough for a
   failing period only if two different useful buses in a row, one of them in the period, were seen
   closer together than promised.
-- The plan's promise, grades, `bunch_minutes` and `worst_gaps` are the ones that each period is
-  worked out with, and `--minutes` uses that promise too.
+- Each period is worked out with its own promise, or else the plan's, and with the plan's grades,
+  `bunch_minutes` and `worst_gaps`. `--minutes` uses the same promise.
+- A plan's corridors are refused exactly for the reasons given above. Otherwise each gets one card,
+  in order, with its own journeys in its own order.
+- On a card, each minute of any period counts once for each journey, under the strictest promise
+  that covers it, and on the earliest date whose periods hold it. Each journey's and each day's four
+  counts are just what the rows show (src/whole_card.stet).
+- Each of a corridor's four counts is the sum of its journeys', and the sum of its days'.
+- Reordering or repeating periods changes no card, and nor does splitting one at a time of day or
+  between its weekdays (src/same_cards.stet).
+- A card's grades and its figure for the caution come from its counts as a period's do. A journey or
+  a day has no grade exactly when it has fewer graded minutes than `min_graded_minutes`, and a
+  corridor has none exactly when one of its journeys has none.
 - Decoded observations are refused if they don't fit the patterns or each other, as
   [NOTES.md](NOTES.md) lists, and a journey is refused if no pattern makes it. Neither is refused
   for anything else. So a trip is refused for its order exactly when it runs backwards by more than
@@ -232,10 +243,11 @@ Where the proofs stop:
   compiler can't rule them out.
 
 Only tested: decoding the JSON and CSV, with the refusal of line breaks, the command's handing of
-files to the library, finding the gaps and the bunches, the lists of routes, the bus counts, and
-writing the report and the sheet. Generated studies go from the three files' text to each period's
-figures and the `--minutes` sheet, and are compared with a model that follows each rider. They have
-loops, several starting stops, trip names that recur on other dates, rows in different orders and
-varied settings. The report's wording is tested on examples, and the evenly spaced figure against
-every way to move a short period's buses. A script grades a year of 790,000 stop times, which takes
-a few seconds and about 360 MB.
+files to the library, finding the gaps and the bunches, the lists of routes, the bus counts, finding
+and ranking a card's failed days, and writing the report, the cards and the sheet. Generated studies
+go from the three files' text to each period's figures, each card's and the `--minutes` sheet, and
+are compared with a model that follows each rider. They have loops, several starting stops, trip
+names that recur on other dates, rows in different orders and varied settings. The wording of the
+report and the cards is tested on examples, and the evenly spaced figure against every way to move a
+short period's buses. A script grades a year of 790,000 stop times. Its report and its cards each
+take a few seconds and about 360 MB.
