@@ -66,7 +66,7 @@ pub fn cards(plan: Plan, survey: Survey) -> List<Card> fails CorridorProblem | S
     == (corridors.are_clear(plan.corridors, plan.journeys)
       and every journey in plan.journeys { survey.patterns.any(pattern => pattern.links(journey)) })
 
-  // whole_study.stet proves what this means in terms of the observers' rows.
+  // whole_card.stet proves what this means in terms of the observers' rows.
   claim if succeeds {
     corridors.groups(plan.corridors, plan.journeys) returns listed
       and tally_journeys(plan, survey) returns counted
