@@ -1,9 +1,12 @@
 # Notes
 
 ## Open questions
-- Should `--cards` refuse a plan that lists no corridor, and has two journeys with one name? Each is
-  then a corridor under that name, and two listed corridors can't share one. But such plans have
-  always been accepted, so today they still are, and get two cards with the same name.
+- Should a skipped date's rows count for nothing, even where another date's riders met them? The
+  ticket on skipping says so, but that would break rules 2, 4, 5 and 8, so there they still count.
+  Say that Tuesday is skipped, Monday's period runs to 24:30, and its 24:10 bus was written as
+  Tuesday's 00:10. Dropping that row would make ten minutes late for a bus that was seen to come.
+  Dropping Tuesday's watch from 00:00 would call watched minutes unobserved, and hide late ones. If
+  that's wanted, those four rules need an exception.
 
 ## Rules that must always hold
 1. A bus that doesn't go on from my stop to my destination never counts as service.
@@ -26,6 +29,9 @@
 12. Each of a corridor's four counts is the sum of its journeys', and the sum of its days'.
 13. A corridor has a grade only if each of its journeys has.
 14. Every rule about a period's waits and grade holds under its own promise, and on a card.
+15. No period starts on a skipped date, and no card has it as a day.
+16. Every printed report and card names all of the skipped dates.
+17. A plan that skips nothing gets the same answers, whether `skip` is empty or left out.
 
 ## Other rules
 - Every day has 1,440 minutes. A wait across a change of the clocks is out by that change.
@@ -34,6 +40,12 @@
 - A card shows the study's dates, and not the calendar's. A minute takes the strictest promise that
   covers it, even if that's from a later date than the one it belongs to. A date whose minutes all
   belong to earlier dates isn't a day.
+- A skipped date's periods make no promise and take no minute, so on a card a minute that they
+  share with another date's is that date's.
+- A skipped date's watches and useful buses still show what another date's riders faced, so they
+  count towards that date's observed minutes, waits, gaps and evenly spaced figure. Such a bus is in
+  the bus counts and the bunches only if it was useful, and left in the period's observed minutes.
+- If several skipped dates are outside the study, the refusal names the first that's listed.
 - A day's graded minutes are pooled before they're compared with `min_graded_minutes`, so a day can
   have a grade though one of its journeys wasn't watched.
 - An empty list of `corridors` is the same as none.
