@@ -54,7 +54,8 @@ If it differs from the plan's, the report says so, as in "Evening (15-minute pro
 
 ## Corridor cards
 `--cards` prints a card for each of the plan's `corridors`, in order. If none is listed, each
-journey is one by itself, under its own name. Here is the example's:
+journey is one by itself, under its own name. Two journeys may then have one name, and each still
+gets its card, in the plan's order. Here is the example's card:
 
 ```
 Elm St: grade D, 67.18% on time. Does not pass.

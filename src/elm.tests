@@ -278,6 +278,19 @@ test "with no corridor listed, each journey has a card, with a blank line betwee
   })
 }
 
+test "with no corridor listed, two journeys with one name each have a card" with scenarios {
+  on_machine(() => {
+    (other, other_grade) = each(
+      (out.replace("'C'", "'B'"), "grade A, 100.00% on time. Passes."),
+      (back.replace("In", "Out"), "no grade, since too little was observed."),
+    )
+    result = Study { ..both_ways(1, [], ""), journeys: [out, other] }.run("--cards")
+    expect result.exit_code == 0
+    expect result.stdout.lines().filter(line => line.starts_with("Out: "))
+      == ["Out: grade A, 100.00% on time. Passes.", "Out: {other_grade}"]
+  })
+}
+
 test "a card lists the three worst days that failed, with the earlier first in a tie"
     with scenarios {
   on_machine(() => {
