@@ -5,25 +5,28 @@ import ./main
 const out = "\{ 'name': 'Out', 'from': 'A', 'to': 'C' }"
 const back = "\{ 'name': 'In', 'from': 'C', 'to': 'A' }"
 
-// Its JSON is written with single quotes. The dates run from Monday 2027-01-04.
-data Study {
+// Its JSON is written with single quotes. Days are counted from Monday 2027-01-04.
+pub data Study {
   periods: List<Text>,
+  first_day: Int = 0,
   dates: Int = 1,
+  skip: Text? = none,
   journeys: List<Text> = [out],
   settings: Text = "",
   seen: List<Seen> = [],
 }
 
 // What was seen at a stop on one date, where 0 is Monday. Each list has spaces between its items.
-data Seen { day: Int = 0, stop: Text = "A", watches: Text, buses: Text }
+pub data Seen { day: Int = 0, stop: Text = "A", watches: Text, buses: Text }
 
 fn date(day: Int) -> Text { "2027-01-{(4 + day).zero_pad(2)}" }
 
-fn period(name: Str, from: Str, to: Str, more: Str = "") -> Text {
+pub fn period(name: Str, from: Str, to: Str, more: Str = "") -> Text {
   "\{ {more} 'name': '{name}', 'from': '{from}', 'to': '{to}' }"
 }
 
 fn Study.plan_json(self) -> Text {
+  skip = if @skip is some(list) { "'skip': {list}," } else { "" }
   text = """
     \{
       {@settings}
@@ -36,7 +39,7 @@ fn Study.plan_json(self) -> Text {
         \{ 'name': 'F', 'min_percent': 0 }
       ],
       'passing_grade': 'B',
-      'dates': \{ 'first': '{date(0)}', 'last': '{date(@dates - 1)}' },
+      'dates': \{ {skip} 'first': '{date(@first_day)}', 'last': '{date(@first_day + @dates - 1)}' },
       'periods': [{@periods.join(", ")}],
       'journeys': [{@journeys.join(", ")}],
       'patterns': [
@@ -48,7 +51,7 @@ fn Study.plan_json(self) -> Text {
   text.replace("'", "\"")
 }
 
-fn Study.run(self, options: Str = "") -> CommandResult {
+pub fn Study.run(self, options: Str = "") -> CommandResult {
   var times = "date,time,stop,trip,pattern\n", watches = "date,stop,from,to\n"
   for Seen { day, stop, watches: hours, buses } in @seen {
     for watch in hours.words() { watches += "{date(day)},{stop},{watch}\n" }
@@ -63,7 +66,7 @@ fn Study.run(self, options: Str = "") -> CommandResult {
   run_command("plan times watches {options}".trim())
 }
 
-fn on_machine(scene: fn()) { scenarios.run(main.main, autostart: false, scene) }
+pub fn on_machine(scene: fn()) { scenarios.run(main.main, autostart: false, scene) }
 
 fn refusal(message: Str) -> CommandResult {
   CommandResult { exit_code: 1, stderr: "busgrade: {message}\n" }
@@ -158,7 +161,7 @@ fn Study.expect_cards(self, text: Str) {
   expect @run("--cards") == CommandResult { stdout: "{text}\n" }
 }
 
-const every_ten = "07:00 07:10 07:20 07:30 07:40 07:50 08:00"
+pub const every_ten = "07:00 07:10 07:20 07:30 07:40 07:50 08:00"
 
 // Monday at A is perfect, and `seen` has the rest.
 fn both_ways(dates: Int, seen: [Seen], settings: Str) -> Study {

@@ -1,4 +1,5 @@
 // What the group wants graded, and by which standard.
+import time
 import ./clock { ClockTime, ServiceDate, Span, minutes_per_day }
 import ./corridors { Corridor }
 import ./grades { Scale }
@@ -21,9 +22,17 @@ pub data Period {
     "must end after it starts, so write 24:30 for half past midnight",
     to.minutes - from.minutes <= minutes_per_day, "can't last more than 24 hours"
 
-// The dates of the study, including both ends.
-pub data Dates { first: ServiceDate, last: ServiceDate }
+// The dates of the study, including both ends. `skip` may be in any order, and may repeat a date.
+pub data Dates { first: ServiceDate, last: ServiceDate, skip: List<time.Date> = [] }
   where first <= last, "the last date is before the first"
+
+pub spec fn Dates.skips(self, day: Int) -> Bool { @skip.any(date => date.day_number() == day) }
+
+pub fn Dates.skipped_days(self) -> Set<Int> {
+  claim every day: Int { result.has(day) == @skips(day) }
+
+  Set.of(@skip.map(date => Int(date.day_number())))
+}
 
 pub type MinuteCount = Int where it >= 1
 
@@ -73,7 +82,7 @@ pub spec fn weekday_of(day: Int) -> Weekday {
 // The numbers of the study's days that the period is on.
 pub spec fn Period.days_among(self, dates: Dates) -> [Int] {
   range_list(dates.first.day_number(), dates.last.day_number() + 1)
-    .filter(day => @days.has(weekday_of(day)))
+    .filter(day => @days.has(weekday_of(day)) and not dates.skips(day))
 }
 
 // Whether the period is on that day, and its hours then include the minute.
@@ -83,9 +92,11 @@ pub spec fn Period.holds(self, day: Int, minute: Int) -> Bool {
 
 // Whether a period of one of the study's days holds the minute, under this promise.
 pub spec fn Plan.promises(self, day: Int, minute: Int, promise: Int) -> Bool {
-  @dates.first.day_number() <= day <= @dates.last.day_number() and any period in @periods {
-    period.holds(day, minute) and @promise_for(period) == promise
-  }
+  @dates.first.day_number() <= day <= @dates.last.day_number()
+    and not @dates.skips(day)
+    and any period in @periods {
+      period.holds(day, minute) and @promise_for(period) == promise
+    }
 }
 
 // Returns a span for each date that the period is on, whether or not anyone observed it.
@@ -102,17 +113,19 @@ pub fn Period.spans(self, dates: Dates) -> List<Span> {
     every i in 0..j { result[i].end <= result[j].start }
   }
 
+  skipped = dates.skipped_days()
   var spans = List<Span>()
   for at, date in dates.first.through(dates.last) {
     spec first = dates.first.day_number()
-    spec done = range_list(first, first + at).filter(day => @days.has(weekday_of(day)))
+    spec done = range_list(first, first + at)
+      .filter(day => @days.has(weekday_of(day)) and not dates.skips(day))
 
     invariant spans.size == done.size
     invariant every i, span in spans {
       span.start == done[i] * 1440 + @from.minutes and span.end == done[i] * 1440 + @to.minutes
     }
 
-    if @days.has(every_day[date.weekday() - 1]) {
+    if @days.has(every_day[date.weekday() - 1]) and not skipped.has(date.day_number()) {
       spans.push(Span { start: clock.at(date, @from), end: clock.at(date, @to) })
     }
   }

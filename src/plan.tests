@@ -29,3 +29,10 @@ test "a late period belongs to the weekday that it starts on" {
 test "a period may fall on none of the dates" {
   expect Period { ..hours(7, 9), days: [:sun] }.spans(dates("2027-01-04", "2027-01-09")).is_empty()
 }
+
+test "no period starts on a skipped date, and the evening before keeps its minutes" {
+  three_days = dates("2027-01-04", "2027-01-06")
+  skip = [time.Date.of(2027, 1, 5) else panic("not a date")]
+  expect shown(hours(22, 26).spans(Dates { ..three_days, skip }))
+    == ["2027-01-04 22:00 to 2027-01-05 02:00", "2027-01-06 22:00 to 2027-01-07 02:00"]
+}

@@ -14,10 +14,14 @@ fn period(from: Int, to: Int, promise: Promise?, days: [Weekday] = every_day) ->
 }
 
 // Day 0 was Thursday 1970-01-01.
-fn plan_of(periods: [Period], first: Int, last: Int) -> Plan {
+fn plan_of(periods: [Period], first: Int, last: Int, skip: [Int] = []) -> Plan {
   scale = Scale.new([Grade { name: "F", min_percent: 0 }], "F")
   Plan {
-    dates: Dates { first: time.Date.from_day_number(first), last: time.Date.from_day_number(last) },
+    dates: Dates {
+      first: time.Date.from_day_number(first),
+      last: time.Date.from_day_number(last),
+      skip: skip.map(day => time.Date.from_day_number(day)),
+    },
     periods,
     journeys: [],
     standard: Standard { promise: 10, scale, bunch_minutes: 2, worst_gaps: 3 },
@@ -46,6 +50,10 @@ test "a minute stays with the evening before, under the morning's stricter promi
   // A date outside the study takes no minute, and makes no promise.
   expect slots(plan_of(periods, 0, 0)) == [slot(1410, 1470, 0, 15)]
   expect slots(plan_of(periods, 1, 1)) == [slot(1440, 1500, 1, 10)]
+
+  // Nor does one that's skipped.
+  expect slots(plan_of(periods, 0, 1, skip: [1])) == [slot(1410, 1470, 0, 15)]
+  expect slots(plan_of(periods, 0, 1, skip: [0])) == [slot(1440, 1500, 1, 10)]
 }
 
 test "periods reach both ends of the calendar" {
@@ -67,10 +75,13 @@ test "each minute of any period is in one slot, with its earliest date and its s
   listed: List<Hours>,
   one_end: Near,
   other_end: Near,
+  holidays: [Near?; 4],
 ) {
   (first, last) = (min(one_end, other_end), max(one_end, other_end))
+  skip = holidays.filter_map(day => day).map(day => Int(day)).filter(day => first <= day <= last)
   var days = Map<Int, Int>(), promises = Map<Int, Int>()
   for day in first..=last {
+    if skip.has(day) { continue }
     weekday = every_day[time.Date.from_day_number(day).weekday() - 1]
     for hours in listed.filter(hours => not hours.days_off.has(weekday)) {
       for hour in day * 24 + hours.start..day * 24 + hours.end() {
@@ -86,7 +97,7 @@ test "each minute of any period is in one slot, with its earliest date and its s
   })
 
   var found = List<(Int, Int?, Int?)>()
-  for Slot { span, terms } in slots(plan_of(periods, first, last)) {
+  for Slot { span, terms } in slots(plan_of(periods, first, last, skip)) {
     expect span.start % 60 == 0 and span.end % 60 == 0
     for hour in span.start / 60..span.end / 60 { found.push((hour, terms.day, terms.promise)) }
   }

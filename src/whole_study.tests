@@ -33,13 +33,27 @@ data Settings {
   min_graded_minutes: Length,
   pass_percent: Threshold,
   lists_corridors: Bool,
-  skips_friday: Bool,
-  skips_sunday: Bool,
+  starts_on_saturday: Bool,
+  ends_on_saturday: Bool,
+  holidays: [Few; 3]?,  // Those that are between the first and last days are skipped.
   periods: [Hours; 2],
 }
 
+fn Settings.first(self) -> Int {
+  if @starts_on_saturday { 1 } else { 0 }
+}
+
+fn Settings.last(self) -> Int {
+  if @ends_on_saturday { 1 } else { 2 }
+}
+
+fn Settings.skip(self) -> List<Int> {
+  holidays = @holidays else return []
+  holidays.map(day => Int(day)).filter(day => @first() <= day <= @last())
+}
+
 fn Settings.days(self) -> List<Int> {
-  [0, 1, 2].filter(day => not (day == 0 and @skips_friday or day == 2 and @skips_sunday))
+  [0, 1, 2].filter(day => @first() <= day <= @last() and not @skip().has(day))
 }
 
 fn Settings.promise_in(self, hours: Hours) -> Int { hours.promise else @promise }
@@ -71,7 +85,7 @@ fn Settings.plan_json(self) -> Text {
     "\{ 'name': '{name}', 'journeys': ['{members.join("', '")}'] }"
   })
 
-  days = @days()
+  skip = @skip().map(day => "'{date_text(day)}'").join(", ")
   text = """
     \{
       'promise_minutes': {@promise}, 'bunch_minutes': {@bunch_minutes}, 'worst_gaps': {@worst_gaps},
@@ -81,7 +95,7 @@ fn Settings.plan_json(self) -> Text {
         \{ 'name': 'P', 'min_percent': {@pass_percent} }
       ],
       'passing_grade': 'P',
-      'dates': \{ 'first': '{date_text(days[0])}', 'last': '{date_text(days[days.size - 1])}' },
+      'dates': \{ 'first': '{date_text(@first())}', 'last': '{date_text(@last())}', 'skip': [{skip}] },
       'periods': [{periods.join(", ")}],
       'journeys': [{trips.join(", ")}],
       'corridors': [{corridors.join(", ")}],

@@ -1,0 +1,84 @@
+// Studies that skip some of Monday 2027-01-18 to Wednesday 2027-01-20, run through the real main.
+import server/scenarios
+import ./elm { Seen, Study, every_ten, on_machine, period }
+
+const monday = 14
+const tuesday = 15
+const wednesday = 16
+
+// Monday is a poor morning, and the other two are perfect.
+fn mornings(skip: Text?) -> Study {
+  Study {
+    periods: [period("AM", "07:00", "08:00")],
+    first_day: monday,
+    dates: 3,
+    skip,
+    seen: [
+      Seen { day: monday, watches: "07:00,08:10", buses: "07:00 07:30 08:00" },
+      Seen { day: tuesday, watches: "07:00,08:10", buses: every_ten },
+      Seen { day: wednesday, watches: "07:00,08:10", buses: every_ten },
+    ],
+  }
+}
+
+test "an empty list skips nothing" with scenarios {
+  on_machine(() => {
+    expect mornings(none).run("--cards").stdout.starts_with("""
+      Out: grade C, 77.77% on time. Does not pass.
+        Minutes        140 on time, 40 late;
+      """)
+
+    options = each("", "--minutes", "--cards")
+    expect mornings("[]").run(options) == mornings(none).run(options)
+    expect not mornings("[]").run(options).stdout.contains("Skipped")
+  })
+}
+
+test "a skipped date adds no minutes to the report or the sheet" with scenarios {
+  on_machine(() => {
+    study = mornings("['2027-01-18']")
+    expect study.run().stdout.contains("""
+        AM: grade A, 100.00% on time. Passes as it ran.
+          Evenly spaced  grade A, 100.00% on time
+          Average wait   4.5 min
+          Minutes        120 on time, 0 late; left out: 0 unobserved, 0 cut short
+          Buses          12 useful
+          Worst gaps     2027-01-19 07:00 to 07:10, 10 min
+
+      """)
+
+    rows = study.run("--minutes").stdout.lines()
+    expect rows.size == 1 + 120 and rows[0].starts_with("journey,")
+    expect rows[1] == "Out,AM,2027-01-19,07:00,on_time,0,"
+  })
+}
+
+// Tuesday is skipped, and Monday's period runs into it.
+fn night(seen: [Seen]) -> Study {
+  Study {
+    periods: [period("Night", "23:30", "24:30")],
+    first_day: monday,
+    dates: 2,
+    skip: "['2027-01-19']",
+    seen,
+  }
+}
+
+const night_buses = "23:30 23:40 23:50 24:00 24:20 24:30"
+
+fn Study.expect_in_report_and_card(self, grade: Str, minutes: Str) {
+  for options in ["", "--cards"] {
+    printed = @run(options).stdout
+    expect printed.contains(": {grade} on time. ") and printed.contains(" {minutes}\n")
+  }
+}
+
+test "a period that starts the evening before keeps all of its minutes" with scenarios {
+  on_machine(() => {
+    study = night([Seen { day: monday, watches: "23:30,24:40", buses: night_buses }])
+    study.expect_in_report_and_card(
+      "grade C, 83.33%",
+      "50 on time, 10 late; left out: 0 unobserved, 0 cut short",
+    )
+  })
+}
