@@ -19,18 +19,19 @@ import ./src/timeline
 import ./src/trips
 
 // Grades each period of each of the plan's journeys.
-pub fn study(plan: Plan, survey: Survey) -> List<JourneyReport> fails SurveyProblem {
+pub fn study(plan: Plan, survey: Survey) -> List<JourneyReport> fails SkipProblem | SurveyProblem {
   assess.study(plan, survey)
 }
 
 // Gives each of the plan's corridors a card.
-pub fn cards(plan: Plan, survey: Survey) -> List<Card> fails CorridorProblem | SurveyProblem {
+pub fn cards(plan: Plan, survey: Survey) -> List<Card>
+    fails SkipProblem | CorridorProblem | SurveyProblem {
   card.cards(plan, survey)
 }
 
 // These read the text of the three files that README.md describes.
 pub fn read_plan(text: Str) -> (Plan, List<Pattern>)
-    fails ScaleProblem | CorridorProblem | json.Error {
+    fails ScaleProblem | SkipProblem | CorridorProblem | json.Error {
   input.read_plan(text)
 }
 
@@ -106,5 +107,6 @@ pub type CorridorProblem = corridors.CorridorProblem
 pub type LineBreakProblem = input.LineBreakProblem
 pub type ScaleProblem = grades.ScaleProblem
 pub type Sighting = trips.Sighting
+pub type SkipProblem = plan.SkipProblem
 pub type SurveyProblem = survey.SurveyProblem
 pub type TripProblem = trips.TripProblem

@@ -47,7 +47,8 @@ pub data JourneyReport { journey: Journey, routes: List<Text>, periods: List<Per
 
 pub fn study(plan: Plan, survey: Survey) -> List<JourneyReport> {
   claim succeeds
-    == every journey in plan.journeys { survey.patterns.any(pattern => pattern.links(journey)) }
+    == (plan.dates.are_clear()
+      and every journey in plan.journeys { survey.patterns.any(pattern => pattern.links(journey)) })
   claim if succeeds { result.size == plan.journeys.size }
 
   // Each period is graded on its own dates and hours, from what was seen where the journey starts.
@@ -73,6 +74,7 @@ pub fn study(plan: Plan, survey: Survey) -> List<JourneyReport> {
     }
   }
 
+  plan.dates.check()
   plan.journeys.map(journey => {
     log = survey.log_for(journey)
     (line, others) = (log.timeline(journey), log.other_buses(journey))

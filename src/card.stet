@@ -4,7 +4,7 @@ part same_cards, proofs/card
 import ./clock { ServiceDate }
 import ./corridors { CorridorProblem, Group }
 import ./grades { Score }
-import ./plan { Dates, Period, Plan, Standard, Weekday }
+import ./plan { Dates, Period, Plan, SkipProblem, Standard, Weekday }
 import ./pooling { Slot, count_pooled, lay_out }
 import ./service { Journey }
 import ./survey { Survey, SurveyProblem }
@@ -61,9 +61,11 @@ pub spec fn has_its_grades(card: Card, standard: Standard) -> Bool {
 }
 
 // Returns a card for each corridor, in the plan's order.
-pub fn cards(plan: Plan, survey: Survey) -> List<Card> fails CorridorProblem | SurveyProblem {
+pub fn cards(plan: Plan, survey: Survey) -> List<Card>
+    fails SkipProblem | CorridorProblem | SurveyProblem {
   claim succeeds
-    == (corridors.are_clear(plan.corridors, plan.journeys)
+    == (plan.dates.are_clear()
+      and corridors.are_clear(plan.corridors, plan.journeys)
       and every journey in plan.journeys { survey.patterns.any(pattern => pattern.links(journey)) })
 
   // whole_card.stet proves what this means in terms of the observers' rows.
@@ -77,6 +79,7 @@ pub fn cards(plan: Plan, survey: Survey) -> List<Card> fails CorridorProblem | S
       }
   }
 
+  plan.dates.check()
   groups = corridors.groups(plan.corridors, plan.journeys)
 
   // Each journey is counted once, however many corridors it's in.

@@ -68,7 +68,7 @@ pub fn Study.run(self, options: Str = "") -> CommandResult {
 
 pub fn on_machine(scene: fn()) { scenarios.run(main.main, autostart: false, scene) }
 
-fn refusal(message: Str) -> CommandResult {
+pub fn refusal(message: Str) -> CommandResult {
   CommandResult { exit_code: 1, stderr: "busgrade: {message}\n" }
 }
 

@@ -1,6 +1,6 @@
 // Studies that skip some of Monday 2027-01-18 to Wednesday 2027-01-20, run through the real main.
-import server/scenarios
-import ./elm { Seen, Study, every_ten, on_machine, period }
+import server/scenarios { run_command, write_file }
+import ./elm { Seen, Study, every_ten, on_machine, period, refusal }
 
 const monday = 14
 const tuesday = 15
@@ -80,5 +80,35 @@ test "a period that starts the evening before keeps all of its minutes" with sce
       "grade C, 83.33%",
       "50 on time, 10 late; left out: 0 unobserved, 0 cut short",
     )
+  })
+}
+
+test "a skipped date that's outside the study is refused by name" with scenarios {
+  on_machine(() => {
+    date = each("2027-01-17", "2027-01-21", "0000-01-01", "9999-12-31")
+    expect mornings("['2027-01-18', '{date}', '2028-01-01']").run(each("", "--minutes", "--cards"))
+      == refusal("plan: the skipped date {date} isn't between the first and last dates")
+  })
+}
+
+test "a skipped date that isn't in the calendar is refused" with scenarios {
+  on_machine(() => {
+    expect mornings("['2027-02-30']").run(each("", "--minutes", "--cards"))
+      == refusal(`plan: "dates.skip[0]": must be a date, such as 2026-01-02`)
+  })
+}
+
+test "a skipped date's rows are still checked" with scenarios {
+  on_machine(() => {
+    expect mornings("['2027-01-18']").run().exit_code == 0
+    command =
+      each("plan times watches", "plan times watches --minutes", "plan times watches --cards")
+
+    write_file("times", "date,time,stop,trip,pattern\n2027-01-18,07:00,A,t,snow route\n")
+    expect run_command(command)
+      == refusal(`trip "t" on 2027-01-18: there's no pattern "snow route"`)
+
+    write_file("watches", "date,stop,from,to\n2027-01-18,Z,07:00,08:00\n")
+    expect run_command(command) == refusal(`"Z" was watched, but it isn't on any pattern`)
   })
 }

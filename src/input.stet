@@ -31,10 +31,12 @@ PlanFile is Json
 // Returns the plan, and the route patterns that come in the same file.
 pub fn read_plan(text: Str) -> (Plan, List<Pattern>) {
   claim if succeeds { corridors.are_clear(result.0.corridors, result.0.journeys) }
+  claim if succeeds { result.0.dates.are_clear() }
 
   // Every setting arrives as it was decoded.
   claim if json.decode_strict<PlanFile>(text) returns file
       and Scale.new(file.grades, file.passing_grade) returns scale
+      and file.dates.are_clear()
       and corridors.are_clear(file.corridors, file.journeys) {
     succeeds
       and result.0.dates == file.dates
@@ -57,6 +59,8 @@ pub fn read_plan(text: Str) -> (Plan, List<Pattern>) {
     worst_gaps: file.worst_gaps,
     min_graded_minutes: file.min_graded_minutes,
   }
+
+  file.dates.check()
 
   // An unclear corridor is refused even if no cards are asked for.
   _ = corridors.groups(file.corridors, file.journeys)

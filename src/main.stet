@@ -7,7 +7,7 @@ import ./card
 import ./corridors { CorridorProblem }
 import ./input
 import ./minute_sheet
-import ./plan { Plan }
+import ./plan { Plan, SkipProblem }
 import ./survey { Survey, SurveyProblem }
 import ./text_report
 
@@ -54,6 +54,7 @@ fn run(options: Options) {
     }
   }) catch e {
     match e {
+      SkipProblem(problem) => fail Failure.invalid_input("{problem}")
       CorridorProblem(problem) => fail Failure.invalid_input("{problem}")
       SurveyProblem(problem) => fail Failure.invalid_input("{problem}")
       io.Error(problem) => fail Failure.write_failed("the output is incomplete: {problem}")

@@ -34,6 +34,26 @@ pub fn Dates.skipped_days(self) -> Set<Int> {
   Set.of(@skip.map(date => Int(date.day_number())))
 }
 
+// A skipped date that's before the study's first, or after its last.
+pub data SkipProblem { date: time.Date }
+
+pub SkipProblem is Shown {
+  fn text(self) -> Text {
+    "the skipped date {@date} isn't between the first and last dates"
+  }
+}
+
+pub spec fn Dates.are_clear(self) -> Bool { @skip.all(date => @first <= date <= @last) }
+
+// Such a date is probably a slip, which would leave the day that was meant in the grades.
+pub fn Dates.check(self) fails SkipProblem {
+  claim succeeds == @are_clear()
+
+  if @skip.first_where(date => date < @first or @last < date) is some(date) {
+    fail SkipProblem { date }
+  }
+}
+
 pub type MinuteCount = Int where it >= 1
 
 pub data Standard {

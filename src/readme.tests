@@ -1,6 +1,7 @@
 // README.md's example of using the library, as it's written there. Importing busgrade by its name
 // shows only what another project would see.
 import busgrade { Survey }
+import time
 
 fn grades_of(plan_json: Str, stop_times_csv: Str, watches_csv: Str) -> List<Text> {
   (plan, patterns) = busgrade.read_plan(plan_json)
@@ -23,8 +24,10 @@ test "the library gives one rider's wait" {
   (plan, patterns) = busgrade.read_plan(plan_file.utf8_lossy())
   stop_times = busgrade.read_stop_times(stop_times_file.utf8_lossy())
   survey = Survey.new(patterns, stop_times, busgrade.read_watches(watches_file.utf8_lossy()))
-  (journey, date, time) = (plan.journeys[1], plan.dates.first, busgrade.ClockTime { minutes: 422 })
-  expect survey.log_for(journey).timeline(journey).wait_at(busgrade.at(date, time)) == :exactly(26)
+  (journey, date, clock_time) =
+    (plan.journeys[1], plan.dates.first, busgrade.ClockTime { minutes: 422 })
+  expect survey.log_for(journey).timeline(journey).wait_at(busgrade.at(date, clock_time))
+    == :exactly(26)
 }
 
 fn example_with(rows: Str) -> List<Text> {
@@ -57,4 +60,20 @@ test "the library gives the example's card, with every journey's and day's count
     busgrade.Plan { ..plan, corridors },
     survey,
   ) fails busgrade.CorridorProblem.no_journeys("Oak")
+}
+
+test "a caller of the library can skip a date, but only one of the study's" {
+  (plan, patterns) = busgrade.read_plan(plan_file.utf8_lossy())
+  stop_times = busgrade.read_stop_times(stop_times_file.utf8_lossy())
+  survey = Survey.new(patterns, stop_times, busgrade.read_watches(watches_file.utf8_lossy()))
+  (monday, tuesday) = (plan.dates.first, time.Date.of(2027, 1, 5) else panic("not a date"))
+
+  dates = busgrade.Dates { first: monday, last: tuesday, skip: [tuesday] }
+  expect busgrade.study(busgrade.Plan { ..plan, dates }, survey) == busgrade.study(plan, survey)
+  expect busgrade.cards(busgrade.Plan { ..plan, dates }, survey)[0].days
+    == busgrade.cards(plan, survey)[0].days
+
+  slip = busgrade.Plan { ..plan, dates: busgrade.Dates { ..dates, last: monday } }
+  expect busgrade.study(slip, survey) fails busgrade.SkipProblem { date: time.Date { day: 5, .. } }
+  expect busgrade.cards(slip, survey) fails busgrade.SkipProblem { date: time.Date { day: 5, .. } }
 }
