@@ -384,7 +384,8 @@ test "a figure that isn't called an estimate is the best that moving whole trips
   line = Timeline.new(buses, [stretch(-7, 27)])
   report = grade_period("", line, sketch([], []), [span(0, length)], pass_at_ninety(promise))
   journey = Journey { name: "", from: "A", to: "C" }
-  printed = text_report.write([JourneyReport { journey, routes: [], periods: [report] }], promise)
+  printed =
+    text_report.write([JourneyReport { journey, routes: [], periods: [report] }], promise, [])
   if printed.contains("an estimate") { return }
 
   as_it_ran = buses.map(bus => Int(bus.minute))

@@ -1,6 +1,7 @@
 // Gives each corridor one grade, from all of its journeys and all of the plan's periods.
 part same_cards, proofs/card
 
+import time
 import ./clock { ServiceDate }
 import ./corridors { CorridorProblem, Group }
 import ./grades { Score }
@@ -23,6 +24,7 @@ pub data Card {
   verdict: CardVerdict?,         // A corridor has one only if each of its journeys has a score.
   journeys: List<JourneyGrade>,  // These are in the corridor's order.
   days: List<DayGrade>,          // Each date that has a minute, in order.
+  skipped: List<time.Date>,      // All of the plan's skipped dates, each once and in order.
 }
 
 // Each of the four counts is the sum of the journeys', and the sum of the days'.
@@ -188,6 +190,7 @@ fn grade_corridor(
   }
 
   claim result.corridor == group.name and result.journeys.size == group.members.size
+  claim result.skipped == dates.skipped()
   claim every i, member in group.members {
     result.journeys[i].journey == all_journeys[member] and every kind: Outcome {
       count_of(result.journeys[i].minutes, kind)
@@ -249,6 +252,7 @@ fn grade_corridor(
     verdict: judge(minutes, journeys, standard),
     journeys,
     days,
+    skipped: dates.skipped(),
   }
 }
 

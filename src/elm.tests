@@ -157,7 +157,7 @@ test "--cards with --minutes is a wrong argument" with scenarios {
   })
 }
 
-fn Study.expect_cards(self, text: Str) {
+pub fn Study.expect_cards(self, text: Str) {
   expect @run("--cards") == CommandResult { stdout: "{text}\n" }
 }
 

@@ -53,6 +53,55 @@ test "a skipped date adds no minutes to the report or the sheet" with scenarios 
   })
 }
 
+test "the report's second line and a card's last say what was skipped" with scenarios {
+  on_machine(() => {
+    study = mornings("['2027-01-18']")
+    expect study.run().stdout.lines()[1..3] == ["Skipped dates: 2027-01-18", ""]
+    study.expect_cards("""
+      Out: grade A, 100.00% on time. Passes.
+        Minutes        120 on time, 0 late; left out: 0 unobserved, 0 cut short
+        Journeys       Out: grade A, 100.00% on time
+        Days           2 passed, 0 failed, 0 with no grade
+        Skipped        2027-01-18
+      """)
+  })
+}
+
+test "a skipped date is listed once, in order, and isn't unobserved" with scenarios {
+  on_machine(() => {
+    study = mornings("['2027-01-20', '2027-01-19', '2027-01-20']")
+    Study { ..study, seen: study.seen[..2] }.expect_cards("""
+      Out: grade F, 33.33% on time. Does not pass.
+        Minutes        20 on time, 40 late; left out: 0 unobserved, 0 cut short
+        Journeys       Out: grade F, 33.33% on time
+        Days           0 passed, 1 failed, 0 with no grade
+                       2027-01-18: grade F, 33.33% on time
+        Skipped        2027-01-19, 2027-01-20
+      """)
+  })
+}
+
+test "a period or a card with no minutes left falls on none of the study's dates" with scenarios {
+  on_machine(() => {
+    listed = each("2027-01-18, 2027-01-20", "2027-01-18, 2027-01-19, 2027-01-20")
+    study = Study {
+      ..mornings("['{listed.replace(", ", "', '")}']"),
+      periods: [period("AM", "07:00", "08:00", "'days': ['mon'],")],
+    }
+
+    report = study.run().stdout
+    expect report.lines()[1] == "Skipped dates: {listed}"
+    expect report.contains("  AM: no grade, since it falls on none of the study's dates.\n")
+    study.expect_cards("""
+      Out: no grade, since it falls on none of the study's dates.
+        Minutes        0 on time, 0 late; left out: 0 unobserved, 0 cut short
+        Journeys       Out: no grade
+        Days           0 passed, 0 failed, 0 with no grade
+        Skipped        {listed}
+      """)
+  })
+}
+
 // Tuesday is skipped, and Monday's period runs into it.
 fn night(seen: [Seen]) -> Study {
   Study {

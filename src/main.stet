@@ -50,7 +50,8 @@ fn run(options: Options) {
     } else if options.cards {
       add(text_report.write_cards(card.cards(plan, survey)))
     } else {
-      add(text_report.write(assess.study(plan, survey), plan.standard.promise))
+      reports = assess.study(plan, survey)
+      add(text_report.write(reports, plan.standard.promise, plan.dates.skipped()))
     }
   }) catch e {
     match e {

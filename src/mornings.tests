@@ -56,7 +56,7 @@ fn report_on(mornings: [Morning]) -> Text {
 
   (plan, patterns) = input.read_plan(plan_json.replace("LAST", date))
   survey = Survey.new(patterns, input.read_stop_times(times), input.read_watches(watches))
-  text_report.write(assess.study(plan, survey), plan.standard.promise)
+  text_report.write(assess.study(plan, survey), plan.standard.promise, plan.dates.skipped())
 }
 
 // Returns the finding and the evenly spaced figure, as they're printed.

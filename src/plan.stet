@@ -34,6 +34,16 @@ pub fn Dates.skipped_days(self) -> Set<Int> {
   Set.of(@skip.map(date => Int(date.day_number())))
 }
 
+// Returns the skipped dates as readers are shown them: each once, with the earliest first.
+pub fn Dates.skipped(self) -> List<time.Date> {
+  claim result.all(date => @skip.has(date)), @skip.all(date => result.has(date))
+  claim every i in 1..result.size { result[i - 1] < result[i] }
+
+  var dates = @skip.sorted()
+  dates.dedup()
+  dates
+}
+
 // A skipped date that's before the study's first, or after its last.
 pub data SkipProblem { date: time.Date }
 

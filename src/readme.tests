@@ -70,8 +70,8 @@ test "a caller of the library can skip a date, but only one of the study's" {
 
   dates = busgrade.Dates { first: monday, last: tuesday, skip: [tuesday] }
   expect busgrade.study(busgrade.Plan { ..plan, dates }, survey) == busgrade.study(plan, survey)
-  expect busgrade.cards(busgrade.Plan { ..plan, dates }, survey)[0].days
-    == busgrade.cards(plan, survey)[0].days
+  expect busgrade.cards(busgrade.Plan { ..plan, dates }, survey)
+    == [busgrade.Card { ..busgrade.cards(plan, survey)[0], skipped: [tuesday] }]
 
   slip = busgrade.Plan { ..plan, dates: busgrade.Dates { ..dates, last: monday } }
   expect busgrade.study(slip, survey) fails busgrade.SkipProblem { date: time.Date { day: 5, .. } }

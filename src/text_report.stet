@@ -1,5 +1,6 @@
 // Writes a study's findings for people to read.
 import printf
+import time
 import ./assess { BusCounts, JourneyReport, PeriodReport, Verdict }
 import ./card { Card }
 import ./clock { Minute }
@@ -12,12 +13,13 @@ import ./tally { AverageWait, Promise, Tally }
 const bunches_shown = 3
 const failed_days_shown = 3
 
-pub fn write(reports: [JourneyReport], promise: Promise) -> Text {
+pub fn write(reports: [JourneyReport], promise: Promise, skipped: [time.Date]) -> Text {
   has_exception = reports.any(report => report.periods.any(period => period.promise != promise))
   unless = if has_exception { ", unless the period says otherwise" } else { "" }
   var lines: List<Text> = [
     "A minute is on time if a rider who arrived then waited under {promise} min{unless}.",
   ]
+  if not skipped.is_empty() { lines.push("Skipped dates: {dates_text(skipped)}") }
   for report in reports {
     journey = report.journey
     routes = report.routes.join(" or ")
@@ -55,7 +57,9 @@ fn card_lines(card: Card) -> List<Text> {
     lines.push(card_field(if i == 0 { "Journeys" } else { "" }, "{one.journey.name}: {grade}"))
   }
 
-  lines + day_lines(card)
+  lines += day_lines(card)
+  if not card.skipped.is_empty() { lines.push(card_field("Skipped", dates_text(card.skipped))) }
+  lines
 }
 
 fn day_lines(card: Card) -> List<Text> {
@@ -106,6 +110,8 @@ fn no_grade_text(minutes: Tally) -> Str {
     "no grade, since too little was observed."
   }
 }
+
+fn dates_text(dates: [time.Date]) -> Text { dates.map(date => "{date}").join(", ") }
 
 fn score_text(score: Score) -> Text { "grade {score.grade}, {score.percent}% on time" }
 

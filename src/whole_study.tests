@@ -317,7 +317,7 @@ test "too little observation is blamed only where more watching would give a gra
   }
 
   (plan, survey) = load(corridor, settings)
-  printed = text_report.write(assess.study(plan, survey), settings.promise)
+  printed = text_report.write(assess.study(plan, survey), settings.promise, plan.dates.skipped())
   expect printed.lines().filter(line => line.contains("no grade")).join("\n") == expected.join("\n")
 }
 
@@ -424,6 +424,25 @@ test "every card matches following each rider" (corridor: Corridor, settings: Se
 
   expect cards.map(found => found.corridor) == expected.map(listed => listed.0)
   for c, (_, members) in expected { expect_card(cards[c], members, corridor, settings) }
+}
+
+test "the report and every card name each skipped date once, with the earliest first" (
+  corridor: Corridor,
+  settings: Settings,
+) {
+  (plan, survey) = load(corridor, settings)
+  listed = [0, 1, 2].filter(day => settings.skip().has(day)).map(date_text).join(", ")
+  report = text_report.write(assess.study(plan, survey), settings.promise, plan.dates.skipped())
+  cards = text_report.write_cards(card.cards(plan, survey))
+  if listed.is_empty() {
+    expect not report.contains("Skipped") and not cards.contains("Skipped")
+    return
+  }
+
+  expect report.lines()[1] == "Skipped dates: {listed}" and report.lines()[2] == ""
+  for printed in cards.split_text("\n\n") {
+    expect printed.lines().last() == "  Skipped        {listed}"
+  }
 }
 
 test "reordering, repeating or splitting periods changes no card" (
