@@ -69,12 +69,14 @@ pub fn study(plan: Plan, survey: Survey) -> List<JourneyReport> {
             log.other_buses(journey),
             period.spans(plan.dates),
             plan.standard_for(period),
+            plan.dates.skipped_days(),
           )
         }
     }
   }
 
   plan.dates.check()
+  skipped = plan.dates.skipped_days()
   plan.journeys.map(journey => {
     log = survey.log_for(journey)
     (line, others) = (log.timeline(journey), log.other_buses(journey))
@@ -83,7 +85,8 @@ pub fn study(plan: Plan, survey: Survey) -> List<JourneyReport> {
       journey,
       routes: Set.of(patterns.map(pattern => pattern.route)).keys(),
       periods: plan.periods.map(period => {
-        grade_period(period.name, line, others, period.spans(plan.dates), plan.standard_for(period))
+        spans = period.spans(plan.dates)
+        grade_period(period.name, line, others, spans, plan.standard_for(period), skipped)
       }),
     }
   })
@@ -101,13 +104,15 @@ spec fn count_if_even(line: Timeline, span: Span, promise: Int) -> Int {
     + min(spacing.spare_among(line, span, promise, line.buses.size), late)
 }
 
-// Pools the minutes of a period's spans, which are its hours on each of its dates.
+// Pools the minutes of a period's spans, which are its hours on each of its dates. The timelines
+// hold the `skipped` days' buses and watches too, since the spans' riders may have met them.
 fn grade_period(
   name: Str,
   line: Timeline,
   others: Timeline,
   spans: [Span],
   standard: Standard,
+  skipped: Set<Int> = Set(),
 ) -> PeriodReport {
   spec on_time = count_minutes(spans, minute => is_on_time(line, minute, standard.promise))
   spec late = count_minutes(spans, minute => is_late(line, minute, standard.promise))
@@ -160,8 +165,8 @@ fn grade_period(
   claim result.period == name and result.promise == standard.promise
   claim result.average_wait == tally.average_wait(line, spans, standard.promise)
   claim result.worst_gaps == gaps.worst(gaps.among(line, join_touching(spans)), standard.worst_gaps)
-  claim result.bunches
-    == join_touching(spans).flat_map(span => spacing.bunches(line, span, standard.bunch_minutes))
+  claim result.bunches == join_touching(spans)
+    .flat_map(span => spacing.bunches(line, span, standard.bunch_minutes, skipped))
 
   var minutes = Tally {}, on_time_if_even = 0
   for at, span in spans {
@@ -185,9 +190,11 @@ fn grade_period(
     minutes,
     verdict: judge(minutes, on_time_if_even, is_estimate, standard.scale),
     average_wait: tally.average_wait(line, spans, standard.promise),
-    buses: count_buses(line, others, spans),
+    buses: count_buses(line, others, spans, skipped),
     worst_gaps: gaps.worst(gaps.among(line, unbroken), standard.worst_gaps),
-    bunches: unbroken.flat_map(span => spacing.bunches(line, span, standard.bunch_minutes)),
+    bunches: unbroken.flat_map(
+      span => spacing.bunches(line, span, standard.bunch_minutes, skipped)
+    ),
   }
 }
 
@@ -207,12 +214,18 @@ fn join_touching(spans: [Span]) -> List<Span> {
   joined
 }
 
-fn count_buses(line: Timeline, others: Timeline, spans: [Span]) -> BusCounts {
-  useful = spans.sum(span => spacing.buses_seen(line, span))
+// A skipped day's bus counts only if the spans' riders were seen to catch it.
+fn count_buses(line: Timeline, others: Timeline, spans: [Span], skipped: Set<Int>) -> BusCounts {
   BusCounts {
-    useful,
-    other: spans.sum(span => spacing.buses_seen(others, span)),
-    unwatched: spans.sum(span => line.buses_during(span).size) - useful,
+    useful: spans.sum(span => spacing.buses_seen(line, span)),
+    other: spans.sum(span => {
+      others.buses_during(span)
+        .count(bus => others.watch_at(bus.minute) is not none and not bus.is_under(skipped))
+    }),
+    unwatched: spans.sum(span => {
+      line.buses_during(span)
+        .count(bus => line.watch_at(bus.minute) is none and not bus.is_under(skipped))
+    }),
   }
 }
 

@@ -36,7 +36,14 @@ data Run {
   missed: List<Position>,  // Nobody recorded these calls.
   is_noted_early: Bool,    // The turn-back is on the first row, and not on the last.
   is_recorded_twice: Bool,
+  uses_calendar_date: Bool,  // If it starts after midnight, it's written under the next date.
 }
+
+fn Run.days_on(self) -> Int {
+  if @uses_calendar_date { (evening + @start) / 1440 } else { 0 }
+}
+
+fn Run.written_day(self) -> Int { @day + @days_on() }
 
 fn Run.time_at(self, position: Int) -> Int { evening + @start + 2 * position }
 
@@ -69,7 +76,8 @@ fn Run.rows(self, trip: Str) -> List<(Text, Text)> {
 
     has_note = @turns_back_at is not none
       and i == if @is_noted_early { 0 } else { recorded.size - 1 }
-    row = "{date_text(@day)},{time_text(@time_at(position))},{stop},{trip},{@course.name},{visit}"
+    time = time_text(@time_at(position) - @days_on() * 1440)
+    row = "{date_text(@written_day())},{time},{stop},{trip},{@course.name},{visit}"
     rows.push((stop, "{row},{if has_note { @course.stop(@end()) } else { "" }}\n"))
     if @is_recorded_twice { rows.push((stop, "{row},\n")) }
   }
@@ -91,7 +99,8 @@ pub type RowOrder = by_trip | by_stop | by_stop_reversed
 pub data Corridor { runs: List<Run>, shifts: List<Shift>, order: RowOrder }
 
 fn Corridor.trip_name(self, i: Int) -> Text {
-  "t{@runs[..i].count(earlier => earlier.day == @runs[i].day)}"
+  prefix = if @runs[i].days_on() == 0 { "t" } else { "u" }
+  "{prefix}{@runs[..i].count(earlier => earlier.day == @runs[i].day)}"
 }
 
 pub fn Corridor.stop_times_csv(self) -> Text {
@@ -115,19 +124,30 @@ pub fn Corridor.watches_csv(self) -> Text {
   text
 }
 
-// What a rider finds at a stop. The minutes of the useful buses are in order, and `runs` says which
-// run each of them was.
-pub data Curb { useful: List<Int>, runs: List<Text>, other: List<Int>, watched: Set<Int> }
+// What a rider finds at a stop. The minutes of the useful buses are in order. `runs` says which run
+// each of them was, and `days` which day it's written under. Each other bus has its minute and day.
+pub data Curb {
+  useful: List<Int>,
+  runs: List<Text>,
+  days: List<Int>,
+  other: List<(Int, Int)>,
+  watched: Set<Int>,
+}
 
 // Works from the runs themselves, and never from their rows.
 pub fn Corridor.curb(self, from: Str, to: Str) -> Curb {
-  var useful = List<(Int, Text)>(), other = List<Int>(), watched = Set<Int>()
+  var useful = List<(Int, Text, Int)>(), other = List<(Int, Int)>(), watched = Set<Int>()
   for i, run in @runs {
     for position in run.recorded() {
       if run.course.stop(position) != from { continue }
       minute = run.day * 1440 + run.time_at(position)
       goes_on = run.course.stops[position + 1..=run.credited_end()].contains(to)
-      if goes_on { useful.push((minute, "{run.day} {@trip_name(i)}")) } else { other.push(minute) }
+      day = run.written_day()
+      if goes_on {
+        useful.push((minute, "{day} {@trip_name(i)}", day))
+      } else {
+        other.push((minute, day))
+      }
     }
   }
 
@@ -140,6 +160,7 @@ pub fn Corridor.curb(self, from: Str, to: Str) -> Curb {
   Curb {
     useful: useful.map(bus => bus.0),
     runs: useful.map(bus => bus.1),
+    days: useful.map(bus => bus.2),
     other: other.sorted(),
     watched,
   }

@@ -132,6 +132,62 @@ test "a period that starts the evening before keeps all of its minutes" with sce
   })
 }
 
+// Rule 2: a wait ends with the first bus.
+test "a bus that the evening's riders caught counts, though it's under the skipped date"
+    with scenarios {
+  on_machine(() => {
+    study = night([
+      Seen { day: monday, watches: "23:30,24:40", buses: night_buses },
+      Seen { day: tuesday, watches: "", buses: "00:10" },
+    ])
+    study.expect_in_report_and_card(
+      "grade A, 100.00%",
+      "60 on time, 0 late; left out: 0 unobserved, 0 cut short",
+    )
+    expect study.run().stdout.contains(" 6 useful\n")
+    expect study.run("--minutes").stdout.contains("\nOut,Night,2027-01-19,00:01,on_time,9,\n")
+  })
+}
+
+// Rules 4 and 5: a watched minute isn't unobserved, and a wait that was seen to be late counts.
+test "a watch of the evening's minutes counts, though it's under the skipped date" with scenarios {
+  on_machine(() => {
+    study = night([
+      Seen { day: monday, watches: "23:30,24:00", buses: night_buses },
+      Seen { day: tuesday, watches: "00:00,00:40", buses: "" },
+    ])
+    study.expect_in_report_and_card(
+      "grade C, 83.33%",
+      "50 on time, 10 late; left out: 0 unobserved, 0 cut short",
+    )
+  })
+}
+
+test "a skipped date's bus is no sign of a missing watch" with scenarios {
+  on_machine(() => {
+    seen = [Seen { day: monday, watches: "23:30,24:05", buses: night_buses }]
+    expect night(seen + [Seen { day: tuesday, watches: "", buses: "00:10" }]).run()
+      == night(seen).run()
+  })
+}
+
+test "a skipped date's bus from before the period leads no bunch, and hides none" with scenarios {
+  on_machine(() => {
+    (buses, is_bunched) = each(("00:05", false), ("00:03 00:05", true))
+    seen = [Seen { day: tuesday, watches: "00:00,00:20", buses: "{buses} 00:15" }]
+    study = Study {
+      ..mornings("['2027-01-18']"),
+      periods: [period("Early", "00:05", "00:15")],
+      seen,
+    }
+
+    report =
+      Study { ..study, seen: seen + [Seen { day: monday, watches: "", buses: "24:04" }] }.run()
+    expect report == study.run()
+    expect report.stdout.contains("2027-01-19 00:03 to 00:05, routes 1 + 1\n") == is_bunched
+  })
+}
+
 test "a skipped date that's outside the study is refused by name" with scenarios {
   on_machine(() => {
     date = each("2027-01-17", "2027-01-21", "0000-01-01", "9999-12-31")

@@ -13,12 +13,8 @@ pub fn buses_seen(line: Timeline, span: Span) -> Size {
   line.buses_during(span).count(bus => line.watch_at(bus.minute) is not none)
 }
 
-// Returns the minutes since the bus before this one, if one watch saw both.
-fn headway(line: Timeline, position: Size) -> Int? {
-  require position < line.buses.size
-
-  leader = try line.buses.get(position - 1)
-  follower = line.buses[position]
+// Returns the minutes between two buses, if one watch saw both.
+fn headway(line: Timeline, leader: Bus, follower: Bus) -> Int? {
   watch = try line.watch_at(follower.minute)
   if watch.start <= leader.minute { follower.minute - leader.minute } else { none }
 }
@@ -27,20 +23,33 @@ fn headway(line: Timeline, position: Size) -> Int? {
 pub data Bunch { buses: List<Bus> } where buses.size >= 2
 
 // Finds the span's buses that left at most `bunch_minutes` after another. A bunch's leader may be
-// from before the span. A bunch ends where one of its buses comes round again.
-pub fn bunches(line: Timeline, span: Span, bunch_minutes: Size) -> List<Bunch> {
+// from before the span, unless it's a skipped day's. A bunch ends where one of its buses comes
+// round again.
+pub fn bunches(
+  line: Timeline,
+  span: Span,
+  bunch_minutes: Size,
+  skipped: Set<Int> = Set(),
+) -> List<Bunch> {
+  (first, end) = (line.first_bus_from(span.start), line.first_bus_from(span.end))
   var found = List<Bunch>()
-  var leader = line.first_bus_from(span.start) - 1
-  end = line.first_bus_from(span.end)
+  var leader: Int = line.buses[..first].find_last_where(bus => not bus.is_under(skipped)) else first
   while leader < end {
-    var next = leader + 1, runs = Set<Run>()
-    while next < end and headway(line, next) is some(minutes) and minutes <= bunch_minutes {
-      runs.add(line.buses[next - 1].run)
+    second = max(leader + 1, first)
+    var last = leader, next = second, runs = Set<Run>()
+    while next < end
+        and headway(line, line.buses[last], line.buses[next]) is some(minutes)
+        and minutes <= bunch_minutes {
+      runs.add(line.buses[last].run)
       if runs.has(line.buses[next].run) { break }
+      last = next
       next += 1
     }
 
-    if next - leader >= 2 { found.push(Bunch { buses: line.buses[leader..next] }) }
+    if next > second {
+      found.push(Bunch { buses: [line.buses[leader]] + line.buses[second..next] })
+    }
+
     leader = next
   }
 

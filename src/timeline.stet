@@ -8,6 +8,9 @@ pub data Bus { minute: Minute, route: Text, run: Run }
 // One run of one bus.
 pub data Run { date: ServiceDate, trip: Text }
 
+// Whether the bus was written under one of the days with these numbers.
+pub fn Bus.is_under(self, days: Set<Int>) -> Bool { days.has(@run.date.day_number()) }
+
 // The wait, in whole minutes, of a rider who arrives as a minute begins.
 pub type Wait =
   | exactly(Int)

@@ -157,6 +157,21 @@ fn spare_minutes(curb: Curb, start: Int, end: Int, promise: Int) -> Int {
   spare
 }
 
+// A skipped date's bus is in no count and no bunch, unless a rider of these hours caught it.
+fn without_idle_buses(curb: Curb, skip: [Int], start: Int, end: Int) -> Curb {
+  kept = List.filled_by(curb.useful.size, i => i).filter(i => {
+    not skip.has(curb.days[i]) or start <= curb.useful[i] < end and curb.watched.has(curb.useful[i])
+  })
+
+  Curb {
+    useful: kept.map(i => curb.useful[i]),
+    runs: kept.map(i => curb.runs[i]),
+    days: kept.map(i => curb.days[i]),
+    other: curb.other.filter(((_, day)) => not skip.has(day)),
+    watched: curb.watched,
+  }
+}
+
 // The buses that were seen close behind another, and weren't in its bunch already.
 fn followers(curb: Curb, start: Int, end: Int, bunch_minutes: Int) -> List<Int> {
   var found = List<Int>(), leader = 0
@@ -238,13 +253,18 @@ fn expect_period(report: PeriodReport, curb: Curb, settings: Settings, hours: Ho
   expect report.promise == promise
 
   var riders = List<Rider>(), mended = 0, bunched = List<Int>(), gaps = List<(Int, Int)>()
+  var useful = List<Int>(), other = List<Int>()
   for start in settings.starts(hours) {
     end = start + hours.length
     today = riders_of(curb, start, hours.length, promise)
     mended += min(spare_minutes(curb, start, end, promise), count_of(today, "late"))
     riders += today
-    bunched += followers(curb, start, end, settings.bunch_minutes)
     gaps += gaps_of(curb, start, end)
+
+    counted = without_idle_buses(curb, settings.skip(), start, end)
+    bunched += followers(counted, start, end, settings.bunch_minutes)
+    useful += counted.useful.filter(bus => start <= bus < end)
+    other += counted.other.map(bus => bus.0).filter(bus => start <= bus < end)
   }
 
   expect report.minutes == tally_of(riders)
@@ -257,9 +277,9 @@ fn expect_period(report: PeriodReport, curb: Curb, settings: Settings, hours: Ho
   seen = riders.filter(rider => rider.outcome != "unobserved").map(rider => rider.arrival)
   unseen = riders.filter(rider => rider.outcome == "unobserved").map(rider => rider.arrival)
   expect report.buses == BusCounts {
-    useful: curb.useful.count(bus => seen.has(bus)),
-    other: curb.other.count(bus => seen.has(bus)),
-    unwatched: curb.useful.count(bus => unseen.has(bus)),
+    useful: useful.count(bus => seen.has(bus)),
+    other: other.count(bus => seen.has(bus)),
+    unwatched: useful.count(bus => unseen.has(bus)),
   }
 
   expect report.bunches.flat_map(bunch => bunch.buses[1..].map(bus => bus.minute - first_minute))
