@@ -89,6 +89,23 @@ pub fn cards(plan: Plan, survey: Survey) -> List<Card>
   groups.map(group => grade_corridor(group, plan.journeys, tallies, plan.dates, plan.standard))
 }
 
+// Each card names every skipped date, and has none of them as a day.
+pub proof fn skipped_dates_are_named_and_left_out(
+  plan: Plan,
+  survey: Survey,
+  found: List<Card>,
+  c: Size,
+) {
+  require cards(plan, survey) returns made and identical(made, found)
+  require c < found.size
+
+  claim found[c].skipped == plan.dates.skipped()
+  claim every date in plan.dates.skip { found[c].skipped.has(date) }
+  claim every day in found[c].days { not plan.dates.skip.has(day.date) } by {
+    if plan.dates.skip.has(day.date) { skipped_day_is_empty(plan, survey, found, c, day) }
+  }
+}
+
 // Returns a row for each of the plan's journeys, with a column for each of its dates.
 fn tally_journeys(plan: Plan, survey: Survey) -> List<List<Tally>> {
   claim succeeds

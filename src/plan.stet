@@ -138,6 +138,11 @@ pub fn Period.spans(self, dates: Dates) -> List<Span> {
     span.start == days[i] * 1440 + @from.minutes and span.end == days[i] * 1440 + @to.minutes
   }
 
+  // No period starts on a skipped date.
+  claim every span in result {
+    every date in dates.skip { span.start != time.epoch_day(date) * 1440 + @from.minutes }
+  }
+
   // No minute counts twice.
   claim every j in 0..result.size {
     every i in 0..j { result[i].end <= result[j].start }

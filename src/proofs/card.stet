@@ -114,6 +114,31 @@ pub proof fn day_pools_its_journeys(
   )
 }
 
+proof fn skipped_day_is_empty(
+  plan: Plan,
+  survey: Survey,
+  found: List<Card>,
+  c: Size,
+  day: DayGrade,
+) {
+  require cards(plan, survey) returns made and identical(made, found)
+  require c < found.size and found[c].days.has(day)
+  require plan.dates.skips(day.date.day_number())
+
+  claim day.minutes.total() == 0
+
+  spec groups = corridors.groups(plan.corridors, plan.journeys)
+  prove every kind: Outcome { count_of(day.minutes, kind) == 0 } by {
+    prove every line: Timeline { count_on(plan, line, kind, day.date.day_number()) == 0 } by {
+      pooling.skipped_day_has_no_minute(plan, day.date.day_number(), (minute, terms) => {
+        terms.day == day.date.day_number() and outcome_of(line, minute, terms.promise) == kind
+      })
+    }
+
+    day_pools_its_journeys(plan, survey, groups, found, c, day, kind, _ => 0)
+  }
+}
+
 proof fn column_sums_journeys(
   journeys: [JourneyGrade],
   members: [Size],

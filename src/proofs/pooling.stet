@@ -82,3 +82,16 @@ pub proof fn same_promises_count_alike(plan: Plan, other: Plan, counts: fn(Int, 
     passes(plan, minute, counts) == passes(other, minute, counts)
   }
 }
+
+pub proof fn skipped_day_has_no_minute(plan: Plan, day: Int, counts: fn(Int, Terms) -> Bool) {
+  require plan.dates.skips(day)
+  require every minute: Int {
+    every terms: Terms {
+      if counts(minute, terms) { terms.day == day }
+    }
+  }
+
+  claim count_pooled(plan, counts) == 0
+
+  prove every minute: Int { not passes(plan, minute, counts) }
+}
