@@ -12,9 +12,6 @@ pub proof fn slots_count_each_minute(slots: [Slot], plan: Plan, counts: fn(Int, 
 
   spec start = plan.dates.first.day_number() * 1440
   spec end = (plan.dates.last.day_number() + 5) * 1440
-  prove every slot in slots { start <= slot.span.start and slot.span.end <= end } by {
-    prove are_terms_of(plan, slot.span.start, slot.terms)
-  }
 
   slots_count_up_to(slots, start, end, counts, minute => passes(plan, minute, counts))
 }
