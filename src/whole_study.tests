@@ -85,6 +85,7 @@ fn Settings.plan_json(self) -> Text {
     "\{ 'name': '{name}', 'journeys': ['{members.join("', '")}'] }"
   })
 
+  (first, last) = (date_text(@first()), date_text(@last()))
   skip = @skip().map(day => "'{date_text(day)}'").join(", ")
   text = """
     \{
@@ -95,7 +96,7 @@ fn Settings.plan_json(self) -> Text {
         \{ 'name': 'P', 'min_percent': {@pass_percent} }
       ],
       'passing_grade': 'P',
-      'dates': \{ 'first': '{date_text(@first())}', 'last': '{date_text(@last())}', 'skip': [{skip}] },
+      'dates': \{ 'first': '{first}', 'last': '{last}', 'skip': [{skip}] },
       'periods': [{periods.join(", ")}],
       'journeys': [{trips.join(", ")}],
       'corridors': [{corridors.join(", ")}],

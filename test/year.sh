@@ -61,3 +61,19 @@ expect_lines 1 'near: grade P, 100.00% on time. Passes.'
 expect_lines 10 'far: grade F, 50.00% on time. Does not pass.'
 expect_lines 10 '261360 on time, 261360 late; left out: 0 unobserved, 0 cut short'
 expect_lines 10 '0 passed, 363 failed, 0 with no grade'
+
+# With the first ten days of each month from February on skipped, 253 dates are left.
+skip=$(awk 'BEGIN {
+  for (month = 12; month >= 2; month--) for (day = 1; day <= 10; day++)
+    printf "%s\"2026-%02d-%02d\"", (count++ ? ", " : ""), month, day
+}')
+sed "s/\"last\":/\"skip\": [$skip], \"last\":/" plan.json > skipping.json
+
+"$PROGRAM" skipping.json stop_times.csv watches.csv > report.txt
+expect_lines 1 'Skipped dates: 2026-02-01, 2026-02-02, '
+expect_lines 10 '182160 on time, 182160 late; left out: 0 unobserved, 0 cut short'
+
+"$PROGRAM" skipping.json stop_times.csv watches.csv --cards > report.txt
+expect_lines 11 '  Skipped        2026-02-01, 2026-02-02, '
+expect_lines 10 '182160 on time, 182160 late; left out: 0 unobserved, 0 cut short'
+expect_lines 10 '0 passed, 253 failed, 0 with no grade'
