@@ -43,8 +43,11 @@
 - A skipped date's periods make no promise and take no minute, so on a card a minute that they
   share with another date's is that date's.
 - A skipped date's watches and useful buses still show what another date's riders faced, so they
-  count towards that date's observed minutes, waits, gaps and evenly spaced figure. Such a bus is in
-  the bus counts and the bunches only if it was useful, and left in the period's observed minutes.
+  count towards that date's observed minutes, waits, gaps and evenly spaced figure, with its mark.
+  A skipped date's bus is in the bus counts and the bunches only if it was useful, and left in the
+  period's observed minutes.
+- Skipping goes by a timetable's dates. Monday's period from 24:30 is skipped with Monday, and not
+  with Tuesday.
 - If several skipped dates are outside the study, the refusal names the first that's listed.
 - A day's graded minutes are pooled before they're compared with `min_graded_minutes`, so a day can
   have a grade though one of its journeys wasn't watched.

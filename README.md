@@ -77,6 +77,24 @@ Elm St: grade D, 67.18% on time. Does not pass.
 - Under "Days" come the three worst that failed, by their exact share and then by their date.
 - A card says nothing on even spacing, since moving one bus affects several journeys.
 
+## Skipping holidays and snow days
+List them in the plan's `dates`, in any order:
+
+```json
+"dates": { "first": "2027-01-18", "last": "2027-01-22", "skip": ["2027-01-18", "2027-01-20"] }
+```
+
+- A skipped date isn't one of the study's dates. No period starts on it, so it adds no minutes to
+  the report, `--minutes` or the cards, not even unobserved ones. A period that starts the evening
+  before keeps all of its minutes.
+- The report's second line is then "Skipped dates: 2027-01-18, 2027-01-20", and each card's last
+  line lists them too. Each is listed once, earliest first, even if no period would have been on it.
+- The buses and watches that are written under a skipped date are still checked for mistakes. They
+  count for nothing, **except where they show what another date's riders faced.** If Monday's period
+  runs to 24:30, a bus that's written as a skipped Tuesday's 00:10 still ends Monday's waits, and
+  Tuesday's watch from 00:00 still observes them. [NOTES.md](NOTES.md) says why.
+- A plan is refused if it skips a date before `first` or after `last`.
+
 ## Would even spacing alone pass?
 When a bus comes sooner after the last one than promised, it could have come later and still kept
 the promise. Those are *spare minutes*. On a 10-minute promise, buses 7 minutes apart spare 3, and
@@ -117,7 +135,7 @@ matter only in a watch, and are dropped elsewhere.
 | `promise_minutes` | The advertised minutes between buses, from 1 to 1440 |
 | `grades` | Each has a `name`, and the `min_percent` of on-time minutes that earns it. One must be 0 |
 | `passing_grade` | The lowest grade that passes |
-| `dates` | The `first` and `last` dates of the study |
+| `dates` | The `first` and `last` dates of the study, and optionally a list of dates to `skip` |
 | `periods` | Each has a `name`, `from`, `to`, and optionally `days`, from `"mon"` to `"sun"`, and its own `promise_minutes` |
 | `journeys` | Each has a `name`, and the stops that it goes `from` and `to` |
 | `corridors` (optional) | Each has a `name`, and the names of its `journeys`. A journey may be in several, or none |
@@ -189,6 +207,9 @@ fn grades_of(plan_json: Str, stop_times_csv: Str, watches_csv: Str) -> List<Text
 `busgrade.cards(plan, survey)` gives the cards, each with its `journeys` and `days` and their
 counts. A card's `failed_days()` are all the days that failed, with the worst first.
 
+To skip dates, give the plan's `Dates` a `skip`. `study` and `cards` fail with a `SkipProblem` if
+one is outside the study. To show them to readers, use `plan.dates.skipped()` or a card's `skipped`.
+
 For one rider's wait, call
 `survey.log_for(journey).timeline(journey).wait_at(busgrade.at(date, time))`.
 
@@ -199,6 +220,10 @@ Proved for every input, starting from the rows and the plan as they were decoded
   counts, whatever order the rows are in, and each visit of a loop is told from the others.
 - Each journey's period gets the buses and watches of the journey's own first stop, in the period's
   hours on each of its weekdays among the study's dates. No minute counts twice in a period.
+- No period starts on a skipped date, and no card has it as a day. Each card holds all of the
+  skipped dates, once each and in order. Printing them, there and in the report, is only tested.
+- A plan's skipped dates are refused exactly when one is before `first` or after `last`. That the
+  message names it is only tested.
 - A minute is observed exactly when the watches, between them, cover every second of it.
 - A period's counts of unobserved, on-time and late minutes are just what those rows show, and all
   four counts add up to its length (src/whole_study.stet).
@@ -248,7 +273,8 @@ files to the library, finding the gaps and the bunches, the lists of routes, the
 and ranking a card's failed days, and writing the report, the cards and the sheet. Generated studies
 go from the three files' text to each period's figures, each card's and the `--minutes` sheet, and
 are compared with a model that follows each rider. They have loops, several starting stops, trip
-names that recur on other dates, rows in different orders and varied settings. The wording of the
-report and the cards is tested on examples, and the evenly spaced figure against every way to move a
-short period's buses. A script grades a year of 790,000 stop times. Its report and its cards each
-take a few seconds and about 360 MB.
+names that recur on other dates, skipped dates with rows under them, rows in different orders and
+varied settings. The wording of the report and the cards is tested on examples, and the evenly
+spaced figure against every way to move a short period's buses. A script grades a year of 790,000
+stop times, with and without skipped dates. Its report and its cards each take a few seconds and
+about 360 MB.
