@@ -214,67 +214,85 @@ For one rider's wait, call
 `survey.log_for(journey).timeline(journey).wait_at(busgrade.at(date, time))`.
 
 ## What's proved, and what's tested
-Proved for every input, starting from the rows and the plan as they were decoded:
-- A bus counts exactly when a row has it leaving the journey's first stop, with the destination
-  ahead of it no later than its last stop. A `last_stop` on any row of the same date and trip
-  counts, whatever order the rows are in, and each visit of a loop is told from the others.
-- Each journey's period gets the buses and watches of the journey's own first stop, in the period's
-  hours on each of its weekdays among the study's dates. No minute counts twice in a period.
-- No period starts on a skipped date, and no card has it as a day. Each card holds all of the
-  skipped dates, once each and in order. Printing them, there and in the report, is only tested.
-- A plan's skipped dates are refused exactly when one is before `first` or after `last`. That the
-  message names it is only tested.
-- A minute is observed exactly when the watches, between them, cover every second of it.
-- A period's counts of unobserved, on-time and late minutes are just what those rows show, and all
-  four counts add up to its length (src/whole_study.stet).
-- The grade depends on the on-time and late minutes alone. It's the best grade whose threshold is
-  met, without rounding, and there's none only if no minute was graded.
+These rules are proved for every input, from the point where the three files have been decoded.
+
+Buses and waits:
+- A bus is useful exactly when a row has it leaving the journey's first stop, and it goes on to the
+  destination without turning back first. A `last_stop` on any of the trip's rows counts, whatever
+  order the rows are in.
+- A minute is observed exactly when the watches at the journey's first stop, between them, cover
+  every second of it.
 - A wait ends with the first useful bus, and is exact only if the stop was watched until then.
 - A second bus in the same minute as another changes nobody's wait.
-- The average wait is that of the graded minutes, to the nearest tenth. The figure for the caution
-  counts every cut-short minute as late.
-- The evenly spaced figure pools each day's count by the rule above, and the finding follows from
-  that figure and the actual one. The figure is an estimate exactly when a useful bus in the period
-  shares its run with another, and an estimate never gives "would pass".
-- Where one watch saw a day's whole period and the useful bus on each side, that day's count is the
-  best that moving the period's buses within it can reach without making an earlier rider late.
-  That's for every period that isn't an estimate, whatever loops run at other hours.
-- Even spacing never lowers a period's share. It's found that it would or might be enough for a
-  failing period only if two different useful buses in a row, one of them in the period, were seen
-  closer together than promised.
-- Each period is worked out with its own promise, or else the plan's, and with the plan's grades,
-  `bunch_minutes` and `worst_gaps`. `--minutes` uses the same promise.
-- A plan's corridors are refused exactly for the reasons given above. Otherwise each gets one card,
-  in order, with its own journeys in its own order.
-- On a card, each minute of any period counts once for each journey, under the strictest promise
-  that covers it, and on the earliest date whose periods hold it. Each journey's and each day's four
-  counts are just what the rows show (src/whole_card.stet).
-- Each of a corridor's four counts is the sum of its journeys', and the sum of its days'.
+
+Periods:
+- A period has every minute of its hours just once, on each of the study's dates that it falls on.
+- Its on-time, late and unobserved minutes are just what the rows show, under its own promise or
+  else the plan's. The rest of its minutes are cut short (src/whole_study.stet).
+- Its grade depends on the on-time and late minutes alone. It's the best of the plan's grades whose
+  threshold is met, without rounding, and there's none only if no minute was graded.
+- The average wait is that of the graded minutes, to the nearest tenth.
+- The figure in the "Caution" line counts every cut-short minute as late.
+
+Even spacing:
+- The evenly spaced figure follows the rule for spare minutes above, and is never below the actual
+  one. The finding follows from those two figures.
+- The figure is an estimate exactly when a useful bus in the period is of a trip that's useful twice
+  or more. An estimate never gives "would pass".
+- If it isn't an estimate, and one watch saw a day's whole period and the useful bus on each side,
+  then that day's figure is the best that moving the period's buses within it can reach without
+  making an earlier rider late.
+- Even spacing "would pass" or "might pass" only if two different useful buses in a row, at least
+  one of them in the period, were seen closer together than promised.
+
+Cards:
+- Each corridor gets one card, in the plan's order, with its own journeys in its own order.
+- Each minute of any period counts once for each journey, under the strictest promise that covers
+  it, and on the earliest date whose periods hold it.
+- Each journey's and each day's on-time, late, cut-short and unobserved minutes are just what the
+  rows show. The corridor's are the sum of its journeys', and of its days' (src/whole_card.stet).
 - Reordering or repeating periods changes no card, and nor does splitting one at a time of day or
   between its weekdays (src/same_cards.stet).
-- A card's grades and its figure for the caution come from its counts as a period's do. A journey or
-  a day has no grade exactly when it has fewer graded minutes than `min_graded_minutes`, and a
+- A card's grades and its "Caution" figure come from its minutes as a period's do. A journey or a
+  day has no grade exactly when it has fewer graded minutes than `min_graded_minutes`, and a
   corridor has none exactly when one of its journeys has none.
-- Decoded observations are refused if they don't fit the patterns or each other, as
-  [NOTES.md](NOTES.md) lists, and a journey is refused if no pattern makes it. Neither is refused
-  for anything else. So a trip is refused for its order exactly when it runs backwards by more than
-  2 minutes.
+
+Skipped dates:
+- No period starts on a skipped date, and no card has it as a day.
+- Each card holds all of the skipped dates, once each and in order.
+
+Refusals:
+- A skipped date is refused exactly when it's before `first` or after `last`.
+- Corridors are refused exactly for the reasons given under "The three files".
+- A journey is refused exactly when no pattern makes it.
+- Stop times and watches are refused exactly when they don't fit the patterns or each other, as
+  [NOTES.md](NOTES.md) lists. So a trip is refused for its order exactly when it runs backwards by
+  more than 2 minutes.
 
 Where the proofs stop:
-- They know a trip by its date and name, with the three-hour line that's given under Limits.
-- They show in which minutes useful buses left, and that a trip's repeated rows make one bus. That
-  the survey then keeps each bus just once, with its own run, is only tested. It matters to the
-  evenly spaced figure and its mark, the bunches and the bus counts, and not to the grade.
-- They're about calls that finish. Overflow and indexes are checked at run time wherever the
-  compiler can't rule them out.
+- "The rows" include those that are written under a skipped date. So a skipped date's buses and
+  watches can change a neighbouring date's grade, even if no period runs past midnight.
+- The proofs know a trip only by its date and name, so one bus under two names is two buses. They
+  also take the three-hour line and a loop's `last_stop` as they're given under Limits.
+- It's proved in which minutes useful buses left, but only tested that each bus is then counted
+  once, and as part of the right trip. That matters to everything about even spacing, and to the
+  bunches and the bus counts, but not to the actual grade.
+- The proofs are about calls that finish. Where the compiler can't rule out an overflow or a bad
+  index, the program checks for it as it runs.
 
-Only tested: decoding the JSON and CSV, with the refusal of line breaks, the command's handing of
-files to the library, finding the gaps and the bunches, the lists of routes, the bus counts, finding
-and ranking a card's failed days, and writing the report, the cards and the sheet. Generated studies
-go from the three files' text to each period's figures, each card's and the `--minutes` sheet, and
-are compared with a model that follows each rider. They have loops, several starting stops, trip
-names that recur on other dates, skipped dates with rows under them, rows in different orders and
-varied settings. The wording of the report and the cards is tested on examples, and the evenly
-spaced figure against every way to move a short period's buses. A script grades a year of 790,000
-stop times, with and without skipped dates. Its report and its cards each take a few seconds and
-about 360 MB.
+Only tested:
+- Decoding the JSON and CSV, with the refusal of line breaks, and the command's handing of the files
+  to the library.
+- Finding the worst gaps and the bunches, and that they go by the plan's `worst_gaps` and
+  `bunch_minutes`.
+- The lists of routes, the bus counts, and finding and ranking a card's failed days.
+- All that's printed: the report and the cards with their lists of skipped dates, each row of
+  `--minutes` with its outcome, and the wording of each refusal.
+
+The tests generate studies, run them from the three files' text to the periods' figures, the cards
+and `--minutes`, and compare those with a model that follows each rider. The studies have loops,
+several starting stops, trip names that recur on other dates, skipped dates with rows under them,
+rows in different orders and varied settings. The wording of the report and the cards is tested on
+examples, and the evenly spaced figure against every way to move a short period's buses. A script
+grades a year of 790,000 stop times, with and without skipped dates. Its report and its cards each
+take a few seconds and about 360 MB.
