@@ -59,3 +59,76 @@ The owner has already settled these limits in README.md. Each can still mislead:
 It said that each period's use of the plan's `bunch_minutes` and `worst_gaps` was proved. A copy
 that ignored both settings still proved all 150 claims, so that is only tested. So is the promise
 that `--minutes` judges a row by, once it has been handed the right one. README.md now says so.
+
+## 2027-01-07, at 30c3064 (a second look, where the review above didn't)
+**One small bug was found.** It changes the finding on even spacing and the bunches, and no actual
+grade. The cases have the setting given above, with the period 07:00 to 08:00 watched until 08:10,
+unless they say otherwise.
+
+### Bug: on a loop, what a trip is called changes the finding
+Only A passes, and the watch is 06:45 to 08:15. The pattern `p` is A, B, C, and the pattern `loop`
+is A, B, A, C. The stop times are:
+
+```
+date,time,stop,trip,pattern,visit
+2027-01-18,06:59,A,t1,p,
+2027-01-18,07:09,A,t2,p,
+2027-01-18,07:19,A,t3,p,
+2027-01-18,07:29,A,t4,p,
+2027-01-18,07:39,A,t5,p,
+2027-01-18,07:57,A,m,loop,1
+2027-01-18,08:00,A,m,loop,2
+2027-01-18,08:00,A,z,p,
+```
+
+- **What it did:** "grade B, 86.66% on time. Even spacing alone would not pass.", and evenly spaced
+  is 86.66%. Rename `z` to `a`, and it says "Even spacing alone might pass.", at 98.33%. The
+  library's verdicts differ in the same way.
+- **The right answer** is the same for both, since README.md lets a trip have "any name", and the
+  riders saw the same buses. It should be "might pass": two different buses left in a row at 07:57
+  and 08:00, and running `m` 8 minutes earlier does give grade A, 100.00%.
+- **The bunches change too.** Take just `m` at 07:10 and 07:12, `z` at 07:12 and `t1` at 07:14. The
+  report has one bunch of three buses. With `z` renamed to `a`, it has two bunches of two.
+
+### What was tried
+- 2,000 random studies, each changed in five ways that shouldn't matter, comparing the report, the
+  cards and `--minutes`. The changes were renaming trips, writing rows under the day before,
+  splitting watches, adding rows at other stops, and moving the study to a leap day, a new year or
+  the end of 1969. Only the first two changed anything, and only the spacing and the bunches of
+  studies with loops.
+- About 80 odd spellings of cells, columns, dates, percentages and weekdays, such as a database or
+  a spreadsheet exports. Each was read as it was written, or refused.
+- Plans and surveys built by hand in another project, some with no periods or no journeys.
+- A year with a million 30-second watches, with 96 periods, with nearly every date skipped, with
+  every cell quoted, and with the largest settings. Each took under 2 s. The slow cases are below.
+
+### For the owner to decide, worst first
+1. **A slip in a threshold passes a bad service.** With B's `min_percent` as 8.5 in place of 85, a
+   bus every 30 minutes gets "grade B, 33.33% on time. Passes." With fractions (0.95, 0.85 and so
+   on), one bus in the hour gets grade A, 1.66%. No output shows the thresholds.
+2. **Buses with the wrong year vanish.** Buses come every 10 minutes, and their rows say 2026-01-18,
+   while the watch's is right. The grade is F, 0.00%. Nothing says that every row was outside the
+   study, and they aren't counted as "recorded outside any watch".
+3. **A bus that never reached a watched destination still counts.** Buses leave A every 10 minutes.
+   C is watched from 07:00 to 09:00, and only every other bus is seen there. The grade is A,
+   100.00%. NOTES.md gives this rule, but its reason is that often nobody's at the destination.
+4. **Three hours doesn't separate two uses of a trip's name on one date,** though README.md's Limits
+   open by saying that it's the line. Buses come every 10 minutes. A row at B at 17:15, with
+   `last_stop` B, reuses the name of the 07:10 bus, as a vehicle's number would. That bus is then
+   taken to have turned back, and the grade falls from A to C, 83.33%, with no warning.
+5. **On a loop, "would not pass" can be wrong.** In the bug's case, let the last bus leave at 08:01.
+   The finding is "would not pass", at 86.66%, yet running `m` 8 minutes earlier gives 100.00%. That
+   follows the rule for spare minutes, but README.md warns only that an estimate may be too high.
+6. **Very little watching can pass.** One watched minute in 30 days, with a bus in it, gives the
+   report's "grade A, 100.00% on time. Passes as it ran.", even with `min_graded_minutes` at 60. A
+   bus every 20 minutes, watched for 9 minutes in each 10, also gets A. That has a "Caution" line,
+   but its card counts the day as passed. So does a card on which a day's other direction wasn't
+   watched. README.md and NOTES.md give these rules.
+7. **A change of the clocks can fail or pass a night,** a limit that the owner has settled. When
+   they go forward, a bus every 10 minutes from 01:00 to 04:00 gets D, 66.66%, with a 70-minute gap.
+   When they go back, a bus every 20 minutes in each of the two hours from 01:00 can get A, 100.00%.
+8. **Two plans are slow.** With `last` as 9999-12-26, to mean "no end", one morning's rows take 77 s
+   for the cards and 1 s for the report. All 780 journeys among 40 stops, over a year of 3.3 million
+   stop times, take 95 s for the report and 53 s for the cards.
+9. **The library's `study` grades a hand-built plan with an unclear corridor,** though NOTES.md says
+   that nothing is graded then. Its answer doesn't use the corridors, and `cards` refuses the plan.
