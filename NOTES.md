@@ -1,12 +1,7 @@
 # Notes
 
 ## Open questions
-- Should a skipped date's rows count for nothing, even where another date's riders met them? The
-  ticket on skipping says so, but that would break rules 2, 4, 5 and 8, so there they still count.
-  Say that Tuesday is skipped, Monday's period runs to 24:30, and its 24:10 bus was written as
-  Tuesday's 00:10. Dropping that row would make ten minutes late for a bus that was seen to come.
-  Dropping Tuesday's watch from 00:00 would call watched minutes unobserved, and hide late ones. If
-  that's wanted, those four rules need an exception.
+None.
 
 ## Rules that must always hold
 1. A bus that doesn't go on from my stop to my destination never counts as service.
@@ -44,6 +39,7 @@
   share with another date's is that date's.
 - A skipped date's watches and useful buses still show what another date's riders faced, so they
   count towards that date's observed minutes, waits, gaps and evenly spaced figure, with its mark.
+  That's so even if no period runs past midnight, and no rule above has an exception for it.
   A skipped date's bus is in the bus counts and the bunches only if it was useful, and left in the
   period's observed minutes.
 - Skipping goes by a timetable's dates. Monday's period from 24:30 is skipped with Monday, and not

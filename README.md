@@ -92,7 +92,8 @@ List them in the plan's `dates`, in any order:
 - The buses and watches that are written under a skipped date are still checked for mistakes. They
   count for nothing, **except where they show what another date's riders faced.** If Monday's period
   runs to 24:30, a bus that's written as a skipped Tuesday's 00:10 still ends Monday's waits, and
-  Tuesday's watch from 00:00 still observes them. [NOTES.md](NOTES.md) says why.
+  Tuesday's watch from 00:00 still observes them. Even if the period ends at 24:00, that watch can
+  show that its last riders waited too long.
 - A plan is refused if it skips a date before `first` or after `last`.
 
 ## Would even spacing alone pass?

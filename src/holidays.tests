@@ -163,6 +163,20 @@ test "a watch of the evening's minutes counts, though it's under the skipped dat
   })
 }
 
+test "a skipped date's watch shows the last riders' waits, though no period runs past midnight"
+    with scenarios {
+  on_machine(() => {
+    seen = [
+      Seen { day: monday, watches: "23:30,24:00", buses: "23:30 23:40 23:50" },
+      Seen { day: tuesday, watches: "00:00,24:00", buses: "" },
+    ]
+    Study { ..night(seen), periods: [period("Night", "23:30", "24:00")] }.expect_in_report_and_card(
+      "grade D, 70.00%",
+      "21 on time, 9 late; left out: 0 unobserved, 0 cut short",
+    )
+  })
+}
+
 test "a skipped date's bus is no sign of a missing watch" with scenarios {
   on_machine(() => {
     seen = [Seen { day: monday, watches: "23:30,24:05", buses: night_buses }]
