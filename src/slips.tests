@@ -41,3 +41,40 @@ test "a skipped date's rows aren't outside the study" with scenarios {
     expect result.exit_code == 0 and result.stderr == warning(2, "2027-01-17", "2027-01-26")
   })
 }
+
+// A row near a study that starts on the 18th. Its time may fall on the next date.
+type DayOfMonth = Int where 15 <= it <= 23
+type Hour = Int where 0 <= it <= 47
+type LastDay = Int where 18 <= it <= 20
+data Dated { day: DayOfMonth, hour: Hour, is_at_b: Bool, is_recorded_twice: Bool }
+type Output = report | cards | minutes
+
+test "no row is dated outside the study unnoticed, and no other is warned of" (
+  drawn: List<Dated>,
+  last: LastDay,
+  skips_last: Bool,
+  output: Output,
+) with scenarios {
+  var rows = List<Text>(), outside = List<Text>()
+  for i, row in drawn {
+    (date, stop) = ("2027-01-{row.day}", if row.is_at_b { "B" } else { "A" })
+    for _ in 0..=Int(row.is_recorded_twice) {
+      rows.push("{date},{row.hour}:05,{stop},t{i},out,,")
+      if not (18 <= row.day <= last) { outside.push(date) }
+    }
+  }
+
+  outside.sort()
+  expected = if outside.last() is some(latest) {
+    warning(outside.size, outside[0], latest)
+  } else {
+    ""
+  }
+
+  last_date = "2027-01-{last}"
+  study = Monday { rows, last: last_date, skip: if skips_last { [last_date] } else { [] } }
+  on_machine(() => {
+    result = study.run(if output is :report { "" } else { "--{output.name}" })
+    expect result.exit_code == 0 and result.stderr == expected
+  })
+}
