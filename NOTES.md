@@ -27,6 +27,8 @@ None.
 15. No period starts on a skipped date, and no card has it as a day.
 16. Every printed report and card names all of the skipped dates.
 17. A plan that skips nothing gets the same answers, whether `skip` is empty or left out.
+18. A run that succeeds warns of every row of stop times that's dated outside the study, and of no
+    other. The warning changes neither standard output nor the exit code.
 
 ## Other rules
 - Every day has 1,440 minutes. A wait across a change of the clocks is out by that change.
@@ -45,6 +47,9 @@ None.
 - Skipping goes by a timetable's dates. Monday's period from 24:30 is skipped with Monday, and not
   with Tuesday.
 - If several skipped dates are outside the study, the refusal names the first that's listed.
+- The warning counts rows and not buses, at any stop, and goes by the date as it's written. So it
+  counts the 24:10 of the day before `first`, though that bus still serves the study's riders. A
+  skipped date isn't outside the study, and watches get no warning.
 - A day's graded minutes are pooled before they're compared with `min_graded_minutes`, so a day can
   have a grade though one of its journeys wasn't watched.
 - An empty list of `corridors` is the same as none.

@@ -33,6 +33,12 @@ Add `--minutes` to get the wait at every minute as CSV instead, or else `--cards
 corridor's card. The exit code is 0 whatever the grades are, 1 for a mistake in the data, 2 for a
 wrong argument or a file that can't be read, and 3 if the output couldn't be written.
 
+Stop times may be dated before the plan's `first` date or after its `last`, so that you can grade
+one month of a longer file. But a wrong year looks the same, so a run that succeeds then writes one
+line to standard error, whichever output you asked for:
+
+    busgrade: warning: stop times dated outside the study: 7 (earliest 2026-01-18, latest 2026-01-18)
+
 ## How a period is graded
 A rider arrives as each minute begins, and can catch a bus that leaves within that minute. With a
 10-minute promise, each minute is one of these:
@@ -210,6 +216,10 @@ counts. A card's `failed_days()` are all the days that failed, with the worst fi
 
 To skip dates, give the plan's `Dates` a `skip`. `study` and `cards` fail with a `SkipProblem` if
 one is outside the study. To show them to readers, use `plan.dates.skipped()` or a card's `skipped`.
+
+`busgrade.outside_study(plan, stop_times)` gives the `count`, `earliest` and `latest` of the
+command's warning, or none if no row is dated outside the study. `study` and `cards` don't warn, so
+call it too.
 
 For one rider's wait, call
 `survey.log_for(journey).timeline(journey).wait_at(busgrade.at(date, time))`.

@@ -13,6 +13,7 @@ import ./src/input
 import ./src/plan
 import ./src/service
 import ./src/spacing
+import ./src/strays
 import ./src/survey
 import ./src/tally
 import ./src/timeline
@@ -27,6 +28,11 @@ pub fn study(plan: Plan, survey: Survey) -> List<JourneyReport> fails SkipProble
 pub fn cards(plan: Plan, survey: Survey) -> List<Card>
     fails SkipProblem | CorridorProblem | SurveyProblem {
   card.cards(plan, survey)
+}
+
+// Counts the rows that are dated before the plan's first date or after its last, if there are any.
+pub fn outside_study(plan: Plan, stop_times: [StopTime]) -> Strays? {
+  strays.among(stop_times, plan.dates)
 }
 
 // These read the text of the three files that README.md describes.
@@ -96,6 +102,7 @@ pub type JourneyGrade = card.JourneyGrade
 pub type JourneyReport = assess.JourneyReport
 pub type PeriodReport = assess.PeriodReport
 pub type Score = grades.Score
+pub type Strays = strays.Strays
 pub type Tally = tally.Tally
 pub type Tenths = tally.Tenths
 pub type Verdict = assess.Verdict

@@ -8,6 +8,7 @@ import ./corridors { CorridorProblem }
 import ./input
 import ./minute_sheet
 import ./plan { Plan, SkipProblem }
+import ./strays { Strays }
 import ./survey { Survey, SurveyProblem }
 import ./text_report
 
@@ -34,16 +35,17 @@ fn read_file<Contents: Owned, Problem: Shown>(
   parse(text) catch e { fail Failure.invalid_input("{file.path()}: {e}") }
 }
 
-fn load(options: Options) -> (Plan, Survey) {
+fn load(options: Options) -> (Plan, Survey, Strays?) {
   (plan, patterns) = read_file(options.plan, input.read_plan)
   stop_times = read_file(options.stop_times, input.read_stop_times)
   watches = read_file(options.watches, input.read_watches)
+  outside = strays.among(stop_times, plan.dates)
   survey = Survey.new(patterns, stop_times, watches) catch e { fail Failure.invalid_input("{e}") }
-  (plan, survey)
+  (plan, survey, outside)
 }
 
 fn run(options: Options) {
-  (plan, survey) = load(options)
+  (plan, survey, outside) = load(options)
   io.with_stdout(add => {
     if options.minutes {
       minute_sheet.write(plan, survey, add)
@@ -60,6 +62,10 @@ fn run(options: Options) {
       SurveyProblem(problem) => fail Failure.invalid_input("{problem}")
       io.Error(problem) => fail Failure.write_failed("the output is incomplete: {problem}")
     }
+  }
+
+  if outside is some(rows) {
+    Log.line("busgrade: warning: {system.unquoted_line("{rows}")}")
   }
 }
 

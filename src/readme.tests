@@ -77,3 +77,13 @@ test "a caller of the library can skip a date, but only one of the study's" {
   expect busgrade.study(slip, survey) fails busgrade.SkipProblem { date: time.Date { day: 5, .. } }
   expect busgrade.cards(slip, survey) fails busgrade.SkipProblem { date: time.Date { day: 5, .. } }
 }
+
+test "a caller of the library can count the rows that are dated outside the study" {
+  (plan, _) = busgrade.read_plan(plan_file.utf8_lossy())
+  text = stop_times_file.utf8_lossy()
+  expect busgrade.outside_study(plan, busgrade.read_stop_times(text)) is none
+
+  stop_times = busgrade.read_stop_times(text.replace("2027-01-04,07:", "2026-01-04,07:"))
+  found: busgrade.Strays = busgrade.outside_study(plan, stop_times) else panic("none were found")
+  expect found.count == 9 and "{found.earliest} {found.latest}" == "2026-01-04 2026-01-04"
+}

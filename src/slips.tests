@@ -1,6 +1,6 @@
 // Slips in the stop times that mustn't change a grade unnoticed, run through the real main.
 import server/scenarios { CommandResult }
-import ./elm { on_machine }
+import ./elm { on_machine, refusal }
 import ./monday { Monday, regular_buses }
 
 const perfect = "AM: grade A, 100.00% on time."
@@ -39,6 +39,13 @@ test "a skipped date's rows aren't outside the study" with scenarios {
     expect result.stdout.contains(": grade A, 100.00% on time.")
     expect result.stdout.contains(" {skip.join(", ")}\n")
     expect result.exit_code == 0 and result.stderr == warning(2, "2027-01-17", "2027-01-26")
+  })
+}
+
+test "a run that's refused gets no warning" with scenarios {
+  on_machine(() => {
+    expect Monday { rows: ["2026-01-18,07:00,A,t0,snow,,"] }.run()
+      == refusal(`trip "t0" on 2026-01-18: there's no pattern "snow"`)
   })
 }
 
