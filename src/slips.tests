@@ -85,3 +85,46 @@ test "no row is dated outside the study unnoticed, and no other is warned of" (
     expect result.exit_code == 0 and result.stderr == expected
   })
 }
+
+fn regular_and(rows: [Text]) -> Monday { Monday { rows: regular_buses() + rows } }
+
+const one_bus_short = "AM: grade C, 83.33% on time."
+
+fn two_spellings(trip: Str, other: Str) -> CommandResult {
+  refusal(
+    "trip \"{trip}\" on 2027-01-18: \"{other}\" is under that date too, and differs only in "
+      + "capitals. Spell a run's name one way, or give each run its own name"
+  )
+}
+
+test "a turn-back under another spelling of the trip's name is refused" with scenarios {
+  on_machine(() => {
+    expect regular_and(["2027-01-18,07:15,B,t1,out,,B"]).run().stdout.contains(one_bus_short)
+    expect regular_and(["2027-01-18,07:15,B,T1,out,,B"]).run(each("", "--cards", "--minutes"))
+      == two_spellings("T1", "t1")
+  })
+}
+
+test "two observers at one stop can't make a bunch by their spellings" with scenarios {
+  on_machine(() => {
+    expect regular_and(["2027-01-18,07:20,A,T2,out,,"]).run() == two_spellings("T2", "t2")
+  })
+}
+
+test "another spelling is accepted under another date" with scenarios {
+  on_machine(() => {
+    result = regular_and(["2027-01-19,07:15,B,T1,out,,B"]).run()
+    expect result.stdout.contains(perfect)
+    expect result.stderr == warning(1, "2027-01-19", "2027-01-19")
+  })
+}
+
+test "only the capitals from A to Z are noticed" with scenarios {
+  on_machine(() => {
+    row = "2027-01-18,12:00,A,éa[,out,,"
+    expect regular_and([row, row.replace("a", "A")]).run() == two_spellings("éA[", "éa[")
+
+    other = each(row.replace("é", "É"), row.replace("[", "\{"))
+    expect regular_and([row, other]).run().stdout.contains(perfect)
+  })
+}
