@@ -86,6 +86,18 @@ spec fn is_clear(patterns: [Pattern], stop_times: [StopTime], watches: [Watch]) 
     and every watch in watches { patterns.any(pattern => pattern.stops.has(watch.stop)) }
     and every row in stop_times { has_clear_trip(row, patterns, stop_times) }
     and has_one_date_per_run(stop_times)
+    and has_one_spelling_per_run(stop_times)
+}
+
+// Rows under one date whose names are the same but for capitals are all of one trip.
+spec fn has_one_spelling_per_run(stop_times: [StopTime]) -> Bool {
+  every row in stop_times {
+    every other in stop_times {
+      if row.date == other.date and row.trip.lower_ascii() == other.trip.lower_ascii() {
+        is_same_trip(row, other)
+      }
+    }
+  }
 }
 
 spec fn has_one_date_per_run(stop_times: [StopTime]) -> Bool {

@@ -136,6 +136,37 @@ test "however a run is dated, it's never taken for two" (runs: List<NightRun>) {
   }
 }
 
+// A bus that's seen at A, and then turns back at B. Each observer picks the capitals of its name.
+data SpelledRun { is_next_day: Bool, at_a: [Bool; 2], at_b: [Bool; 2] }
+
+fn spell(letters: Str, are_capitals: [Bool]) -> Text {
+  List
+    .filled_by(2, i => if are_capitals[i] {
+      letters[i..=i].upper_ascii()
+    } else {
+      copy letters[i..=i]
+    })
+    .join("")
+}
+
+test "however a run's name is capitalized, its turn-back is never lost" (runs: [SpelledRun?; 3]) {
+  var rows = List<StopTime>(), is_split = false
+  for i, maybe in runs {
+    run = maybe else continue
+    (date, letters) = (Int(run.is_next_day), ["az", "am", "za"][i])
+    turned = row(date, 14, spell(letters, run.at_b), "full")
+    rows.push(StopTime { ..turned, stop: "B", last_stop: "B" })
+    rows.insert(0, row(date, 10, spell(letters, run.at_a), "full"))
+    if run.at_a != run.at_b { is_split = true }
+  }
+
+  if is_split {
+    expect Survey.new(patterns(), rows, []) fails :trip(_, _, _)
+  } else {
+    expect bus_minutes(Survey.new(patterns(), rows, []), "C").is_empty()
+  }
+}
+
 // A call of a loop that somebody saw, at a time that may be out of step with the others.
 type Slip = Int where 0 <= it <= 6
 type Turn = Int where 0 <= it <= 9
