@@ -160,7 +160,7 @@ to leave a stop. Only the stops where journeys start have to be observed.
 | Column | Meaning |
 |-|-|
 | `date`, `time`, `stop` | When and where the bus left |
-| `trip` | Any name for this one run of the bus. Its rows must all have the same `date`, so write 24:05 and not the next day's 00:05 |
+| `trip` | Any name for this one run of the bus. Two names under one date are refused if they differ only in capitals, from A to Z. Its rows must all have the same `date`, so write 24:05 and not the next day's 00:05 |
 | `pattern` | The `id` of the pattern that it ran |
 | `last_stop` (optional) | Where it turned back, if that was before the end of its pattern |
 | `visit` (optional) | 1 for its first call at this stop, and so on. It's needed if the pattern has the stop twice |
@@ -183,6 +183,9 @@ and Windows line endings are accepted.
   out of reach. Such a period isn't an estimate.
 - A trip that was seen only once can't be checked for its order. So a wrong pattern, or 00:03 in
   place of 24:03, goes unnoticed there.
+- Observers must agree on each trip's name. Apart from the capitals A to Z under one date, no
+  difference can be noticed. So `t1` and `t01` are two buses, which can lose a turn-back or make a
+  false bunch.
 - Three hours is the line between two uses of a trip's name. A name under two dates is refused if
   its rows are closer than that, and is otherwise two trips. So a longer run that's dated wrongly
   can lose its turn-back.

@@ -128,3 +128,13 @@ test "only the capitals from A to Z are noticed" with scenarios {
     expect regular_and([row, other]).run().stdout.contains(perfect)
   })
 }
+
+test "a row that's unclear in another way too keeps that message" with scenarios {
+  on_machine(() => {
+    expect regular_and(["2027-01-18,07:15,B,T1,out,,B", "2027-01-18,07:30,Z,u,out,,"]).run()
+      == refusal(`trip "u" on 2027-01-18: "Z" isn't on its pattern`)
+    expect regular_and(["2027-01-18,07:15,B,T1,out,,B", "2027-01-17,31:20,C,T1,out,,"])
+      .run().stderr
+      .contains("that name is also under 2027-01-17")
+  })
+}

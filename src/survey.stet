@@ -203,8 +203,25 @@ pub fn Survey.new(patterns: [Pattern], take stop_times: List<StopTime>, watches:
   }
 
   proof every_row_is_filed(logs, by_trip, patterns, old stop_times)
+
+  // Another mistake, such as a wrong date, can look like a misused name, and says more about what
+  // to mend. So this is reported last, though it's found before `check_dates` uses up the rows.
+  misused_name = find_two_spellings(by_trip)
   check_dates(stop_times)
+  if misused_name is some(problem) { fail problem }
   Survey { patterns, logs }
+}
+
+// A run that's spelled in two ways would be filed as two buses.
+fn find_two_spellings(by_trip: [[StopTime]]) -> SurveyProblem? {
+  var spellings = Map<(ServiceDate, Text), Str>()
+  for rows in by_trip {
+    (date, name) = trip_key(rows[0])
+    first = spellings.get_or_insert((date, name.lower_ascii()), name)
+    if first != name { return SurveyProblem.trip(date, first, :two_spellings(name)) }
+  }
+
+  none
 }
 
 fn name_and_minute(row: StopTime) -> (Str, Int) { (row.trip, clock.at(row.date, row.time)) }

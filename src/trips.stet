@@ -40,6 +40,7 @@ pub type TripProblem =
   | two_last_stops
   | last_stop_not_ahead(Text)
   | backwards(earlier_call: Sighting, later_call: Sighting)
+  | two_spellings(Text)
 
 pub TripProblem is Shown {
   fn text(self) -> Text {
@@ -58,6 +59,8 @@ pub TripProblem is Shown {
       :backwards(earlier, later) =>
         "it runs backwards. It leaves \"{later.stop}\" at {later.time}, "
           + "but its pattern has that after \"{earlier.stop}\" at {earlier.time}"
+      :two_spellings(other) => "\"{other}\" is under that date too, and differs only in capitals. "
+        + "Spell a run's name one way, or give each run its own name"
     }
   }
 }
