@@ -138,3 +138,49 @@ test "a row that's unclear in another way too keeps that message" with scenarios
       .contains("that name is also under 2027-01-17")
   })
 }
+
+fn unseen(from: Str, to: Str) -> CommandResult {
+  refusal(
+    "trip \"t1\" on 2027-01-18: it has no row between {from} and {to}, which is 3 hours or more. "
+      + "Give each run its own name, or add a row in between"
+  )
+}
+
+fn turn_back_at(time: Str) -> Monday { regular_and(["2027-01-18,{time},B,t1,out,,B"]) }
+
+test "an evening turn-back under a morning bus's name is refused" with scenarios {
+  on_machine(() => {
+    expect turn_back_at("17:15").run(each("", "--cards", "--minutes")) == unseen("07:10", "17:15")
+    expect turn_back_at("25:15").run() == unseen("07:10", "25:15")
+  })
+}
+
+test "a trip may go unseen for under three hours, once the seconds are dropped" with scenarios {
+  on_machine(() => {
+    expect turn_back_at("10:10").run() == unseen("07:10", "10:10")
+    expect turn_back_at(each("10:09", "10:09:59")).run().stdout.contains(one_bus_short)
+    expect Monday { rows: ["2027-01-18,07:10:59,A,t1,out,,", "2027-01-18,10:10,B,t1,out,,"] }.run()
+      == unseen("07:10", "10:10")
+  })
+}
+
+test "a longer run is accepted if it has a row in between" with scenarios {
+  on_machine(() => {
+    study = regular_and(["2027-01-18,11:50,C,t1,out,,", "2027-01-18,09:30,B,t1,out,,"])
+    expect study.run().stdout.contains(perfect)
+  })
+}
+
+test "a mistake that parts a trip's rows by hours keeps its own message" with scenarios {
+  on_machine(() => {
+    (rows, message) = each(
+      ("2027-01-18,17:15,A,t1,out,,", `it leaves "A" at two different times`),
+      ("2027-01-18,17:15,B,t1,loop,,", "its rows name different patterns"),
+      ("2027-01-18,01:15,B,t1,out,,", "it runs backwards."),
+      ("2027-01-17,33:30,B,t1,out,, 2027-01-18,11:50,C,t1,out,,", "that name is also under"),
+    )
+    expect regular_and(rows.words().map(row => copy row))
+      .run().stderr
+      .starts_with("busgrade: trip \"t1\" on 2027-01-18: {message}")
+  })
+}
