@@ -87,6 +87,16 @@ spec fn is_clear(patterns: [Pattern], stop_times: [StopTime], watches: [Watch]) 
     and every row in stop_times { has_clear_trip(row, patterns, stop_times) }
     and has_one_date_per_run(stop_times)
     and has_one_spelling_per_run(stop_times)
+    and every row in stop_times { is_followed_soon(row, stop_times) }
+}
+
+// If the row's trip was seen again at all, it was seen again in under three hours.
+spec fn is_followed_soon(row: StopTime, stop_times: [StopTime]) -> Bool {
+  if stop_times.any(other => is_same_trip(other, row) and row.time.minutes < other.time.minutes) {
+    any next in stop_times {
+      is_same_trip(next, row) and 0 < next.time.minutes - row.time.minutes < 180
+    }
+  }
 }
 
 // Rows under one date whose names are the same but for capitals are all of one trip.

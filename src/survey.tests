@@ -193,3 +193,34 @@ test "a trip is refused just if its clock ever falls over two minutes behind" (c
     expect bus_minutes(Survey.new([loop_pattern], shuffled, []), "C") == at_a.sorted()
   }
 }
+
+// A call on a long pattern. Observers' clocks differ, so the times needn't be in the calls' order.
+type Hours = Int where 0 <= it <= 4
+type Skew = Int where 0 <= it <= 2
+data SlowCall { hours_on: Hours, skew: Skew, place_in_file: Turn }
+
+test "a trip is refused just if it ever goes unseen for three hours" (calls: [SlowCall?; 5]) {
+  long = Pattern { id: "long", route: "7", stops: ["A", "B", "C", "D", "E"] }
+  var rows = List<(Int, StopTime)>(), seen = List<Int>(), hour = 0
+  for position, maybe in calls {
+    call = maybe else continue
+    hour += call.hours_on
+    (minute, stop) = (hour * 60 + call.skew, long.stops[position])
+    rows.push((call.place_in_file, StopTime { ..row(0, minute, "t", "long"), stop }))
+    seen.push(minute)
+  }
+
+  // Other buses, which are seen every two hours, don't stand in for this one.
+  for i in 0..10 { rows.push((i, row(0, i * 120, "u{i}", "long"))) }
+
+  goes_unseen = any start in 0..(seen.max() else 0) {
+    seen.has(start) and not seen.any(minute => start < minute < start + 180)
+  }
+
+  shuffled = rows.sorted_by(placed => placed.0).map(placed => placed.1)
+  if goes_unseen {
+    expect Survey.new([long], shuffled, []) fails :trip(_, "t", _)
+  } else {
+    expect Survey.new([long], shuffled, []) succeeds
+  }
+}
