@@ -30,6 +30,7 @@ None.
 18. A run that succeeds warns of every row of stop times that's dated outside the study, and of no
     other. The warning changes neither standard output nor the exit code.
 19. No grade comes from two trip names under one date that differ only in the capitals A to Z.
+20. No grade comes from a trip that goes 3 hours or more from one of its rows to the next in time.
 
 ## Other rules
 - Every day has 1,440 minutes. A wait across a change of the clocks is out by that change.
@@ -83,7 +84,7 @@ None.
   two patterns with one id, a trip with no name, a visit that's missing or isn't on the pattern, a
   trip whose rows disagree on its pattern, its last stop or the minute of a call, one trip name
   under two dates less than 3 hours apart, a bus seen beyond its last stop, a trip that runs
-  backwards, two names that break rule 19, a corridor that's unclear, and a journey that no pattern
+  backwards, rows that break rule 19 or 20, a corridor that's unclear, and a journey that no pattern
   makes, even if it's on no card.
-- Rule 19 is named only if the stop times and watches have no other mistake. Like any mistake in
-  them, it's named before a journey that no pattern makes.
+- A refusal is for rule 19, or else for rule 20, only if the stop times and watches have no other
+  mistake. Like any mistake in them, it comes before a journey that no pattern makes.

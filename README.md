@@ -167,7 +167,8 @@ to leave a stop. Only the stops where journeys start have to be observed.
 
 A trip is refused if it leaves a later call of its pattern more than 2 minutes before any earlier
 one. Up to 2 minutes is forgiven, as observers' clocks differ, and each row then counts at its own
-time.
+time. A trip is also refused if, with its rows in order of time, two in a row are 3 hours or more
+apart, since its name was probably used for two runs.
 
 **[The watches](example/watches.csv)** are CSV, with the columns `date`, `stop`, `from` and `to`.
 Each row says that every bus at that stop was recorded in that time. Either CSV file may also have
@@ -188,7 +189,8 @@ and Windows line endings are accepted.
   false bunch.
 - Three hours is the line between two uses of a trip's name. A name under two dates is refused if
   its rows are closer than that, and is otherwise two trips. So a longer run that's dated wrongly
-  can lose its turn-back.
+  can lose its turn-back. Under one date, a name is refused if it goes unseen for that long, so a
+  run that really does needs a row in between. A name that's reused sooner is taken for one run.
 - `last_stop` doesn't name a visit. On a loop, the trip is taken to end at the earliest visit that
   fits its rows. A trip that ends at a later visit needs a row there, or a pattern of its own.
 - The plan doesn't list its stops, so a stop that's misspelled in a pattern is another stop. Check

@@ -216,7 +216,7 @@ pub fn Survey.new(patterns: [Pattern], take stop_times: List<StopTime>, watches:
 
   // Another mistake, such as a wrong date, can look like a misused name, and says more about what
   // to mend. So this is reported last, though it's found before `check_dates` uses up the rows.
-  misused_name = find_two_spellings(by_trip)
+  misused_name = find_two_spellings(by_trip) else find_two_runs(by_trip)
   check_dates(stop_times)
   if misused_name is some(problem) { fail problem }
   Survey { patterns, logs }
@@ -229,6 +229,28 @@ fn find_two_spellings(by_trip: [[StopTime]]) -> SurveyProblem? {
     (date, name) = trip_key(rows[0])
     first = spellings.get_or_insert((date, name.lower_ascii()), name)
     if first != name { return SurveyProblem.trip(date, first, :two_spellings(name)) }
+  }
+
+  none
+}
+
+// Two runs under one name would be filed as one bus, and either's turn-back would cancel both.
+fn find_two_runs(by_trip: [[StopTime]]) -> SurveyProblem? {
+  for rows in by_trip {
+    if find_long_break(rows) is some(problem) {
+      return SurveyProblem.trip(rows[0].date, rows[0].trip, problem)
+    }
+  }
+
+  none
+}
+
+fn find_long_break(rows: [StopTime]) -> TripProblem? {
+  times = rows.map(row => row.time).sorted_by(time => time.minutes)
+  for at in 1..times.size {
+    if times[at].minutes - times[at - 1].minutes >= run_hours * 60 {
+      return TripProblem.long_break(times[at - 1], times[at])
+    }
   }
 
   none

@@ -17,8 +17,9 @@ pub data StopTime {
 
 pub StopTime is csv.Csv
 
-// Rows with one name that are closer than this are taken to be of one run. It's longer than a
-// frequent route takes, and far shorter than the day after which a timetable's names recur.
+// Rows with one name that are closer than this are taken to be of one run, and no run may go unseen
+// for so long. It's longer than a frequent route takes, and far shorter than the day after which a
+// timetable's names recur.
 pub const run_hours = 3
 
 // Observers' clocks differ, so a trip may seem to run backwards by this many minutes.
@@ -41,6 +42,7 @@ pub type TripProblem =
   | last_stop_not_ahead(Text)
   | backwards(earlier_call: Sighting, later_call: Sighting)
   | two_spellings(Text)
+  | long_break(from: ClockTime, to: ClockTime)
 
 pub TripProblem is Shown {
   fn text(self) -> Text {
@@ -61,6 +63,8 @@ pub TripProblem is Shown {
           + "but its pattern has that after \"{earlier.stop}\" at {earlier.time}"
       :two_spellings(other) => "\"{other}\" is under that date too, and differs only in capitals. "
         + "Spell a run's name one way, or give each run its own name"
+      :long_break(from, to) => "it has no row between {from} and {to}, which is {run_hours} hours "
+        + "or more. Give each run its own name, or add a row in between"
     }
   }
 }
