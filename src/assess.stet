@@ -139,12 +139,12 @@ fn grade_period(
         == not meets(if_even, on_time + late, standard.scale.pass_percent)
   }
 
-  // It's an estimate just if one of the period's buses loops, and then it can't promise a pass.
-  // best_spacing.stet proves that any other figure is the best.
+  // It's an estimate just if one of the period's buses loops. best_spacing.stet proves that any
+  // other figure is the best, so the finding is sure of what spacing would do for just those.
   claim if result.verdict is some(verdict) {
     verdict.is_estimate == spans.any(span => line.has_loop_in(span))
-      and (if verdict.finding is :even_spacing_would_pass { not verdict.is_estimate })
-      and (if verdict.finding is :even_spacing_might_pass { verdict.is_estimate })
+      and (verdict.finding is :even_spacing_would_pass | :even_spacing_would_fail)
+        == (verdict.finding is not :passes and not verdict.is_estimate)
   }
 
   // The caution counts every cut-short minute as late, and no unobserved one.
