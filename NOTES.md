@@ -31,6 +31,7 @@ None.
     other. The warning changes neither standard output nor the exit code.
 19. No grade comes from two trip names under one date that differ only in the capitals A to Z.
 20. No grade comes from a trip that goes 3 hours or more from one of its rows to the next in time.
+21. An estimate never gives "would pass" or "would not pass".
 
 ## Other rules
 - Every day has 1,440 minutes. A wait across a change of the clocks is out by that change.

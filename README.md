@@ -125,10 +125,11 @@ can count on the same spare minutes.
 
 Loops are an exception, since a bus's calls can only move together. A period's figure is an
 *estimate* if, on any of its days, a useful bus that left in it, watched or not, belongs to a trip
-that was recorded as useful for the journey twice or more. It may then be more than any timetable
-reaches. Its line ends with ", an estimate on a loop", and "Even spacing alone would pass." becomes
-"Even spacing alone might pass." In the library, those are a verdict's `is_estimate` and the finding
-`:even_spacing_might_pass`.
+that was recorded as useful for the journey twice or more. An estimate can be too low as well as too
+high: a timetable may beat it, or none may reach it. Its line ends with ", an estimate on a loop",
+and the finding says "might pass" or "might not pass" in place of "would pass" or "would not pass".
+In the library, those are a verdict's `is_estimate`, and the findings `:even_spacing_might_pass` and
+`:even_spacing_might_fail`.
 
 ## The three files
 Dates are written as `2027-01-04`, and times as `07:05` or `07:05:30`. As in a timetable, a date's

@@ -15,12 +15,13 @@ pub table Finding         | sentence: Str {
   even_spacing_would_pass | "Even spacing alone would pass."
   even_spacing_might_pass | "Even spacing alone might pass."
   even_spacing_would_fail | "Even spacing alone would not pass."
+  even_spacing_might_fail | "Even spacing alone might not pass."
 }
 
 pub data Verdict {
   actual: Score,
   if_evenly_spaced: Score,
-  is_estimate: Bool,  // `if_evenly_spaced` may be out of reach, since a loop's calls move together.
+  is_estimate: Bool,  // A loop's calls move together, so `if_evenly_spaced` may be off either way.
   if_cut_short_were_late: Score,
   finding: Finding,
 }
@@ -135,7 +136,7 @@ fn grade_period(
   // The evenly spaced figure pools the days' counts, and the finding goes by that figure.
   claim if result.verdict is some(verdict) {
     verdict.if_evenly_spaced == standard.scale.score(if_even, result.minutes.graded())
-      and (verdict.finding is :even_spacing_would_fail)
+      and (verdict.finding is :even_spacing_would_fail | :even_spacing_might_fail)
         == not meets(if_even, on_time + late, standard.scale.pass_percent)
   }
 
@@ -248,5 +249,6 @@ table finding(passes: Bool, passes_if_even: Bool, is_estimate: Bool) -> Finding 
   true  | _     | _     => :passes
   false | true  | false => :even_spacing_would_pass
   false | true  | true  => :even_spacing_might_pass
-  false | false | _     => :even_spacing_would_fail
+  false | false | false => :even_spacing_would_fail
+  false | false | true  => :even_spacing_might_fail
 }

@@ -210,7 +210,7 @@ fn expect_evenly_spaced(report: PeriodReport, on_time_if_even: Int, is_estimate:
     } else if on_time_if_even * 10 >= graded_minutes * 9 {
       if is_estimate { :even_spacing_might_pass } else { :even_spacing_would_pass }
     } else {
-      :even_spacing_would_fail
+      if is_estimate { :even_spacing_might_fail } else { :even_spacing_would_fail }
     }
 }
 

@@ -121,7 +121,7 @@ test "a bus that passes the stop twice isn't bunched with itself, and spares not
   report = report_on([Morning { loops }])
   expect report.contains("36 on time, 24 late; left out: 0 unobserved, 0 cut short")
   expect finding(report)
-    == "Even spacing alone would not pass. grade D, 60.00% on time, an estimate on a loop"
+    == "Even spacing alone might not pass. grade D, 60.00% on time, an estimate on a loop"
   expect not report.contains("Bunches")
 }
 
@@ -129,7 +129,7 @@ test "two buses that loop together spare only what parting them would gain" {
   report = report_on([Morning { loops: "06:50/06:53 07:20/07:23 07:21/07:24 08:10/08:13" }])
   expect report.contains("14 on time, 46 late; left out: 0 unobserved, 0 cut short")
   expect finding(report)
-    == "Even spacing alone would not pass. grade F, 43.33% on time, an estimate on a loop"
+    == "Even spacing alone might not pass. grade F, 43.33% on time, an estimate on a loop"
   expect report.contains("07:20 to 07:21, routes 2 + 2\n")
   expect report.contains("07:23 to 07:24, routes 2 + 2\n")
 

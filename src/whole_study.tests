@@ -234,7 +234,10 @@ fn expect_verdict(
   }
 
   expect (verdict.finding is :passes) == verdict.actual.passes
-  expect (verdict.finding is :even_spacing_would_fail) == not verdict.if_evenly_spaced.passes
+  expect (verdict.finding is :even_spacing_would_fail)
+    == (not is_estimate and not verdict.if_evenly_spaced.passes)
+  expect (verdict.finding is :even_spacing_might_fail)
+    == (is_estimate and not verdict.if_evenly_spaced.passes)
   expect (verdict.finding is :even_spacing_might_pass)
     == (is_estimate and verdict.if_evenly_spaced.passes and not verdict.actual.passes)
   expect verdict.is_estimate == is_estimate
