@@ -25,3 +25,37 @@ test "an estimate that doesn't pass only might not" with scenarios {
       """)
   })
 }
+
+test "a bus that leaves with a looping one goes first, whatever it's called" with scenarios {
+  on_machine(() => {
+    report = late_loop("08:00,z,out,")
+    expect report.contains("""
+        AM: grade B, 86.66% on time. Even spacing alone might pass.
+          Evenly spaced  grade A, 98.33% on time, an estimate on a loop
+
+      """)
+    expect late_loop("08:00,a,out,") == report
+  })
+}
+
+test "a bus that leaves with a looping one joins the earlier bunch, whatever it's called"
+    with scenarios {
+  on_machine(() => {
+    calls: List<Text> = ["07:10,m,loop,1", "07:12,m,loop,2", "07:14,t1,out,"]
+    report = report_on(calls + ["07:12,z,out,"])
+    expect report.ends_with("""
+          Bunches        2
+                         2027-01-18 07:10 to 07:12, routes 9 + 14
+                         2027-01-18 07:12 to 07:14, routes 9 + 14
+
+      """)
+    expect report_on(calls + ["07:12,a,out,"]) == report
+  })
+}
+
+test "two buses that are otherwise tied go in the order of their routes, as text" with scenarios {
+  on_machine(() => {
+    expect report_on(["07:10,m,loop,1", "07:10,{each("a", "z")},out,"])
+      .ends_with(" 2027-01-18 07:10, routes 14 + 9\n")
+  })
+}
