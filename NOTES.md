@@ -32,6 +32,8 @@ None.
 19. No grade comes from two trip names under one date that differ only in the capitals A to Z.
 20. No grade comes from a trip that goes 3 hours or more from one of its rows to the next in time.
 21. An estimate never gives "would pass" or "would not pass".
+22. Renaming trips or reordering rows changes no report, card or minute, so long as the trips stay
+    distinct and the data is accepted.
 
 ## Other rules
 - Every day has 1,440 minutes. A wait across a change of the clocks is out by that change.
@@ -74,6 +76,17 @@ None.
   its leader was in the one before. The report lists a period's three largest bunches.
 - A bus that leaves the stop twice on a loop is two chances to board, and counts twice among the
   period's buses. A bunch ends where one of its buses comes round again.
+- A journey's useful buses that leave in the same minute go in this order, which decides their spare
+  minutes, their bunches and the order of a bunch's routes:
+  1. Those with no earlier useful call at the stop, and then the rest by how long ago their last one
+     was, longest first. A second call in that very minute has been away for 0 minutes.
+  2. By the route's name, compared as text, byte by byte. So 14 goes before 9.
+  3. By the date that the trip is written under, earliest first.
+  4. By the minutes of all the trip's useful calls at the stop, from its first. The earlier goes
+     first where they first differ, and a trip that has no more calls goes before one that has.
+
+  Trips that are alike in all four keep one order at all of their calls. Which of them leads changes
+  nothing that's printed.
 - A percentage is rounded down to two places. The average wait is of the graded minutes, to the
   nearest tenth, and says "at least" if one of those waits outlasted its watch.
 - Rows with the same date, trip, stop, visit and minute are one bus. If a loop passes a trip's

@@ -114,6 +114,9 @@ two buses together spare 10.
 - A bus that comes round a loop can't be spaced apart from itself. If it last left the stop
   3 minutes ago, those 3 minutes take the place of the promise. So it spares 1 if another bus left
   2 minutes ago, and nothing if none came between.
+- Of the buses that leave in the same minute, the one that's been away from the stop longest goes
+  first, and one with no earlier useful call there goes before any that has one. That holds for
+  bunches too. [NOTES.md](NOTES.md) settles the other ties, and a trip's name never matters.
 - Each spare minute turns one of that day's late minutes in the period into an on-time one, until
   none is late. What's left over goes to no other day, and each period is worked out by itself.
 

@@ -125,30 +125,39 @@ pub fn Corridor.watches_csv(self) -> Text {
 }
 
 // What a rider finds at a stop. The minutes of the useful buses are in order. `runs` says which run
-// each of them was, and `days` which day it's written under. Each other bus has its minute and day.
+// each of them was, `routes` its route, and `days` which day it's written under. Each other bus has
+// its minute and day.
 pub data Curb {
   useful: List<Int>,
-  runs: List<Text>,
+  runs: List<Int>,
+  routes: List<Text>,
   days: List<Int>,
   other: List<(Int, Int)>,
   watched: Set<Int>,
 }
 
-// Works from the runs themselves, and never from their rows.
+// `calls` are the minutes of all of its run's useful calls.
+data UsefulBus { minute: Int, run: Int, route: Text, day: Int, calls: List<Int> }
+
+// A bus with no earlier call has been away for longer than any study here lasts.
+fn UsefulBus.minutes_away(self) -> Int {
+  @minute - (@calls.filter(call => call < @minute).last() else -1_000_000)
+}
+
+// Works from the runs themselves, and never from their rows or their names.
 pub fn Corridor.curb(self, from: Str, to: Str) -> Curb {
-  var useful = List<(Int, Text, Int)>(), other = List<(Int, Int)>(), watched = Set<Int>()
+  var useful = List<UsefulBus>(), other = List<(Int, Int)>(), watched = Set<Int>()
   for i, run in @runs {
+    var calls = List<Int>()
+    day = run.written_day()
     for position in run.recorded() {
       if run.course.stop(position) != from { continue }
       minute = run.day * 1440 + run.time_at(position)
       goes_on = run.course.stops[position + 1..=run.credited_end()].contains(to)
-      day = run.written_day()
-      if goes_on {
-        useful.push((minute, "{day} {@trip_name(i)}", day))
-      } else {
-        other.push((minute, day))
-      }
+      if goes_on { calls.push(minute) } else { other.push((minute, day)) }
     }
+
+    useful += calls.map(minute => UsefulBus { minute, run: i, route: run.course.route, day, calls })
   }
 
   for shift in @shifts {
@@ -156,11 +165,12 @@ pub fn Corridor.curb(self, from: Str, to: Str) -> Curb {
     for i in 0..shift.length { watched.add(shift.day * 1440 + evening + shift.start + i) }
   }
 
-  useful.sort()
+  useful.sort_by(bus => (bus.minute, -bus.minutes_away(), bus.route, bus.day, bus.calls))
   Curb {
-    useful: useful.map(bus => bus.0),
-    runs: useful.map(bus => bus.1),
-    days: useful.map(bus => bus.2),
+    useful: useful.map(bus => bus.minute),
+    runs: useful.map(bus => bus.run),
+    routes: useful.map(bus => bus.route),
+    days: useful.map(bus => bus.day),
     other: other.sorted(),
     watched,
   }

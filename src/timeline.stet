@@ -53,9 +53,54 @@ pub fn Timeline.new(buses: [Bus], watches: [Stretch]) -> Timeline {
     covers(result.watches, minute) == is_watched_throughout(watches, minute)
   }
 
-  in_order = buses.sorted_by(bus => bus.minute)
-  looping_runs = find_looping_runs(in_order)
+  by_minute = buses.sorted_by(bus => bus.minute)
+  looping_runs = find_looping_runs(by_minute)
+  in_order = settle_ties(by_minute, looping_runs)
   Timeline { buses: in_order, watches: watching.whole_minutes(watches), looping_runs }
+}
+
+// A bus, with when its run last left the stop, and that run's rank, which is 0 unless it loops.
+data Call { bus: Bus, last_left: Int, rank: Size }
+
+// A run that hasn't left the stop before has been away for longer than any that has.
+const before_any_call = Int.min_value()
+
+// The order of the buses in one minute decides their spare minutes and their bunches, so it can't
+// be left to their names.
+fn Call.place(self) -> (Minute, Int, Str, ServiceDate, Size) {
+  (@bus.minute, @last_left, @bus.route, @bus.run.date, @rank)
+}
+
+fn settle_ties(take by_minute: List<Bus>, looping_runs: Set<Run>) -> List<Bus> {
+  ranks = rank_loops(by_minute, looping_runs)
+  var latest_by_rank = List.filled(ranks.size + 1, before_any_call), calls = List<Call>()
+  calls.reserve(by_minute.size)
+  for bus in take by_minute {
+    rank = ranks.get(bus.run) else 0
+    last_left = latest_by_rank[rank]
+    if rank > 0 { latest_by_rank[rank] = bus.minute }
+    calls.push(Call { bus, last_left, rank })
+  }
+
+  calls.sort_by(call => call.place())
+  var in_order = List<Bus>()
+  in_order.reserve(calls.size)
+  for call in take calls { in_order.push(take call.bus) }
+  in_order
+}
+
+// Ranks the looping runs from 1 by the minutes of their calls, as words are by their letters. No
+// two share a rank, so runs that are just alike keep one order at all of their calls.
+fn rank_loops(by_minute: [Bus], looping_runs: Set<Run>) -> Map<Run, Size> {
+  var calls = Map<Run, List<Minute>>()
+  for bus in by_minute {
+    if looping_runs.has(bus.run) { calls.get_or_insert(bus.run, []).push(bus.minute) }
+  }
+
+  var runs = calls.keys(), ranks = Map<Run, Size>()
+  runs.sort_by(run => calls[run][..])
+  for at, run in runs { ranks[run] = at + 1 }
+  ranks
 }
 
 fn find_looping_runs(buses: [Bus]) -> Set<Run> {

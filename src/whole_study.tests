@@ -167,20 +167,22 @@ fn without_idle_buses(curb: Curb, skip: [Int], start: Int, end: Int) -> Curb {
   Curb {
     useful: kept.map(i => curb.useful[i]),
     runs: kept.map(i => curb.runs[i]),
+    routes: kept.map(i => curb.routes[i]),
     days: kept.map(i => curb.days[i]),
     other: curb.other.filter(((_, day)) => not skip.has(day)),
     watched: curb.watched,
   }
 }
 
-// The buses that were seen close behind another, and weren't in its bunch already.
-fn followers(curb: Curb, start: Int, end: Int, bunch_minutes: Int) -> List<Int> {
-  var found = List<Int>(), leader = 0
+// The minute and route of each bus that was seen close behind another, and wasn't in its bunch
+// already.
+fn followers(curb: Curb, start: Int, end: Int, bunch_minutes: Int) -> List<(Int, Text)> {
+  var found = List<(Int, Text)>(), leader = 0
   for i in 1..curb.useful.size {
     (first, second) = (curb.useful[i - 1], curb.useful[i])
     is_close = second - first <= bunch_minutes and is_watched(curb, first, second + 1)
     if start <= second < end and is_close and not curb.runs[leader..i].has(curb.runs[i]) {
-      found.push(second)
+      found.push((second, curb.routes[i]))
     } else {
       leader = i
     }
@@ -256,8 +258,8 @@ fn expect_period(report: PeriodReport, curb: Curb, settings: Settings, hours: Ho
   promise = settings.promise_in(hours)
   expect report.promise == promise
 
-  var riders = List<Rider>(), mended = 0, bunched = List<Int>(), gaps = List<(Int, Int)>()
-  var useful = List<Int>(), other = List<Int>()
+  var riders = List<Rider>(), mended = 0, gaps = List<(Int, Int)>()
+  var useful = List<Int>(), other = List<Int>(), bunched = List<(Int, Text)>()
   for start in settings.starts(hours) {
     end = start + hours.length
     today = riders_of(curb, start, hours.length, promise)
@@ -286,8 +288,8 @@ fn expect_period(report: PeriodReport, curb: Curb, settings: Settings, hours: Ho
     unwatched: useful.count(bus => unseen.has(bus)),
   }
 
-  expect report.bunches.flat_map(bunch => bunch.buses[1..].map(bus => bus.minute - first_minute))
-    == bunched
+  behind = report.bunches.flat_map(bunch => copy bunch.buses[1..])
+  expect behind.map(bus => (bus.minute - first_minute, bus.route)) == bunched
   expect report.worst_gaps.map(gap => (gap.start - first_minute, gap.minutes()))
     == gaps.sorted_by(((_, length)) => -length).first_items(settings.worst_gaps)
 }
