@@ -216,6 +216,7 @@ pub fn Survey.new(patterns: [Pattern], take stop_times: List<StopTime>, watches:
 
   // Another mistake, such as a wrong date, can look like a misused name, and says more about what
   // to mend. So this is reported last, though it's found before `check_dates` uses up the rows.
+  proof trips_show_misused_names(by_trip, old stop_times)
   misused_name = find_two_spellings(by_trip) else find_two_runs(by_trip)
   check_dates(stop_times)
   if misused_name is some(problem) { fail problem }
@@ -224,8 +225,23 @@ pub fn Survey.new(patterns: [Pattern], take stop_times: List<StopTime>, watches:
 
 // A run that's spelled in two ways would be filed as two buses.
 fn find_two_spellings(by_trip: [[StopTime]]) -> SurveyProblem? {
+  proved require every rows in by_trip { rows.size > 0 }
+
+  claim (result is none) == are_spelled_apart(by_trip)
+
   var spellings = Map<(ServiceDate, Text), Str>()
-  for rows in by_trip {
+  for at, rows in by_trip {
+    invariant every done in by_trip[..at] {
+      spellings.get((done[0].date, done[0].trip.lower_ascii())) is some(name)
+        and name == done[0].trip
+    }
+
+    invariant every key, name in spellings {
+      any done in by_trip[..at] {
+        key.0 == done[0].date and key.1 == done[0].trip.lower_ascii() and name == done[0].trip
+      }
+    }
+
     (date, name) = trip_key(rows[0])
     first = spellings.get_or_insert((date, name.lower_ascii()), name)
     if first != name { return SurveyProblem.trip(date, first, :two_spellings(name)) }
@@ -236,6 +252,8 @@ fn find_two_spellings(by_trip: [[StopTime]]) -> SurveyProblem? {
 
 // Two runs under one name would be filed as one bus, and either's turn-back would cancel both.
 fn find_two_runs(by_trip: [[StopTime]]) -> SurveyProblem? {
+  claim (result is none) == every rows in by_trip { has_no_long_break(rows) }
+
   for rows in by_trip {
     if find_long_break(rows) is some(problem) {
       return SurveyProblem.trip(rows[0].date, rows[0].trip, problem)
@@ -246,13 +264,20 @@ fn find_two_runs(by_trip: [[StopTime]]) -> SurveyProblem? {
 }
 
 fn find_long_break(rows: [StopTime]) -> TripProblem? {
+  claim (result is none) == has_no_long_break(rows)
+
   times = rows.map(row => row.time).sorted_by(time => time.minutes)
   for at in 1..times.size {
+    invariant every i in 1..at { times[i].minutes - times[i - 1].minutes < 180 }
+
     if times[at].minutes - times[at - 1].minutes >= run_hours * 60 {
       return TripProblem.long_break(times[at - 1], times[at])
     }
   }
 
+  prove every row in rows { times.has(row.time) }
+  prove every time in times { rows.any(row => row.time == time) }
+  proof short_steps_leave_no_break(rows, times)
   none
 }
 

@@ -32,6 +32,15 @@ pub spec fn leaves_twice(buses: [Bus], run: Run) -> Bool {
   }
 }
 
+// So the buses' order doesn't matter to it.
+proof fn twice_is_a_count(buses: [Bus], run: Run) {
+  decreases buses.size
+
+  claim leaves_twice(buses, run) == (buses.count(bus => bus.run == run) >= 2)
+
+  if buses.size > 0 { twice_is_a_count(buses[..buses.size - 1], run) }
+}
+
 spec fn is_in_order(buses: [Bus]) -> Bool {
   every i in 0..buses.size {
     every j in i + 1..buses.size { buses[i].minute <= buses[j].minute }
@@ -55,7 +64,13 @@ pub fn Timeline.new(buses: [Bus], watches: [Stretch]) -> Timeline {
 
   by_minute = buses.sorted_by(bus => bus.minute)
   looping_runs = find_looping_runs(by_minute)
+  spec tied = by_minute
   in_order = settle_ties(by_minute, looping_runs)
+  prove every run: Run { leaves_twice(in_order, run) == leaves_twice(tied, run) } by {
+    twice_is_a_count(in_order, run)
+    twice_is_a_count(tied, run)
+  }
+
   Timeline { buses: in_order, watches: watching.whole_minutes(watches), looping_runs }
 }
 
@@ -72,34 +87,48 @@ fn Call.place(self) -> (Minute, Int, Str, ServiceDate, Size) {
 }
 
 fn settle_ties(take by_minute: List<Bus>, looping_runs: Set<Run>) -> List<Bus> {
+  claim is_permutation(result, old by_minute), is_in_order(result)
+
   ranks = rank_loops(by_minute, looping_runs)
   var latest_by_rank = List.filled(ranks.size + 1, before_any_call), calls = List<Call>()
   calls.reserve(by_minute.size)
-  for bus in take by_minute {
+  for at, bus in take by_minute {
+    invariant calls.map(call => call.bus) == (old by_minute)[..at]
+
     rank = ranks.get(bus.run) else 0
     last_left = latest_by_rank[rank]
     if rank > 0 { latest_by_rank[rank] = bus.minute }
     calls.push(Call { bus, last_left, rank })
   }
 
+  spec unsorted = calls
   calls.sort_by(call => call.place())
+  spec sorted = calls
+  proof permutation_map(sorted, unsorted, call => call.bus)
   var in_order = List<Bus>()
   in_order.reserve(calls.size)
-  for call in take calls { in_order.push(take call.bus) }
+  for at, call in take calls {
+    invariant in_order == sorted[..at].map(done => done.bus)
+
+    in_order.push(take call.bus)
+  }
+
   in_order
 }
 
 // Ranks the looping runs from 1 by the minutes of their calls, as words are by their letters. No
 // two share a rank, so runs that are just alike keep one order at all of their calls.
 fn rank_loops(by_minute: [Bus], looping_runs: Set<Run>) -> Map<Run, Size> {
+  claim every _, rank in result { rank <= result.size }
+
   var calls = Map<Run, List<Minute>>()
   for bus in by_minute {
     if looping_runs.has(bus.run) { calls.get_or_insert(bus.run, []).push(bus.minute) }
   }
 
-  var runs = calls.keys(), ranks = Map<Run, Size>()
-  runs.sort_by(run => calls[run][..])
-  for at, run in runs { ranks[run] = at + 1 }
+  var runs = calls.entry_list(), ranks = Map<Run, Size>()
+  runs.sort_by(run => run.value[..])
+  for run in runs { _ = ranks.get_or_insert(run.key, ranks.size + 1) }
   ranks
 }
 
@@ -192,5 +221,15 @@ pub proof fn two_together_count_as_one(
   require has_bus_at(buses, twin.minute), is_permutation(with_twin, buses + [twin])
 
   claim Timeline.new(with_twin, watches).wait_at(minute)
-    == Timeline.new(buses, watches).wait_at(minute)
+      == Timeline.new(buses, watches).wait_at(minute) by {
+    prove every at: Int { has_bus_at(with_twin, at) == has_bus_at(buses, at) }
+    waits_go_by_minutes(Timeline.new(with_twin, watches), Timeline.new(buses, watches), minute)
+  }
+}
+
+proof fn waits_go_by_minutes(one: Timeline, other: Timeline, minute: Minute) {
+  require every at: Int { has_bus_at(one.buses, at) == has_bus_at(other.buses, at) }
+  require every at: Int { covers(one.watches, at) == covers(other.watches, at) }
+
+  claim one.wait_at(minute) == other.wait_at(minute)
 }
