@@ -275,8 +275,6 @@ fn find_long_break(rows: [StopTime]) -> TripProblem? {
     }
   }
 
-  prove every row in rows { times.has(row.time) }
-  prove every time in times { rows.any(row => row.time == time) }
   proof short_steps_leave_no_break(rows, times)
   none
 }

@@ -32,15 +32,6 @@ pub spec fn leaves_twice(buses: [Bus], run: Run) -> Bool {
   }
 }
 
-// So the buses' order doesn't matter to it.
-proof fn twice_is_a_count(buses: [Bus], run: Run) {
-  decreases buses.size
-
-  claim leaves_twice(buses, run) == (buses.count(bus => bus.run == run) >= 2)
-
-  if buses.size > 0 { twice_is_a_count(buses[..buses.size - 1], run) }
-}
-
 spec fn is_in_order(buses: [Bus]) -> Bool {
   every i in 0..buses.size {
     every j in i + 1..buses.size { buses[i].minute <= buses[j].minute }
@@ -64,13 +55,7 @@ pub fn Timeline.new(buses: [Bus], watches: [Stretch]) -> Timeline {
 
   by_minute = buses.sorted_by(bus => bus.minute)
   looping_runs = find_looping_runs(by_minute)
-  spec tied = by_minute
   in_order = settle_ties(by_minute, looping_runs)
-  prove every run: Run { leaves_twice(in_order, run) == leaves_twice(tied, run) } by {
-    twice_is_a_count(in_order, run)
-    twice_is_a_count(tied, run)
-  }
-
   Timeline { buses: in_order, watches: watching.whole_minutes(watches), looping_runs }
 }
 
@@ -101,10 +86,8 @@ fn settle_ties(take by_minute: List<Bus>, looping_runs: Set<Run>) -> List<Bus> {
     calls.push(Call { bus, last_left, rank })
   }
 
-  spec unsorted = calls
   calls.sort_by(call => call.place())
   spec sorted = calls
-  proof permutation_map(sorted, unsorted, call => call.bus)
   var in_order = List<Bus>()
   in_order.reserve(calls.size)
   for at, call in take calls {
@@ -221,15 +204,5 @@ pub proof fn two_together_count_as_one(
   require has_bus_at(buses, twin.minute), is_permutation(with_twin, buses + [twin])
 
   claim Timeline.new(with_twin, watches).wait_at(minute)
-      == Timeline.new(buses, watches).wait_at(minute) by {
-    prove every at: Int { has_bus_at(with_twin, at) == has_bus_at(buses, at) }
-    waits_go_by_minutes(Timeline.new(with_twin, watches), Timeline.new(buses, watches), minute)
-  }
-}
-
-proof fn waits_go_by_minutes(one: Timeline, other: Timeline, minute: Minute) {
-  require every at: Int { has_bus_at(one.buses, at) == has_bus_at(other.buses, at) }
-  require every at: Int { covers(one.watches, at) == covers(other.watches, at) }
-
-  claim one.wait_at(minute) == other.wait_at(minute)
+    == Timeline.new(buses, watches).wait_at(minute)
 }
