@@ -100,5 +100,5 @@ None.
   under two dates less than 3 hours apart, a bus seen beyond its last stop, a trip that runs
   backwards, rows that break rule 19 or 20, a corridor that's unclear, and a journey that no pattern
   makes, even if it's on no card.
-- A refusal is for rule 19, or else for rule 20, only if the stop times and watches have no other
-  mistake. Like any mistake in them, it comes before a journey that no pattern makes.
+- The command refuses for rule 19, or else for rule 20, only if the files have no other mistake. So
+  does the library's `Survey.new`, but it isn't given the journeys, and so can't check those first.

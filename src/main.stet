@@ -40,7 +40,16 @@ fn load(options: Options) -> (Plan, Survey, Strays?) {
   stop_times = read_file(options.stop_times, input.read_stop_times)
   watches = read_file(options.watches, input.read_watches)
   outside = strays.among(stop_times, plan.dates)
-  survey = Survey.new(patterns, stop_times, watches) catch e { fail Failure.invalid_input("{e}") }
+  survey = Survey.new(patterns, stop_times, watches) catch e {
+    // A misused trip name is the last mistake to be named, even after a journey that's unlinked.
+    unlinked = plan.journeys.first_where(one => not patterns.any(pattern => pattern.links(one)))
+    if e is :trip(_, _, :two_spellings(_) | :long_break(_, _)) and unlinked is some(journey) {
+      fail Failure.invalid_input("{SurveyProblem.unlinked_journey(journey)}")
+    }
+
+    fail Failure.invalid_input("{e}")
+  }
+
   (plan, survey, outside)
 }
 

@@ -240,6 +240,17 @@ test "--minutes prints no rows if a later journey is refused" with scenarios {
   })
 }
 
+test "a journey that no pattern makes is named before a misused trip name" with scenarios {
+  with_example(() => {
+    rows = each("07:05,Market,x,14,,\n2027-01-04,07:09,Bridge,X,14,,", "17:05,Market,1401,14,,")
+    write_file("times", concat([stop_times_csv, "2027-01-04,{rows}\n"]))
+    expect report().stderr.starts_with("busgrade: trip ")
+
+    edit_plan(`"to": "Hospital"`, `"to": "Park"`)
+    expect report() == refusal(`no pattern goes from "Elm St" to "Park"`)
+  })
+}
+
 const monday_plan = """
   \{
     'promise_minutes': 10,
