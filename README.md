@@ -256,9 +256,11 @@ Periods:
 
 Even spacing:
 - The evenly spaced figure follows the rule for spare minutes above, and is never below the actual
-  one. The finding follows from those two figures.
+  one. The finding follows from those two figures. The order of the buses within a minute, which
+  that rule relies on, is only tested.
 - The figure is an estimate exactly when a useful bus in the period is of a trip that's useful twice
-  or more. An estimate never gives "would pass".
+  or more. An estimate never gives "would pass" or "would not pass", and no other figure gives
+  "might pass" or "might not pass".
 - If it isn't an estimate, and one watch saw a day's whole period and the useful bus on each side,
   then that day's figure is the best that moving the period's buses within it can reach without
   making an earlier rider late.
@@ -281,19 +283,25 @@ Skipped dates:
 - No period starts on a skipped date, and no card has it as a day.
 - Each card holds all of the skipped dates, once each and in order.
 
+Rows outside the study:
+- The warning's count is that of the rows dated before `first` or after `last`, and its dates are
+  their earliest and latest. There's nothing to warn of exactly when there's no such row.
+
 Refusals:
 - A skipped date is refused exactly when it's before `first` or after `last`.
 - Corridors are refused exactly for the reasons given under "The three files".
 - A journey is refused exactly when no pattern makes it.
 - Stop times and watches are refused exactly when they don't fit the patterns or each other, as
   [NOTES.md](NOTES.md) lists. So a trip is refused for its order exactly when it runs backwards by
-  more than 2 minutes.
+  more than 2 minutes. No data is accepted in which two names under one date differ only in the
+  capitals A to Z, or a trip goes 3 hours or more from one row to the next.
 
 Where the proofs stop:
 - "The rows" include those that are written under a skipped date. So a skipped date's buses and
   watches can change a neighbouring date's grade, even if no period runs past midnight.
-- The proofs know a trip only by its date and name, so one bus under two names is two buses. They
-  also take the three-hour line and a loop's `last_stop` as they're given under Limits.
+- The proofs know a trip only by its date and name, so one bus under two names that differ in
+  more than capitals is two buses. They also take the three-hour line and a loop's `last_stop` as
+  they're given under Limits.
 - It's proved in which minutes useful buses left, but only tested that each bus is then counted
   once, and as part of the right trip. That matters to everything about even spacing, and to the
   bunches and the bus counts, but not to the actual grade.
@@ -305,14 +313,17 @@ Only tested:
   to the library.
 - Finding the worst gaps and the bunches, and that they go by the plan's `worst_gaps` and
   `bunch_minutes`.
+- The order of the buses that leave in the same minute, and that renaming trips or reordering rows
+  changes no report, card or minute.
 - The lists of routes, the bus counts, and finding and ranking a card's failed days.
 - All that's printed: the report and the cards with their lists of skipped dates, each row of
-  `--minutes` with its outcome, and the wording of each refusal.
+  `--minutes` with its outcome, the warning's line and when it's written, and which mistake a
+  refusal names, in what words.
 
 The tests generate studies, run them from the three files' text to the periods' figures, the cards
 and `--minutes`, and compare those with a model that follows each rider. The studies have loops,
 several starting stops, trip names that recur on other dates, skipped dates with rows under them,
 rows in different orders and varied settings. The wording of the report and the cards is tested on
-examples, and the evenly spaced figure against every way to move a short period's buses. A script
-grades a year of 790,000 stop times, with and without skipped dates. Its report and its cards each
-take a few seconds and about 360 MB.
+examples, and the evenly spaced figure against every way to move a short period's buses. Crowds of
+looping buses are graded again under other names. A script grades a year of 790,000 stop times, with
+and without skipped dates. Its report and its cards each take a few seconds and about 360 MB.

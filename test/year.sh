@@ -48,7 +48,9 @@ expect_lines() {
   [ "$found" = "$1" ] || { echo "expected $1 lines with '$2', but found $found"; exit 1; }
 }
 
-"$PROGRAM" plan.json stop_times.csv watches.csv > report.txt
+# The year's first and last dates are outside the study, and each has 2,160 rows.
+"$PROGRAM" plan.json stop_times.csv watches.csv > report.txt 2> warning.txt
+grep -qF 'outside the study: 4320 (earliest 2026-01-01, latest 2026-12-31)' warning.txt
 expect_lines 1 'grade P, 100.00% on time. Passes as it ran.'
 expect_lines 10 'grade F, 50.00% on time. Even spacing alone would pass.'
 expect_lines 10 '261360 on time, 261360 late; left out: 0 unobserved, 0 cut short'
