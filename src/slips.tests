@@ -1,23 +1,15 @@
 // Slips in the stop times that mustn't change a grade unnoticed, run through the real main.
 import server/scenarios { CommandResult }
-import ./elm { on_machine, refusal }
-import ./monday { Monday, regular_buses }
-
-const perfect = "AM: grade A, 100.00% on time."
-
-fn warning(count: Int, earliest: Str, latest: Str) -> Text {
-  "busgrade: warning: stop times dated outside the study: "
-    + "{count} (earliest {earliest}, latest {latest})\n"
-}
+import ./study_files { Study, on_machine, perfect, refusal, regular_buses, row, tuesday, warning }
 
 test "buses with the wrong year get a warning, and the same output as no buses" with scenarios {
   on_machine(() => {
-    study = Monday { rows: regular_buses("2026-01-18") }
-    expect study.run().stdout.contains("AM: grade F, 0.00% on time.")
+    study = Study { rows: regular_buses("2026-01-18") }
+    expect study.report().contains("AM: grade F, 0.00% on time.")
 
     options = each("", "--cards", "--minutes")
     expect study.run(options) == CommandResult {
-      stdout: Monday { rows: [] }.run(options).stdout,
+      stdout: Study { rows: [] }.run(options).stdout,
       stderr: warning(7, "2026-01-18", "2026-01-18"),
     }
   })
@@ -25,16 +17,16 @@ test "buses with the wrong year get a warning, and the same output as no buses" 
 
 test "buses with the right year get no warning" with scenarios {
   on_machine(() => {
-    result = Monday { rows: regular_buses() }.run()
+    result = Study { rows: regular_buses() }.run()
     expect result.stdout.contains(perfect) and result.stderr == ""
   })
 }
 
 test "a skipped date's rows aren't outside the study" with scenarios {
   on_machine(() => {
-    noon = [17, 25, 26].map(day => "2027-01-{day},12:00,A,noon,out,,")
+    noon = [17, 25, 26].map(day => row("12:00", "A", "noon", date: "2027-01-{day}"))
     skip = List.filled_by(7, i => "2027-01-{19 + i}")
-    study = Monday { rows: regular_buses() + noon, last: "2027-01-25", skip }
+    study = Study { rows: regular_buses() + noon, last: "2027-01-25", skip }
     result = study.run(each("", "--cards"))
     expect result.stdout.contains(": grade A, 100.00% on time.")
     expect result.stdout.contains(" {skip.join(", ")}\n")
@@ -44,7 +36,7 @@ test "a skipped date's rows aren't outside the study" with scenarios {
 
 test "a run that's refused gets no warning" with scenarios {
   on_machine(() => {
-    expect Monday { rows: ["2026-01-18,07:00,A,t0,snow,,"] }.run()
+    expect Study { rows: [row("07:00", "A", "t0", "snow", date: "2026-01-18")] }.run()
       == refusal(`trip "t0" on 2026-01-18: there's no pattern "snow"`)
   })
 }
@@ -63,11 +55,11 @@ test "no row is dated outside the study unnoticed, and no other is warned of" (
   output: Output,
 ) with scenarios {
   var rows = List<Text>(), outside = List<Text>()
-  for i, row in drawn {
-    (date, stop) = ("2027-01-{row.day}", if row.is_at_b { "B" } else { "A" })
-    for _ in 0..=Int(row.is_recorded_twice) {
-      rows.push("{date},{row.hour}:05,{stop},t{i},out,,")
-      if not (18 <= row.day <= last) { outside.push(date) }
+  for i, dated in drawn {
+    (date, stop) = ("2027-01-{dated.day}", if dated.is_at_b { "B" } else { "A" })
+    for _ in 0..=Int(dated.is_recorded_twice) {
+      rows.push(row("{dated.hour}:05", stop, "t{i}", date: date))
+      if not (18 <= dated.day <= last) { outside.push(date) }
     }
   }
 
@@ -79,14 +71,14 @@ test "no row is dated outside the study unnoticed, and no other is warned of" (
   }
 
   last_date = "2027-01-{last}"
-  study = Monday { rows, last: last_date, skip: if skips_last { [last_date] } else { [] } }
+  study = Study { rows, last: last_date, skip: if skips_last { [last_date] } else { [] } }
   on_machine(() => {
     result = study.run(if output is :report { "" } else { "--{output.name}" })
     expect result.exit_code == 0 and result.stderr == expected
   })
 }
 
-fn regular_and(rows: [Text]) -> Monday { Monday { rows: regular_buses() + rows } }
+fn regular_and(rows: [Text]) -> Study { Study { rows: regular_buses() + rows } }
 
 const one_bus_short = "AM: grade C, 83.33% on time."
 
@@ -99,21 +91,22 @@ fn two_spellings(trip: Str, other: Str) -> CommandResult {
 
 test "a turn-back under another spelling of the trip's name is refused" with scenarios {
   on_machine(() => {
-    expect regular_and(["2027-01-18,07:15,B,t1,out,,B"]).run().stdout.contains(one_bus_short)
-    expect regular_and(["2027-01-18,07:15,B,T1,out,,B"]).run(each("", "--cards", "--minutes"))
+    expect regular_and([row("07:15", "B", "t1", last_stop: "B")]).report().contains(one_bus_short)
+    expect regular_and([row("07:15", "B", "T1", last_stop: "B")])
+        .run(each("", "--cards", "--minutes"))
       == two_spellings("T1", "t1")
   })
 }
 
 test "two observers at one stop can't make a bunch by their spellings" with scenarios {
   on_machine(() => {
-    expect regular_and(["2027-01-18,07:20,A,T2,out,,"]).run() == two_spellings("T2", "t2")
+    expect regular_and([row("07:20", "A", "T2")]).run() == two_spellings("T2", "t2")
   })
 }
 
 test "another spelling is accepted under another date" with scenarios {
   on_machine(() => {
-    result = regular_and(["2027-01-19,07:15,B,T1,out,,B"]).run()
+    result = regular_and([row("07:15", "B", "T1", last_stop: "B", date: tuesday)]).run()
     expect result.stdout.contains(perfect)
     expect result.stderr == warning(1, "2027-01-19", "2027-01-19")
   })
@@ -121,19 +114,22 @@ test "another spelling is accepted under another date" with scenarios {
 
 test "only the capitals from A to Z are noticed" with scenarios {
   on_machine(() => {
-    row = "2027-01-18,12:00,A,éa[,out,,"
-    expect regular_and([row, row.replace("a", "A")]).run() == two_spellings("éA[", "éa[")
+    noon = row("12:00", "A", "éa[")
+    expect regular_and([noon, row("12:00", "A", "éA[")]).run() == two_spellings("éA[", "éa[")
 
-    other = each(row.replace("é", "É"), row.replace("[", "\{"))
-    expect regular_and([row, other]).run().stdout.contains(perfect)
+    other = row("12:00", "A", each("Éa[", "éa\{"))
+    expect regular_and([noon, other]).report().contains(perfect)
   })
 }
 
 test "a row that's unclear in another way too keeps that message" with scenarios {
   on_machine(() => {
-    expect regular_and(["2027-01-18,07:15,B,T1,out,,B", "2027-01-18,07:30,Z,u,out,,"]).run()
+    expect regular_and([row("07:15", "B", "T1", last_stop: "B"), row("07:30", "Z", "u")]).run()
       == refusal(`trip "u" on 2027-01-18: "Z" isn't on its pattern`)
-    expect regular_and(["2027-01-18,07:15,B,T1,out,,B", "2027-01-17,31:20,C,T1,out,,"])
+    expect regular_and([
+      row("07:15", "B", "T1", last_stop: "B"),
+      row("31:20", "C", "T1", date: "2027-01-17"),
+    ])
       .run().stderr
       .contains("that name is also under 2027-01-17")
   })
@@ -146,7 +142,7 @@ fn unseen(from: Str, to: Str) -> CommandResult {
   )
 }
 
-fn turn_back_at(time: Str) -> Monday { regular_and(["2027-01-18,{time},B,t1,out,,B"]) }
+fn turn_back_at(time: Str) -> Study { regular_and([row(time, "B", "t1", last_stop: "B")]) }
 
 test "an evening turn-back under a morning bus's name is refused" with scenarios {
   on_machine(() => {
@@ -158,28 +154,31 @@ test "an evening turn-back under a morning bus's name is refused" with scenarios
 test "a trip may go unseen for under three hours, once the seconds are dropped" with scenarios {
   on_machine(() => {
     expect turn_back_at("10:10").run() == unseen("07:10", "10:10")
-    expect turn_back_at(each("10:09", "10:09:59")).run().stdout.contains(one_bus_short)
-    expect Monday { rows: ["2027-01-18,07:10:59,A,t1,out,,", "2027-01-18,10:10,B,t1,out,,"] }.run()
+    expect turn_back_at(each("10:09", "10:09:59")).report().contains(one_bus_short)
+    expect Study { rows: [row("07:10:59", "A", "t1"), row("10:10", "B", "t1")] }.run()
       == unseen("07:10", "10:10")
   })
 }
 
 test "a longer run is accepted if it has a row in between" with scenarios {
   on_machine(() => {
-    study = regular_and(["2027-01-18,11:50,C,t1,out,,", "2027-01-18,09:30,B,t1,out,,"])
-    expect study.run().stdout.contains(perfect)
+    study = regular_and([row("11:50", "C", "t1"), row("09:30", "B", "t1")])
+    expect study.report().contains(perfect)
   })
 }
 
 test "a mistake that parts a trip's rows by hours keeps its own message" with scenarios {
   on_machine(() => {
-    (rows, message) = each(
-      ("2027-01-18,17:15,A,t1,out,,", `it leaves "A" at two different times`),
-      ("2027-01-18,17:15,B,t1,loop,,", "its rows name different patterns"),
-      ("2027-01-18,01:15,B,t1,out,,", "it runs backwards."),
-      ("2027-01-17,33:30,B,t1,out,, 2027-01-18,11:50,C,t1,out,,", "that name is also under"),
+    (rows, message): (List<Text>, Str) = each(
+      ([row("17:15", "A", "t1")], `it leaves "A" at two different times`),
+      ([row("17:15", "B", "t1", "loop")], "its rows name different patterns"),
+      ([row("01:15", "B", "t1")], "it runs backwards."),
+      (
+        [row("33:30", "B", "t1", date: "2027-01-17"), row("11:50", "C", "t1")],
+        "that name is also under",
+      ),
     )
-    expect regular_and(rows.words().map(row => copy row))
+    expect regular_and(rows)
       .run().stderr
       .starts_with("busgrade: trip \"t1\" on 2027-01-18: {message}")
   })
