@@ -1,3 +1,6 @@
+import server/scenarios
+import ./study_files { Study, elm_corridor, on_machine, refusal }
+
 const journeys: List<Journey> = [
   Journey { name: "Out", from: "A", to: "C" },
   Journey { name: "In", from: "C", to: "A" },
@@ -38,4 +41,18 @@ test "a corridor that's unclear is named" {
     == `corridor "Elm": several journeys have the name "Twin"`
   expect problem([oak, corridor("Elm", ["Out", "In", each("Out", "Work")])])
     == `corridor "Elm": two of its journeys go from "A" to "C"`
+}
+
+test "a plan with an unclear corridor is refused" with scenarios {
+  on_machine(() => {
+    (settings, message) = each(
+      (elm_corridor("['Up']"), `there's no journey "Up"`),
+      (elm_corridor("['Out', 'Out']"), `two of its journeys go from "A" to "C"`),
+      (elm_corridor("[]"), "it has no journeys"),
+      ("'corridors': [\{ 'name': 'Elm' }],", "it has no journeys"),
+    )
+    study = Study { settings }
+    expect study.run(each("", "--minutes", "--cards"))
+      == refusal("plan: corridor \"Elm\": {message}")
+  })
 }

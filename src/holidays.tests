@@ -1,23 +1,18 @@
 // Studies that skip some of Monday 2027-01-18 to Wednesday 2027-01-20, run through the real main.
 import server/scenarios { run_command, write_file }
-import ./elm { Seen, Study, every_ten, on_machine, period, refusal }
-
-const monday = 14
-const tuesday = 15
-const wednesday = 16
+import ./study_files {
+  Study, buses, every_ten, monday, on_machine, period, refusal, tuesday, watched, wednesday,
+}
 
 // Monday is a poor morning, and the other two are perfect.
-fn mornings(skip: Text?) -> Study {
+fn mornings(skip: List<Text>?) -> Study {
   Study {
-    periods: [period("AM", "07:00", "08:00")],
-    first_day: monday,
-    dates: 3,
+    last: wednesday,
     skip,
-    seen: [
-      Seen { day: monday, watches: "07:00,08:10", buses: "07:00 07:30 08:00" },
-      Seen { day: tuesday, watches: "07:00,08:10", buses: every_ten },
-      Seen { day: wednesday, watches: "07:00,08:10", buses: every_ten },
-    ],
+    rows: buses("07:00 07:30 08:00")
+      + buses(every_ten, date: tuesday)
+      + buses(every_ten, date: wednesday),
+    watches: [monday, tuesday, wednesday].flat_map(date => watched("07:00-08:10", date: date)),
   }
 }
 
@@ -29,15 +24,15 @@ test "an empty list skips nothing" with scenarios {
       """)
 
     options = each("", "--minutes", "--cards")
-    expect mornings("[]").run(options) == mornings(none).run(options)
-    expect not mornings("[]").run(options).stdout.contains("Skipped")
+    expect mornings([]).run(options) == mornings(none).run(options)
+    expect not mornings([]).run(options).stdout.contains("Skipped")
   })
 }
 
 test "a skipped date adds no minutes to the report or the sheet" with scenarios {
   on_machine(() => {
-    study = mornings("['2027-01-18']")
-    expect study.run().stdout.contains("""
+    study = mornings([monday])
+    expect study.report().contains("""
         AM: grade A, 100.00% on time. Passes as it ran.
           Evenly spaced  grade A, 100.00% on time
           Average wait   4.5 min
@@ -55,8 +50,8 @@ test "a skipped date adds no minutes to the report or the sheet" with scenarios 
 
 test "the report's second line and a card's last say what was skipped" with scenarios {
   on_machine(() => {
-    study = mornings("['2027-01-18']")
-    expect study.run().stdout.lines()[1..3] == ["Skipped dates: 2027-01-18", ""]
+    study = mornings([monday])
+    expect study.report().lines()[1..3] == ["Skipped dates: 2027-01-18", ""]
     study.expect_cards("""
       Out: grade A, 100.00% on time. Passes.
         Minutes        120 on time, 0 late; left out: 0 unobserved, 0 cut short
@@ -69,8 +64,13 @@ test "the report's second line and a card's last say what was skipped" with scen
 
 test "a skipped date is listed once, in order, and isn't unobserved" with scenarios {
   on_machine(() => {
-    study = mornings("['2027-01-20', '2027-01-19', '2027-01-20']")
-    Study { ..study, seen: study.seen[..2] }.expect_cards("""
+    // Nobody was there on Wednesday.
+    study = mornings([wednesday, tuesday, wednesday])
+    Study {
+      ..study,
+      rows: study.rows.filter(row => not row.starts_with(wednesday)),
+      watches: study.watches.filter(watch => not watch.starts_with(wednesday)),
+    }.expect_cards("""
       Out: grade F, 33.33% on time. Does not pass.
         Minutes        20 on time, 40 late; left out: 0 unobserved, 0 cut short
         Journeys       Out: grade F, 33.33% on time
@@ -85,11 +85,11 @@ test "a period or a card with no minutes left falls on none of the study's dates
   on_machine(() => {
     listed = each("2027-01-18, 2027-01-20", "2027-01-18, 2027-01-19, 2027-01-20")
     study = Study {
-      ..mornings("['{listed.replace(", ", "', '")}']"),
+      ..mornings(listed.split_text(", ").map(date => copy date)),
       periods: [period("AM", "07:00", "08:00", "'days': ['mon'],")],
     }
 
-    report = study.run().stdout
+    report = study.report()
     expect report.lines()[1] == "Skipped dates: {listed}"
     expect report.contains("  AM: no grade, since it falls on none of the study's dates.\n")
     study.expect_cards("""
@@ -103,14 +103,9 @@ test "a period or a card with no minutes left falls on none of the study's dates
 }
 
 // Tuesday is skipped, and Monday's period runs into it.
-fn night(seen: [Seen]) -> Study {
-  Study {
-    periods: [period("Night", "23:30", "24:30")],
-    first_day: monday,
-    dates: 2,
-    skip: "['2027-01-19']",
-    seen,
-  }
+fn night(rows: [Text], watches: [Text]) -> Study {
+  periods = [period("Night", "23:30", "24:30")]
+  Study { last: tuesday, skip: [tuesday], periods, rows, watches }
 }
 
 const night_buses = "23:30 23:40 23:50 24:00 24:20 24:30"
@@ -124,7 +119,7 @@ fn Study.expect_in_report_and_card(self, grade: Str, minutes: Str) {
 
 test "a period that starts the evening before keeps all of its minutes" with scenarios {
   on_machine(() => {
-    study = night([Seen { day: monday, watches: "23:30,24:40", buses: night_buses }])
+    study = night(buses(night_buses), watched("23:30-24:40"))
     study.expect_in_report_and_card(
       "grade C, 83.33%",
       "50 on time, 10 late; left out: 0 unobserved, 0 cut short",
@@ -136,15 +131,12 @@ test "a period that starts the evening before keeps all of its minutes" with sce
 test "a bus that the evening's riders caught counts, though it's under the skipped date"
     with scenarios {
   on_machine(() => {
-    study = night([
-      Seen { day: monday, watches: "23:30,24:40", buses: night_buses },
-      Seen { day: tuesday, watches: "", buses: "00:10" },
-    ])
+    study = night(buses(night_buses) + buses("00:10", date: tuesday), watched("23:30-24:40"))
     study.expect_in_report_and_card(
       "grade A, 100.00%",
       "60 on time, 0 late; left out: 0 unobserved, 0 cut short",
     )
-    expect study.run().stdout.contains(" 6 useful\n")
+    expect study.report().contains(" 6 useful\n")
     expect study.run("--minutes").stdout.contains("\nOut,Night,2027-01-19,00:01,on_time,9,\n")
   })
 }
@@ -152,10 +144,8 @@ test "a bus that the evening's riders caught counts, though it's under the skipp
 // Rules 4 and 5: a watched minute isn't unobserved, and a wait that was seen to be late counts.
 test "a watch of the evening's minutes counts, though it's under the skipped date" with scenarios {
   on_machine(() => {
-    study = night([
-      Seen { day: monday, watches: "23:30,24:00", buses: night_buses },
-      Seen { day: tuesday, watches: "00:00,00:40", buses: "" },
-    ])
+    watches = watched("23:30-24:00") + watched("00:00-00:40", date: tuesday)
+    study = night(buses(night_buses), watches)
     study.expect_in_report_and_card(
       "grade C, 83.33%",
       "50 on time, 10 late; left out: 0 unobserved, 0 cut short",
@@ -166,11 +156,9 @@ test "a watch of the evening's minutes counts, though it's under the skipped dat
 test "a skipped date's watch shows the last riders' waits, though no period runs past midnight"
     with scenarios {
   on_machine(() => {
-    seen = [
-      Seen { day: monday, watches: "23:30,24:00", buses: "23:30 23:40 23:50" },
-      Seen { day: tuesday, watches: "00:00,24:00", buses: "" },
-    ]
-    Study { ..night(seen), periods: [period("Night", "23:30", "24:00")] }.expect_in_report_and_card(
+    watches = watched("23:30-24:00") + watched("00:00-24:00", date: tuesday)
+    study = night(buses("23:30 23:40 23:50"), watches)
+    Study { ..study, periods: [period("Night", "23:30", "24:00")] }.expect_in_report_and_card(
       "grade D, 70.00%",
       "21 on time, 9 late; left out: 0 unobserved, 0 cut short",
     )
@@ -179,47 +167,45 @@ test "a skipped date's watch shows the last riders' waits, though no period runs
 
 test "a skipped date's bus is no sign of a missing watch" with scenarios {
   on_machine(() => {
-    seen = [Seen { day: monday, watches: "23:30,24:05", buses: night_buses }]
-    expect night(seen + [Seen { day: tuesday, watches: "", buses: "00:10" }]).run()
-      == night(seen).run()
+    (rows, watches) = (buses(night_buses), watched("23:30-24:05"))
+    expect night(rows + buses("00:10", date: tuesday), watches).run() == night(rows, watches).run()
   })
 }
 
 test "a skipped date's bus from before the period leads no bunch, and hides none" with scenarios {
   on_machine(() => {
-    (buses, is_bunched) = each(("00:05", false), ("00:03 00:05", true))
-    seen = [Seen { day: tuesday, watches: "00:00,00:20", buses: "{buses} 00:15" }]
+    (times, is_bunched) = each(("00:05", false), ("00:03 00:05", true))
     study = Study {
-      ..mornings("['2027-01-18']"),
+      ..mornings([monday]),
       periods: [period("Early", "00:05", "00:15")],
-      seen,
+      rows: buses("{times} 00:15", date: tuesday),
+      watches: watched("00:00-00:20", date: tuesday),
     }
 
-    report =
-      Study { ..study, seen: seen + [Seen { day: monday, watches: "", buses: "24:04" }] }.run()
+    report = Study { ..study, rows: study.rows + buses("24:04") }.run()
     expect report == study.run()
-    expect report.stdout.contains("2027-01-19 00:03 to 00:05, routes 1 + 1\n") == is_bunched
+    expect report.stdout.contains("2027-01-19 00:03 to 00:05, routes 14 + 14\n") == is_bunched
   })
 }
 
 test "a skipped date that's outside the study is refused by name" with scenarios {
   on_machine(() => {
     date = each("2027-01-17", "2027-01-21", "0000-01-01", "9999-12-31")
-    expect mornings("['2027-01-18', '{date}', '2028-01-01']").run(each("", "--minutes", "--cards"))
+    expect mornings([monday, date, "2028-01-01"]).run(each("", "--minutes", "--cards"))
       == refusal("plan: the skipped date {date} isn't between the first and last dates")
   })
 }
 
 test "a skipped date that isn't in the calendar is refused" with scenarios {
   on_machine(() => {
-    expect mornings("['2027-02-30']").run(each("", "--minutes", "--cards"))
+    expect mornings(["2027-02-30"]).run(each("", "--minutes", "--cards"))
       == refusal(`plan: "dates.skip[0]": must be a date, such as 2026-01-02`)
   })
 }
 
 test "a skipped date's rows are still checked" with scenarios {
   on_machine(() => {
-    expect mornings("['2027-01-18']").run().exit_code == 0
+    expect mornings([monday]).run().exit_code == 0
     command =
       each("plan times watches", "plan times watches --minutes", "plan times watches --cards")
 
