@@ -1,6 +1,6 @@
-// Findings on a morning in which the trip m runs a loop, and only grade A passes.
+// Findings and bunches on mornings in which buses run a loop, and only grade A passes.
 import server/scenarios
-import ./study_files { Study, buses, on_machine, row, watched }
+import ./study_files { Study, buses, journey, on_machine, period, row, watched }
 
 fn morning(rows: [Text]) -> Study {
   Study { rows, passing_grade: "A", watches: watched("06:45-08:15") }
@@ -58,5 +58,47 @@ test "two buses that are otherwise tied go in the order of their routes, as text
   on_machine(() => {
     rows = [row("07:10", "A", "m", "loop", visit: 1), row("07:10", "A", each("a", "z"))]
     expect morning(rows).report().ends_with(" 2027-01-18 07:10, routes 14 + 9\n")
+  })
+}
+
+// Two buses run the loop together, and six others run straight out.
+fn paired_loops(start: Str, end: Str, destination: Str = "C") -> Study {
+  Study {
+    periods: [period("AM", start, end)],
+    journeys: [journey("Out", "A", destination)],
+    passing_grade: "A",
+    rows: buses("07:00/07:15 07:00/07:15", "loop") + buses("06:50 07:40 07:50 08:00 08:00 08:20"),
+    watches: watched("06:45-08:30"),
+  }
+}
+
+test "on a loop, even spacing only might pass" with scenarios {
+  on_machine(() => {
+    // The best that these buses can reach is 86.66%.
+    expect paired_loops("07:00", "07:30").report().contains("""
+        AM: grade F, 36.66% on time. Even spacing alone might pass.
+          Evenly spaced  grade A, 100.00% on time, an estimate on a loop
+
+      """)
+  })
+}
+
+test "a loop at another hour makes no estimate" with scenarios {
+  on_machine(() => {
+    expect paired_loops("08:00", "08:20").report().contains("""
+        AM: grade F, 50.00% on time. Even spacing alone would pass.
+          Evenly spaced  grade A, 100.00% on time
+
+      """)
+  })
+}
+
+test "a loop that's useful for the journey only once makes no estimate" with scenarios {
+  on_machine(() => {
+    expect paired_loops("07:00", "07:30", "B").report().contains("""
+        AM: grade F, 3.33% on time. Even spacing alone would not pass.
+          Evenly spaced  grade F, 36.66% on time
+
+      """)
   })
 }

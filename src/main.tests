@@ -1,5 +1,6 @@
 // These tests run the real main on a simulated machine.
 import server/scenarios { CommandResult, run_command, write_file }
+import ./study_files { Study, journey, on_machine, perfect, period, refusal, row, watched }
 
 const plan_json: [u8] = embed "../example/plan.json"
 const stop_times_csv: [u8] = embed "../example/stop_times.csv"
@@ -7,7 +8,7 @@ const watches_csv: [u8] = embed "../example/watches.csv"
 const expected_report: [u8] = embed "../example/report.txt"
 
 fn with_example(scene: fn()) {
-  scenarios.run(main, autostart: false, () => {
+  on_machine(() => {
     write_file("plan", plan_json)
     write_file("times", stop_times_csv)
     write_file("watches", watches_csv)
@@ -20,10 +21,6 @@ fn edit_plan(old_text: Str, new_text: Str) {
 }
 
 fn report() -> CommandResult { run_command("plan times watches") }
-
-fn refusal(message: Str) -> CommandResult {
-  CommandResult { exit_code: 1, stderr: "busgrade: {message}\n" }
-}
 
 test "the example is graded" with scenarios {
   with_example(() => {
@@ -251,88 +248,58 @@ test "a journey that no pattern makes is named before a misused trip name" with 
   })
 }
 
-const monday_plan = """
-  \{
-    'promise_minutes': 10,
-    'grades': [
-      \{ 'name': 'A', 'min_percent': 95 },
-      \{ 'name': 'B', 'min_percent': 85 },
-      \{ 'name': 'C', 'min_percent': 75 },
-      \{ 'name': 'D', 'min_percent': 60 },
-      \{ 'name': 'F', 'min_percent': 0 }
-    ],
-    'passing_grade': 'A',
-    'dates': \{ 'first': '2027-01-04', 'last': '2027-01-04' },
-    'periods': [PERIOD],
-    'journeys': [JOURNEY],
-    'patterns': [
-      \{ 'id': 'out', 'route': '1', 'stops': ['A', 'B', 'C'] },
-      \{ 'id': 'loop', 'route': '2', 'stops': ['A', 'B', 'A', 'C'] }
-    ]
-  }
-  """
-
-// Writes a study of one period and one journey, with a watch where the journey starts.
-fn write_monday(period: (Str, Str), watch: (Str, Str), from: Str = "A", to: Str = "C") {
-  plan = monday_plan
-    .replace("PERIOD", "\{ 'name': 'Monday', 'from': '{period.0}', 'to': '{period.1}' }")
-    .replace("JOURNEY", "\{ 'name': 'Ride', 'from': '{from}', 'to': '{to}' }")
-  write_file("plan", plan.replace("'", "\""))
-  write_file("watches", "date,stop,from,to\n2027-01-04,{from},{watch.0},{watch.1}\n")
+// Ten minutes, whose riders are all on time if a bus leaves A at 07:09.
+fn ten_minutes(rows: [Text]) -> Study {
+  Study { periods: [period("AM", "07:00", "07:10")], rows, watches: watched("07:00-07:30") }
 }
-
-// Each call has its trip, pattern, time, stop and visit.
-fn report_on(calls: [Str]) -> CommandResult {
-  rows = calls.map(call => "2027-01-04,{call}\n").join("")
-  write_file("times", "date,trip,pattern,time,stop,visit\n{rows}")
-  report()
-}
-
-const perfect = "Monday: grade A, 100.00% on time. Passes as it ran.\n"
 
 fn backwards(later: Str, earlier: Str) -> CommandResult {
   refusal(
-    "trip \"x\" on 2027-01-04: it runs backwards. It leaves {later}, but its pattern has that "
+    "trip \"x\" on 2027-01-18: it runs backwards. It leaves {later}, but its pattern has that "
       + "after {earlier}"
   )
 }
 
 test "a trip that runs backwards is refused" with scenarios {
-  with_example(() => {
-    write_monday(period: ("07:00", "07:10"), watch: ("07:00", "07:30"))
-    expect report_on(["x,out,06:50,C,", "x,out,07:09,A,"])
+  on_machine(() => {
+    expect ten_minutes([row("06:50", "C", "x"), row("07:09", "A", "x")]).run(each("", "--minutes"))
       == backwards(`"C" at 06:50`, `"A" at 07:09`)
-    expect run_command("plan times watches --minutes") == report()
-    expect report_on(["x,loop,07:15,A,1", "x,loop,07:00,A,2"])
-      == backwards(`"A" at 07:00`, `"A" at 07:15`)
+
+    laps = [row("07:15", "A", "x", "loop", visit: 1), row("07:00", "A", "x", "loop", visit: 2)]
+    expect ten_minutes(laps).run() == backwards(`"A" at 07:00`, `"A" at 07:15`)
   })
 }
 
 test "two minutes backwards are forgiven, once the seconds are dropped" with scenarios {
-  with_example(() => {
-    write_monday(period: ("07:00", "07:10"), watch: ("07:00", "07:30"))
-    expect report_on(["x,out,07:09:59,A,", "x,out,07:07:00,B,"]).stdout.contains(perfect)
-    expect report_on(["x,out,07:09:59,A,", "x,out,07:06:59,B,"])
+  on_machine(() => {
+    at_a = row("07:09:59", "A", "x")
+    expect ten_minutes([at_a, row("07:07:00", "B", "x")]).report().contains(perfect)
+    expect ten_minutes([at_a, row("07:06:59", "B", "x")]).run()
       == backwards(`"B" at 07:06`, `"A" at 07:09`)
   })
 }
 
 test "small steps backwards add up, in any order of the rows" with scenarios {
-  with_example(() => {
-    write_monday(period: ("07:00", "07:10"), watch: ("07:00", "07:30"))
-    calls = ["x,out,07:09,A,", "x,out,07:07,B,", "x,out,07:05,C,"]
+  on_machine(() => {
+    rows = [row("07:09", "A", "x"), row("07:07", "B", "x"), row("07:05", "C", "x")]
     (first, step) = (each(0..3), each(1, 2))
-    expect report_on([calls[first], calls[(first + step) % 3], calls[(first + 2 * step) % 3]])
+    expect ten_minutes([rows[first], rows[(first + step) % 3], rows[(first + 2 * step) % 3]]).run()
       == backwards(`"C" at 07:05`, `"A" at 07:09`)
   })
 }
 
 test "00:03 in place of 24:03 is refused" with scenarios {
-  with_example(() => {
-    write_monday(period: ("23:55", "24:04"), watch: ("23:55", "24:30"), from: "B")
-    expect report_on(["x,out,23:58,A,", "x,out,00:03,B,"])
+  on_machine(() => {
+    night = Study {
+      periods: [period("AM", "23:55", "24:04")],
+      journeys: [journey("Out", "B", "C")],
+      watches: watched("23:55-24:30", "B"),
+    }
+
+    at_a = row("23:58", "A", "x")
+    expect Study { ..night, rows: [at_a, row("00:03", "B", "x")] }.run()
       == backwards(`"B" at 00:03`, `"A" at 23:58`)
-    expect report_on(["x,out,23:58,A,", "x,out,24:03,B,"]).stdout.contains(perfect)
+    expect Study { ..night, rows: [at_a, row("24:03", "B", "x")] }.report().contains(perfect)
   })
 }
 
@@ -342,10 +309,10 @@ fn line_break_in(file: Str, line: Int) -> CommandResult {
 
 // A perfect morning, with this note on lines 3 and 5 of its stop times.
 fn report_with_notes(note: Str, line_ending: Str) -> CommandResult {
-  write_monday(period: ("07:00", "07:40"), watch: ("07:00", "07:50"))
+  Study { periods: [period("AM", "07:00", "07:40")], watches: watched("07:00-07:50") }.write()
   var times = "date,time,stop,trip,pattern,note{line_ending}"
   for i in 0..5 {
-    times += "2027-01-04,07:{i}0,A,t{i},out,{if i % 2 == 1 { note } else { "" }}{line_ending}"
+    times += "2027-01-18,07:{i}0,A,t{i},out,{if i % 2 == 1 { note } else { "" }}{line_ending}"
   }
 
   write_file("times", times)
@@ -353,7 +320,7 @@ fn report_with_notes(note: Str, line_ending: Str) -> CommandResult {
 }
 
 test "ditto marks in the stop times are refused, and quoted notes aren't" with scenarios {
-  with_example(() => {
+  on_machine(() => {
     line_ending = each("\n", "\r\n")
     expect report_with_notes(`"full, ""again"""`, line_ending).stdout.contains(perfect)
     expect report_with_notes(`"`, line_ending) == line_break_in("times", 3)
@@ -374,54 +341,6 @@ test "ditto marks in the watches are refused" with scenarios {
         """,
     )
     expect report() == line_break_in("watches", 3)
-  })
-}
-
-// Two buses run the loop together, and six others run straight out.
-fn report_on_loops(period: (Str, Str), to: Str = "C") -> Text {
-  write_monday(period, watch: ("06:45", "08:30"), to: to)
-  report_on([
-    "x,loop,07:00,A,1",
-    "x,loop,07:15,A,2",
-    "y,loop,07:00,A,1",
-    "y,loop,07:15,A,2",
-    "a,out,06:50,A,",
-    "b,out,07:40,A,",
-    "c,out,07:50,A,",
-    "d,out,08:00,A,",
-    "e,out,08:00,A,",
-    "f,out,08:20,A,",
-  ]).stdout
-}
-
-test "on a loop, even spacing only might pass" with scenarios {
-  with_example(() => {
-    // The best that these buses can reach is 86.66%.
-    expect report_on_loops(("07:00", "07:30")).contains("""
-        Monday: grade F, 36.66% on time. Even spacing alone might pass.
-          Evenly spaced  grade A, 100.00% on time, an estimate on a loop
-
-      """)
-  })
-}
-
-test "a loop at another hour makes no estimate" with scenarios {
-  with_example(() => {
-    expect report_on_loops(("08:00", "08:20")).contains("""
-        Monday: grade F, 50.00% on time. Even spacing alone would pass.
-          Evenly spaced  grade A, 100.00% on time
-
-      """)
-  })
-}
-
-test "a loop that's useful for the journey only once makes no estimate" with scenarios {
-  with_example(() => {
-    expect report_on_loops(("07:00", "07:30"), to: "B").contains("""
-        Monday: grade F, 3.33% on time. Even spacing alone would not pass.
-          Evenly spaced  grade F, 36.66% on time
-
-      """)
   })
 }
 
