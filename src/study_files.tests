@@ -63,6 +63,9 @@ pub fn buses(times: Str, pattern: Str = "out", date: Str = monday) -> List<Text>
 
 pub const every_ten = "07:00 07:10 07:20 07:30 07:40 07:50 08:00"
 
+// These are ten minutes apart on average, but come 13 and 7 minutes apart by turns.
+pub const uneven_ten = "06:59 07:12 07:19 07:32 07:39 07:52 08:00"
+
 // The trips t0 to t6 leave A every ten minutes, from 07:00 to 08:00.
 pub fn regular_buses(date: Str = monday) -> List<Text> {
   times = every_ten.words().list()
@@ -72,6 +75,11 @@ pub fn regular_buses(date: Str = monday) -> List<Text> {
 // A watch for each item of a list such as "07:00-07:09 07:15-07:24".
 pub fn watched(hours: Str, stop: Str = "A", date: Str = monday) -> List<Text> {
   hours.words().map(from_to => "{date},{stop},{from_to.replace("-", ",")}")
+}
+
+// A morning on which only grade A passes, so that a few late minutes bring a finding on spacing.
+pub fn strict_morning(rows: [Text], hours: Str = "06:30-08:30") -> Study {
+  Study { passing_grade: "A", rows, watches: watched(hours) }
 }
 
 fn Study.plan_json(self) -> Text {
@@ -134,3 +142,9 @@ pub fn warning(count: Int, earliest: Str, latest: Str) -> Text {
 
 // The report's line on the default period, if every rider was on time.
 pub const perfect = "  AM: grade A, 100.00% on time. Passes as it ran.\n"
+
+// Returns the first period's finding and its evenly spaced figure, as they're printed.
+pub fn finding(report: Str) -> Text {
+  lines = report.lines()
+  "{lines[4].cut_text("on time. ").1 else ""} {lines[5].trim().trim_prefix("Evenly spaced  ")}"
+}
