@@ -1,15 +1,12 @@
-import time
-import ./clock { ClockTime, ExactTime }
+import ./clock { ClockTime }
 import ./grades { Grade }
 import ./plan { Dates, Period }
 import ./service { Pattern }
-import ./sketch { Early, Length, Scene, run_named, sketch, span, stretch }
+import ./sketch { Early, Length, Scene, day, run_named, sketch, span, stretch, watch }
 import ./survey { Watch }
 import ./text_report
 import ./timeline { Bus }
 import ./trips { StopTime }
-
-fn day(number: Int) -> time.Date { time.Date.from_day_number(number) }
 
 fn minute(minutes: Int) -> ClockTime { ClockTime { minutes } }
 
@@ -26,15 +23,6 @@ fn run(pattern: Str, minutes: [Int], date: Int = 0) -> List<StopTime> {
   }
 
   rows
-}
-
-fn watch(from: Int, to: Int, date: Int = 0) -> Watch {
-  Watch {
-    date: day(date),
-    stop: "A",
-    from: ExactTime { seconds: from * 60 },
-    to: ExactTime { seconds: to * 60 },
-  }
 }
 
 fn pass_at_ninety(promise: Int) -> Standard {

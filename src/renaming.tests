@@ -1,14 +1,14 @@
 // Draws buses that crowd into a few minutes, so that they often leave together and come round
 // together, and expects nothing that's printed to depend on their names or their rows' order.
-import time
 import ./assess
 import ./card
-import ./clock { ClockTime, ExactTime }
+import ./clock { ClockTime }
 import ./grades { Grade, Scale }
 import ./minute_sheet
 import ./plan { Dates, Period, Plan, Standard }
 import ./service { Journey, Pattern }
-import ./survey { Survey, Watch }
+import ./sketch { day, watch }
+import ./survey { Survey }
 import ./text_report
 import ./trips { StopTime }
 
@@ -32,8 +32,6 @@ data Crowd {
   bunch_minutes: Tiny,
   skips_first: Bool,
 }
-
-fn day(number: Int) -> time.Date { time.Date.from_day_number(number) }
 
 fn Trip.rows(self, name: Str) -> List<StopTime> {
   (date, midnight) = if @is_under_first_date { (day(0), 1440) } else { (day(1), 0) }
@@ -59,9 +57,7 @@ fn Crowd.printed(self, rows: [StopTime]) -> Text {
 
   stops: List<Text> = ["A", "B", "A", "D", "A", "C"]
   patterns = ["7", "9"].map(route => Pattern { id: route, route, stops })
-  hours = (ExactTime { seconds: 0 }, ExactTime { seconds: 7200 })
-  survey =
-    Survey.new(patterns, rows, [Watch { date: day(1), stop: "A", from: hours.0, to: hours.1 }])
+  survey = Survey.new(patterns, rows, [watch(0, 120, date: 1)])
 
   reports = assess.study(plan, survey)
   bunches = reports[0].periods[0].bunches.map(bunch => {

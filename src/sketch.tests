@@ -1,13 +1,26 @@
-// Short ways to write timelines in tests, in minutes since midnight.
+// Short ways to write timelines and watches in tests, in minutes since midnight and days since
+// 1970.
 import time
-import ./clock { Span, Stretch }
+import ./clock { ExactTime, Span, Stretch }
+import ./survey { Watch }
 import ./timeline { Bus, Run, Timeline }
+
+pub fn day(number: Int) -> time.Date { time.Date.from_day_number(number) }
 
 pub fn span(start: Int, end: Int) -> Span { Span { start, end } }
 
 pub fn stretch(start: Int, end: Int) -> Stretch { Stretch { start: start * 60, end: end * 60 } }
 
-pub fn run_named(trip: Str) -> Run { Run { date: time.Date.from_day_number(0), trip } }
+pub fn watch(from: Int, to: Int, date: Int = 0, stop: Str = "A") -> Watch {
+  Watch {
+    date: day(date),
+    stop,
+    from: ExactTime { seconds: from * 60 },
+    to: ExactTime { seconds: to * 60 },
+  }
+}
+
+pub fn run_named(trip: Str) -> Run { Run { date: day(0), trip } }
 
 pub fn sketch(buses: [Int], watches: [(Int, Int)]) -> Timeline {
   Timeline.new(

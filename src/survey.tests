@@ -1,5 +1,5 @@
-import time
 import ./clock { ClockTime }
+import ./sketch { day, watch }
 
 fn patterns() -> List<Pattern> {
   [
@@ -8,19 +8,8 @@ fn patterns() -> List<Pattern> {
   ]
 }
 
-fn day(number: Int) -> time.Date { time.Date.from_day_number(number) }
-
 fn row(date: Int, minutes: Int, trip: Str, pattern: Str) -> StopTime {
   StopTime { date: day(date), time: ClockTime { minutes }, stop: "A", trip, pattern }
-}
-
-fn watch(date: Int, stop: Str, from: Int, to: Int) -> Watch {
-  Watch {
-    date: day(date),
-    stop,
-    from: ExactTime { seconds: from * 60 },
-    to: ExactTime { seconds: to * 60 },
-  }
 }
 
 fn journey(from: Str, to: Str) -> Journey { Journey { name: "j", from, to } }
@@ -65,7 +54,7 @@ test "a turn-back holds when each stop's sheet has several dates, and the sheets
 }
 
 test "a wait runs across midnight into the next date's watch" {
-  watches = [watch(1, "A", 0, 60), watch(0, "A", 1380, 1440), watch(0, "B", 0, 1440)]
+  watches = [watch(0, 60, date: 1), watch(1380, 1440), watch(0, 1440, stop: "B")]
   survey = Survey.new(patterns(), [row(1, 3, "t1", "full")], watches)
   line = survey.log_for(journey("A", "C")).timeline(journey("A", "C"))
   expect line.wait_at(1438) == :exactly(5)
@@ -74,7 +63,7 @@ test "a wait runs across midnight into the next date's watch" {
 
 test "observations that don't fit the patterns are refused" {
   expect Survey.new(patterns() + patterns(), [], []) fails :repeated_pattern("full")
-  expect Survey.new(patterns(), [], [watch(0, "a", 0, 9)]) fails :unknown_watched_stop("a")
+  expect Survey.new(patterns(), [], [watch(0, 9, stop: "a")]) fails :unknown_watched_stop("a")
   expect Survey.new(patterns(), [row(0, 1, "t", "x")], []) fails :trip(
     _,
     "t",
