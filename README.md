@@ -248,7 +248,7 @@ Buses and waits:
 Periods:
 - A period has every minute of its hours just once, on each of the study's dates that it falls on.
 - Its on-time, late and unobserved minutes are just what the rows show, under its own promise or
-  else the plan's. The rest of its minutes are cut short (src/whole_study.stet).
+  else the plan's. The rest of its minutes are cut short (src/proofs/whole_study.stet).
 - Its grade depends on the on-time and late minutes alone. It's the best of the plan's grades whose
   threshold is met, without rounding, and there's none only if no minute was graded.
 - The average wait is that of the graded minutes, to the nearest tenth.
@@ -272,9 +272,10 @@ Cards:
 - Each minute of any period counts once for each journey, under the strictest promise that covers
   it, and on the earliest date whose periods hold it.
 - Each journey's and each day's on-time, late, cut-short and unobserved minutes are just what the
-  rows show. The corridor's are the sum of its journeys', and of its days' (src/whole_card.stet).
+  rows show. The corridor's are the sum of its journeys', and of its days'
+  (src/proofs/whole_card.stet).
 - Reordering or repeating periods changes no card, and nor does splitting one at a time of day or
-  between its weekdays (src/same_cards.stet).
+  between its weekdays (src/proofs/same_cards.stet).
 - A card's grades and its "Caution" figure come from its minutes as a period's do. A journey or a
   day has no grade exactly when it has fewer graded minutes than `min_graded_minutes`, and a
   corridor has none exactly when one of its journeys has none.

@@ -1,4 +1,4 @@
-// The library's front door: `assess.study(plan, survey)` grades each period of each journey.
+// Works out the report's figures for each period of each journey.
 import ./clock { Span }
 import ./gaps { Gap }
 import ./grades { Scale, Score, meets }
@@ -53,8 +53,8 @@ pub fn study(plan: Plan, survey: Survey) -> List<JourneyReport> {
   claim if succeeds { result.size == plan.journeys.size }
 
   // Each period is graded on its own dates and hours, from what was seen where the journey starts.
-  // whole_study.stet proves what that means in terms of the observers' rows. It needs to be told
-  // that the timelines were built, since their Sets could fill up.
+  // proofs/whole_study.stet proves what that means in terms of the observers' rows. It needs to be
+  // told that the timelines were built, since their Sets could fill up.
   claim if succeeds {
     every j, report in result {
       journey = plan.journeys[j]
@@ -140,8 +140,8 @@ fn grade_period(
         == not meets(if_even, on_time + late, standard.scale.pass_percent)
   }
 
-  // It's an estimate just if one of the period's buses loops. best_spacing.stet proves that any
-  // other figure is the best, so the finding is sure of what spacing would do for just those.
+  // It's an estimate just if one of the period's buses loops. proofs/best_spacing.stet proves that
+  // any other figure is the best, so the finding is sure of what spacing would do for just those.
   claim if result.verdict is some(verdict) {
     verdict.is_estimate == spans.any(span => line.has_loop_in(span))
       and (verdict.finding is :even_spacing_would_pass | :even_spacing_would_fail)

@@ -1,5 +1,5 @@
 // Gives each corridor one grade, from all of its journeys and all of the plan's periods.
-part same_cards, proofs/card
+part proofs/same_cards, proofs/card
 
 import time
 import ./clock { ServiceDate }
@@ -70,7 +70,7 @@ pub fn cards(plan: Plan, survey: Survey) -> List<Card>
       and corridors.are_clear(plan.corridors, plan.journeys)
       and every journey in plan.journeys { survey.patterns.any(pattern => pattern.links(journey)) })
 
-  // whole_card.stet proves what this means in terms of the observers' rows.
+  // proofs/whole_card.stet proves what this means in terms of the observers' rows.
   claim if succeeds {
     corridors.groups(plan.corridors, plan.journeys) returns listed
       and tally_journeys(plan, survey) returns counted

@@ -7,7 +7,10 @@ import ./corridor { Corridor, Course, Curb, Day, date_text, evening, time_text }
 import ./grades { Percent, Score }
 import ./input
 import ./minute_sheet
+import ./plan { Period, Plan }
 import ./sketch { Early, Length }
+import ./survey { Survey }
+import ./tally { Tally }
 import ./text_report
 
 // Friday 2027-01-08, in minutes since the start of 1970.

@@ -1,10 +1,10 @@
 // Proves that the evenly spaced figure is the best that moving a span's buses can reach. Nothing
 // here runs. A timetable is the minutes at which buses leave, in order.
-import ./clock { Span }
-import ./spacing { on_time_if_even, spare_among }
-import ./tally { Promise, Tally, is_late, is_on_time }
-import ./timeline { Timeline }
-import ./watching { covers }
+import ../clock { Span }
+import ../spacing { on_time_if_even, spare_among }
+import ../tally { Promise, Tally, is_late, is_on_time }
+import ../timeline { Timeline }
+import ../watching { covers }
 
 spec fn timetable(line: Timeline) -> [Int] { line.buses.map(bus => Int(bus.minute)) }
 

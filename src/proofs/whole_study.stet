@@ -2,18 +2,18 @@
 // timelines or spans. Nothing here runs.
 part whole_card
 
-import ./assess { JourneyReport, count_minutes }
-import ./card { Card, adds_up, has_each_day_once, has_its_grades }
-import ./clock { Minute, Span }
-import ./corridors { Group }
-import ./plan { Dates, Period, Plan }
-import ./pooling { count_pooled }
-import ./service { Journey, Pattern }
-import ./survey { Survey, Watch, rows_show_service, rows_show_watch }
-import ./tally { Outcome, Promise, Tally, is_late, is_on_time, outcome_of }
-import ./timeline { Timeline, has_bus_at }
-import ./trips { StopTime }
-import ./watching { covers }
+import ../assess { JourneyReport, count_minutes }
+import ../card { Card, adds_up, has_each_day_once, has_its_grades }
+import ../clock { Minute, Span }
+import ../corridors { Group }
+import ../plan { Dates, Period, Plan }
+import ../pooling { count_pooled }
+import ../service { Journey, Pattern }
+import ../survey { Survey, Watch, rows_show_service, rows_show_watch }
+import ../tally { Outcome, Promise, Tally, is_late, is_on_time, outcome_of }
+import ../timeline { Timeline, has_bus_at }
+import ../trips { StopTime }
+import ../watching { covers }
 
 // A journey, and all that the observers wrote down.
 spec data Evidence {
