@@ -3,7 +3,7 @@
 import ./assess { BusCounts, PeriodReport }
 import ./card
 import ./clock { ClockTime }
-import ./corridor { Corridor, Course, Curb, Day, date_text, evening, time_text }
+import ./drawn_street { Course, Curb, Day, Street, date_text, evening, time_text }
 import ./grades { Percent, Score }
 import ./input
 import ./minute_sheet
@@ -297,24 +297,24 @@ fn expect_period(report: PeriodReport, curb: Curb, settings: Settings, hours: Ho
     == gaps.sorted_by(((_, length)) => -length).first_items(settings.worst_gaps)
 }
 
-fn load(corridor: Corridor, settings: Settings) -> (Plan, Survey) {
+fn load(street: Street, settings: Settings) -> (Plan, Survey) {
   (plan, patterns) = input.read_plan(settings.plan_json())
-  stop_times = input.read_stop_times(corridor.stop_times_csv())
-  (plan, Survey.new(patterns, stop_times, input.read_watches(corridor.watches_csv())))
+  stop_times = input.read_stop_times(street.stop_times_csv())
+  (plan, Survey.new(patterns, stop_times, input.read_watches(street.watches_csv())))
 }
 
 test "every period of every journey matches following each rider" (
-  corridor: Corridor,
+  street: Street,
   settings: Settings,
 ) {
-  (plan, survey) = load(corridor, settings)
+  (plan, survey) = load(street, settings)
   reports = assess.study(plan, survey)
   expect reports.map(report => report.routes.join(" "))
     == ["14 X 7 9", "14 7", "14 7 9", "14 7 9", "14 9"]
   for j, (from, to) in journeys {
     expect reports[j].journey.name == "{from}{to}"
     expect reports[j].periods.map(report => report.period) == ["p0", "p1"]
-    curb = corridor.curb(from, to)
+    curb = street.curb(from, to)
     for p, hours in settings.periods { expect_period(reports[j].periods[p], curb, settings, hours) }
   }
 }
@@ -331,13 +331,13 @@ fn reason_for_no_grade(curb: Curb, settings: Settings, hours: Hours) -> Text? {
 }
 
 test "too little observation is blamed only where more watching would give a grade" (
-  corridor: Corridor,
+  street: Street,
   settings: Settings,
 ) {
   var expected = List<Text>()
   for (from, to) in journeys {
     for p, hours in settings.periods {
-      if reason_for_no_grade(corridor.curb(from, to), settings, hours) is some(reason) {
+      if reason_for_no_grade(street.curb(from, to), settings, hours) is some(reason) {
         promise = settings.promise_in(hours)
         mark = if promise == settings.promise { "" } else { " ({promise}-minute promise)" }
         expected.push("  p{p}{mark}: no grade, since {reason}")
@@ -345,7 +345,7 @@ test "too little observation is blamed only where more watching would give a gra
     }
   }
 
-  (plan, survey) = load(corridor, settings)
+  (plan, survey) = load(street, settings)
   printed = text_report.write(assess.study(plan, survey), settings.promise, plan.dates.skipped())
   expect printed.lines().filter(line => line.contains("no grade")).join("\n") == expected.join("\n")
 }
@@ -362,10 +362,10 @@ fn sheet_cells(rider: Rider) -> Text {
   "{date_text(rider.arrival / 1440)},{time_text(rider.arrival % 1440)},{rider.outcome},{wait}"
 }
 
-test "the sheet has a row for each rider" (corridor: Corridor, settings: Settings) {
+test "the sheet has a row for each rider" (street: Street, settings: Settings) {
   var expected = "journey,period,date,time,outcome,wait,wait_at_least\n"
   for (from, to) in journeys {
-    curb = corridor.curb(from, to)
+    curb = street.curb(from, to)
     for p, hours in settings.periods {
       for start in settings.starts(hours) {
         for rider in riders_of(curb, start, hours.length, settings.promise_in(hours)) {
@@ -375,7 +375,7 @@ test "the sheet has a row for each rider" (corridor: Corridor, settings: Setting
     }
   }
 
-  (plan, survey) = load(corridor, settings)
+  (plan, survey) = load(street, settings)
   var sheet = List<u8>()
   minute_sheet.write(plan, survey, piece => sheet.extend(piece))
   expect sheet.utf8_lossy() == expected
@@ -410,8 +410,8 @@ fn Settings.score_of(self, riders: [Rider]) -> Score? {
   if on_time + late >= @min_graded_minutes { @score(on_time, on_time + late) } else { none }
 }
 
-fn expect_card(found: card.Card, members: [Text], corridor: Corridor, settings: Settings) {
-  curbs = members.map(name => corridor.curb(name[..1], name[1..]))
+fn expect_card(found: card.Card, members: [Text], street: Street, settings: Settings) {
+  curbs = members.map(name => street.curb(name[..1], name[1..]))
   by_journey =
     curbs.map(curb => settings.days().flat_map(day => pooled_riders(curb, settings, day)))
   expect found.journeys.map(one => one.journey.name) == members
@@ -442,8 +442,8 @@ fn expect_card(found: card.Card, members: [Text], corridor: Corridor, settings: 
     == settings.score(all.on_time, all.on_time + all.late + all.cut_short)
 }
 
-test "every card matches following each rider" (corridor: Corridor, settings: Settings) {
-  (plan, survey) = load(corridor, settings)
+test "every card matches following each rider" (street: Street, settings: Settings) {
+  (plan, survey) = load(street, settings)
   cards = card.cards(plan, survey)
   expected: List<(Text, List<Text>)> = if settings.lists_corridors {
     listed_corridors
@@ -452,14 +452,14 @@ test "every card matches following each rider" (corridor: Corridor, settings: Se
   }
 
   expect cards.map(found => found.corridor) == expected.map(listed => listed.0)
-  for c, (_, members) in expected { expect_card(cards[c], members, corridor, settings) }
+  for c, (_, members) in expected { expect_card(cards[c], members, street, settings) }
 }
 
 test "the report and every card name each skipped date once, with the earliest first" (
-  corridor: Corridor,
+  street: Street,
   settings: Settings,
 ) {
-  (plan, survey) = load(corridor, settings)
+  (plan, survey) = load(street, settings)
   listed = [0, 1, 2].filter(day => settings.skip().has(day)).map(date_text).join(", ")
   report = text_report.write(assess.study(plan, survey), settings.promise, plan.dates.skipped())
   cards = text_report.write_cards(card.cards(plan, survey))
@@ -475,11 +475,11 @@ test "the report and every card name each skipped date once, with the earliest f
 }
 
 test "reordering, repeating or splitting periods changes no card" (
-  corridor: Corridor,
+  street: Street,
   settings: Settings,
   cut: Length,
 ) {
-  (plan, survey) = load(corridor, settings)
+  (plan, survey) = load(street, settings)
   (one, other) = (plan.periods[0], plan.periods[1])
   middle = ClockTime { minutes: one.from.minutes + cut % (one.to.minutes - one.from.minutes) }
   var variants: List<List<Period>> = [

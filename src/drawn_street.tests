@@ -1,4 +1,4 @@
-// A generated corridor: what its buses really did, and the CSV files that its observers hand in.
+// A generated street: what its buses really did, and the CSV files that its observers hand in.
 // It has loops, journeys that start partway along a pattern, and trip names that recur each date.
 import ./sketch { Early, Length }
 
@@ -96,14 +96,14 @@ fn Shift.stops(self) -> List<Text> {
 
 pub type RowOrder = by_trip | by_stop | by_stop_reversed
 
-pub data Corridor { runs: List<Run>, shifts: List<Shift>, order: RowOrder }
+pub data Street { runs: List<Run>, shifts: List<Shift>, order: RowOrder }
 
-fn Corridor.trip_name(self, i: Int) -> Text {
+fn Street.trip_name(self, i: Int) -> Text {
   prefix = if @runs[i].days_on() == 0 { "t" } else { "u" }
   "{prefix}{@runs[..i].count(earlier => earlier.day == @runs[i].day)}"
 }
 
-pub fn Corridor.stop_times_csv(self) -> Text {
+pub fn Street.stop_times_csv(self) -> Text {
   var rows = List<(Text, Text)>()
   for i, run in @runs { rows += run.rows(@trip_name(i)) }
 
@@ -112,7 +112,7 @@ pub fn Corridor.stop_times_csv(self) -> Text {
   "date,time,stop,trip,pattern,visit,last_stop\n" + rows.map(row => row.1).join("")
 }
 
-pub fn Corridor.watches_csv(self) -> Text {
+pub fn Street.watches_csv(self) -> Text {
   var text = "date,stop,from,to\n"
   for shift in @shifts {
     days_on = if shift.uses_calendar_date { (evening + shift.start) / 1440 } else { 0 }
@@ -145,7 +145,7 @@ fn UsefulBus.minutes_away(self) -> Int {
 }
 
 // Works from the runs themselves, and never from their rows or their names.
-pub fn Corridor.curb(self, from: Str, to: Str) -> Curb {
+pub fn Street.curb(self, from: Str, to: Str) -> Curb {
   var useful = List<UsefulBus>(), other = List<(Int, Int)>(), watched = Set<Int>()
   for i, run in @runs {
     var calls = List<Int>()
