@@ -54,12 +54,11 @@ test "the library gives the example's card, with every journey's and day's count
   expect card.journeys.map(journey => journey.minutes.on_time) == [83, 46]
   expect card.days.map(day => day.minutes) == [card.minutes] and card.failed_days() == card.days
 
-  // A plan that's built by hand is checked too.
-  corridors = [busgrade.Corridor { name: "Oak", journeys: [] }]
-  expect busgrade.cards(
-    busgrade.Plan { ..plan, corridors },
-    survey,
-  ) fails busgrade.CorridorProblem.no_journeys("Oak")
+  // A plan that's built by hand is checked too, but only the cards use its corridors.
+  unclear = busgrade.Plan { ..plan, corridors: [busgrade.Corridor { name: "Oak", journeys: [] }] }
+  expect busgrade.cards(unclear, survey) fails busgrade.CorridorProblem.no_journeys("Oak")
+  expect busgrade.study(unclear, survey)
+    == busgrade.study(busgrade.Plan { ..plan, corridors: [] }, survey)
 }
 
 test "a caller of the library can skip a date, but only one of the study's" {

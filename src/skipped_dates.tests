@@ -165,6 +165,21 @@ test "a skipped date's watch shows the last riders' waits, though no period runs
   })
 }
 
+test "a period after midnight is skipped with the date that it's written under" with scenarios {
+  on_machine(() => {
+    periods = [period("Night", "24:30", "25:30", "'days': ['mon'],")]
+    study = Study { ..night([], watched("24:30-25:40")), periods }
+    study.expect_in_report_and_card(
+      "grade F, 0.00%",
+      "0 on time, 60 late; left out: 0 unobserved, 0 cut short",
+    )
+    expect study.run("--cards").stdout.contains(" 2027-01-18: grade F, 0.00% on time\n")
+
+    printed = Study { ..study, skip: [monday] }.run(each("", "--cards")).stdout
+    expect printed.contains(": no grade, since it falls on none of the study's dates.\n")
+  })
+}
+
 test "a skipped date's bus is no sign of a missing watch" with scenarios {
   on_machine(() => {
     (rows, watches) = (buses(night_buses), watched("23:30-24:05"))

@@ -1,5 +1,8 @@
 import server/scenarios { CommandResult }
-import ./study_files { Study, on_machine, perfect, refusal, regular_buses, row, warning }
+import ./study_files {
+  Study, buses, monday, on_machine, perfect, period, refusal, regular_buses, row, tuesday, warning,
+  watched,
+}
 
 test "buses with the wrong year get a warning, and the same output as no buses" with scenarios {
   on_machine(() => {
@@ -30,6 +33,21 @@ test "a skipped date's rows aren't outside the study" with scenarios {
     expect result.stdout.contains(": grade A, 100.00% on time.")
     expect result.stdout.contains(" {skip.join(", ")}\n")
     expect result.exit_code == 0 and result.stderr == warning(2, "2027-01-17", "2027-01-26")
+  })
+}
+
+test "the warning goes by a row's written date, and watches get none" with scenarios {
+  on_machine(() => {
+    result = Study {
+      first: tuesday,
+      last: tuesday,
+      periods: [period("AM", "00:00", "00:20")],
+      rows: buses("24:00 24:10 24:20", date: monday),
+      watches: [tuesday, "2026-01-19"].flat_map(date => watched("00:00-00:30", date: date)),
+    }.run()
+
+    expect result.stdout.contains(perfect) and result.stdout.contains(" 2 useful\n")
+    expect result.stderr == warning(3, monday, monday)
   })
 }
 

@@ -111,10 +111,14 @@ fn Study.plan_json(self) -> Text {
   text.replace("'", "\"")
 }
 
+pub fn Study.stop_times_csv(self) -> Text {
+  "date,time,stop,trip,pattern,visit,last_stop\n{@rows.join("\n")}"
+}
+
 // The files are called plan, times and watches.
 pub fn Study.write(self) {
   write_file("plan", @plan_json())
-  write_file("times", "date,time,stop,trip,pattern,visit,last_stop\n{@rows.join("\n")}")
+  write_file("times", @stop_times_csv())
   write_file("watches", "date,stop,from,to\n{@watches.join("\n")}")
 }
 
