@@ -4,7 +4,8 @@ part proofs/survey
 import csv
 import ./clock { ExactTime, ServiceDate, Stretch }
 import ./service { Departure, Journey, Pattern, StopLog }
-import ./trips { StopTime, TripProblem, fits, reaches, run_hours }
+import ./trip_names { has_one_date_per_run, has_one_spelling_per_run, is_followed_soon }
+import ./trips { StopTime, TripProblem, fits, is_same_trip, reaches }
 import ./watching { includes }
 
 // A time in which every bus at a stop was recorded. `to` is the first second that wasn't watched.
@@ -32,8 +33,6 @@ pub SurveyProblem is Shown {
     }
   }
 }
-
-spec fn is_same_trip(a: StopTime, b: StopTime) -> Bool { a.date == b.date and a.trip == b.trip }
 
 // All the rows of this row's trip, wherever they are in the file.
 spec fn trip_of(row: StopTime, stop_times: [StopTime]) -> [StopTime] {
@@ -88,38 +87,6 @@ spec fn is_clear(patterns: [Pattern], stop_times: [StopTime], watches: [Watch]) 
     and has_one_date_per_run(stop_times)
     and has_one_spelling_per_run(stop_times)
     and every row in stop_times { is_followed_soon(row, stop_times) }
-}
-
-// If the row's trip was seen again at all, it was seen again in under three hours.
-spec fn is_followed_soon(row: StopTime, stop_times: [StopTime]) -> Bool {
-  if stop_times.any(other => is_same_trip(other, row) and row.time.minutes < other.time.minutes) {
-    any next in stop_times {
-      is_same_trip(next, row) and 0 < next.time.minutes - row.time.minutes < 180
-    }
-  }
-}
-
-// Rows under one date whose names are the same but for capitals are all of one trip.
-spec fn has_one_spelling_per_run(stop_times: [StopTime]) -> Bool {
-  every row in stop_times {
-    every other in stop_times {
-      if row.date == other.date and row.trip.lower_ascii() == other.trip.lower_ascii() {
-        is_same_trip(row, other)
-      }
-    }
-  }
-}
-
-spec fn has_one_date_per_run(stop_times: [StopTime]) -> Bool {
-  every row in stop_times {
-    every other in stop_times { keeps_its_date(row, other) }
-  }
-}
-
-// Rows with one name that are less than three hours apart are taken to be of one run.
-spec fn keeps_its_date(row: StopTime, other: StopTime) -> Bool {
-  apart = clock.at(other.date, other.time) - clock.at(row.date, row.time)
-  row.trip != other.trip or not (-180 < apart < 180) or row.date == other.date
 }
 
 spec fn has_clear_trip(row: StopTime, patterns: [Pattern], stop_times: [StopTime]) -> Bool {
@@ -215,89 +182,12 @@ pub fn Survey.new(patterns: [Pattern], take stop_times: List<StopTime>, watches:
   proof every_row_is_filed(logs, by_trip, patterns, old stop_times)
 
   // Another mistake, such as a wrong date, can look like a misused name, and says more about what
-  // to mend. So this is reported last, though it's found before `check_dates` uses up the rows.
+  // to mend.
   proof trips_show_misused_names(by_trip, old stop_times)
-  misused_name = find_two_spellings(by_trip) else find_two_runs(by_trip)
-  check_dates(stop_times)
-  if misused_name is some(problem) { fail problem }
+  trip_names.check_dates(stop_times)
+  trip_names.check_spellings(by_trip)
+  trip_names.check_breaks(by_trip)
   Survey { patterns, logs }
-}
-
-// A run that's spelled in two ways would be filed as two buses.
-fn find_two_spellings(by_trip: [[StopTime]]) -> SurveyProblem? {
-  proved require every rows in by_trip { rows.size > 0 }
-
-  claim (result is none) == are_spelled_apart(by_trip)
-
-  var spellings = Map<(ServiceDate, Text), Str>()
-  for at, rows in by_trip {
-    invariant every done in by_trip[..at] {
-      spellings.get((done[0].date, done[0].trip.lower_ascii())) is some(name)
-        and name == done[0].trip
-    }
-
-    invariant every key, name in spellings {
-      any done in by_trip[..at] {
-        key.0 == done[0].date and key.1 == done[0].trip.lower_ascii() and name == done[0].trip
-      }
-    }
-
-    (date, name) = trip_key(rows[0])
-    first = spellings.get_or_insert((date, name.lower_ascii()), name)
-    if first != name { return SurveyProblem.trip(date, first, :two_spellings(name)) }
-  }
-
-  none
-}
-
-// Two runs under one name would be filed as one bus, and either's turn-back would cancel both.
-fn find_two_runs(by_trip: [[StopTime]]) -> SurveyProblem? {
-  claim (result is none) == every rows in by_trip { has_no_long_break(rows) }
-
-  for rows in by_trip {
-    if find_long_break(rows) is some(problem) {
-      return SurveyProblem.trip(rows[0].date, rows[0].trip, problem)
-    }
-  }
-
-  none
-}
-
-fn find_long_break(rows: [StopTime]) -> TripProblem? {
-  claim (result is none) == has_no_long_break(rows)
-
-  times = rows.map(row => row.time).sorted_by(time => time.minutes)
-  for at in 1..times.size {
-    invariant every i in 1..at { times[i].minutes - times[i - 1].minutes < 180 }
-
-    if times[at].minutes - times[at - 1].minutes >= run_hours * 60 {
-      return TripProblem.long_break(times[at - 1], times[at])
-    }
-  }
-
-  proof short_steps_leave_no_break(rows, times)
-  none
-}
-
-fn name_and_minute(row: StopTime) -> (Str, Int) { (row.trip, clock.at(row.date, row.time)) }
-
-// A run that's written under two dates would be filed as two buses, and one of them wouldn't know
-// that the other had turned back.
-fn check_dates(take rows: List<StopTime>) {
-  claim succeeds == has_one_date_per_run(old rows)
-
-  rows.sort_by(name_and_minute)
-  for at in 1..rows.size {
-    invariant every i in 1..at { keeps_its_date(rows[i - 1], rows[i]) }
-
-    (row, next) = (rows[at - 1], rows[at])
-    apart = clock.at(next.date, next.time) - clock.at(row.date, row.time)
-    if row.trip == next.trip and row.date != next.date and apart < run_hours * 60 {
-      fail SurveyProblem.trip(row.date, row.trip, :two_dates(next.date))
-    }
-  }
-
-  proof neighbours_are_enough(old rows, rows)
 }
 
 fn empty_logs(patterns: [Pattern]) -> Map<Text, StopLog> {

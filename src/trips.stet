@@ -3,6 +3,7 @@ import csv
 import ./clock { ClockTime, ServiceDate }
 import ./service { Departure }
 import ./timeline { Bus, Run }
+import ./trip_names { run_hours }
 
 // A bus that was seen to leave a stop. `date` and `trip` together name one run of one bus.
 pub data StopTime {
@@ -17,10 +18,7 @@ pub data StopTime {
 
 pub StopTime is csv.Csv
 
-// Rows with one name that are closer than this are taken to be of one run, and no run may go unseen
-// for so long. It's longer than a frequent route takes, and far shorter than the day after which a
-// timetable's names recur.
-pub const run_hours = 3
+pub spec fn is_same_trip(a: StopTime, b: StopTime) -> Bool { a.date == b.date and a.trip == b.trip }
 
 // Observers' clocks differ, so a trip may seem to run backwards by this many minutes.
 const forgiven_minutes = 2

@@ -183,83 +183,10 @@ proof fn every_row_is_filed(
   }
 }
 
-spec fn in_name_and_minute_order(rows: [StopTime]) -> Bool {
-  every j in 0..rows.size {
-    every i in 0..j { not (name_and_minute(rows[j]) < name_and_minute(rows[i])) }
-  }
-}
-
-// If the date changes between two close rows, it changes between two neighbours on the way.
-proof fn neighbours_are_enough(rows: [StopTime], sorted: [StopTime]) {
-  require is_permutation(sorted, rows), in_name_and_minute_order(sorted)
-  require every i in 1..sorted.size { keeps_its_date(sorted[i - 1], sorted[i]) }
-
-  claim has_one_date_per_run(rows)
-
-  prove every last in 0..sorted.size {
-    every first in 0..last { keeps_its_date(sorted[first], sorted[last]) }
-  } by {
-    date_is_kept_up_to(sorted, last)
-  }
-}
-
-proof fn date_is_kept_up_to(rows: [StopTime], last: Int) {
-  require in_name_and_minute_order(rows), 0 <= last < rows.size
-  require every i in 1..rows.size { keeps_its_date(rows[i - 1], rows[i]) }
-  decreases last
-
-  claim every first in 0..last { keeps_its_date(rows[first], rows[last]) }
-
-  if last > 0 { date_is_kept_up_to(rows, last - 1) }
-}
-
-spec fn are_spelled_apart(chunks: [[StopTime]]) -> Bool {
-  every a in chunks {
-    every b in chunks {
-      if a.first() is some(row)
-          and b.first() is some(other)
-          and row.date == other.date
-          and row.trip.lower_ascii() == other.trip.lower_ascii() {
-        row.trip == other.trip
-      }
-    }
-  }
-}
-
-spec fn has_no_long_break(trip: [StopTime]) -> Bool {
-  every row in trip {
-    if trip.any(other => row.time.minutes < other.time.minutes) {
-      trip.any(next => 0 < next.time.minutes - row.time.minutes < 180)
-    }
-  }
-}
-
 proof fn trips_show_misused_names(chunks: [[StopTime]], rows: [StopTime]) {
   require are_the_trips(chunks, rows)
 
-  claim has_one_spelling_per_run(rows) == are_spelled_apart(chunks)
+  claim has_one_spelling_per_run(rows) == trip_names.are_spelled_apart(chunks)
   claim (every row in rows { is_followed_soon(row, rows) })
-    == every chunk in chunks { has_no_long_break(chunk) }
-}
-
-proof fn short_steps_leave_no_break(trip: [StopTime], times: [clock.ClockTime]) {
-  require every row in trip { times.has(row.time) }
-  require every time in times { trip.any(row => row.time == time) }
-  require every j in 0..times.size {
-    every i in 0..j { times[i].minutes <= times[j].minutes }
-  }
-
-  require every i in 1..times.size { times[i].minutes - times[i - 1].minutes < 180 }
-
-  claim has_no_long_break(trip)
-
-  prove every row in trip {
-    if trip.any(other => row.time.minutes < other.time.minutes) {
-      trip.any(next => 0 < next.time.minutes - row.time.minutes < 180)
-    }
-  } by {
-    if times.find_where(time => row.time.minutes < time.minutes) is some(next) {
-      prove next > 0 and times[next].minutes - row.time.minutes < 180
-    }
-  }
+    == every chunk in chunks { trip_names.has_no_long_break(chunk) }
 }
