@@ -79,14 +79,18 @@ pub spec fn rows_show_watch(watches: [Watch], stop: Str, second: Int) -> Bool {
 
 // Whether the observations fit the patterns and each other.
 spec fn is_clear(patterns: [Pattern], stop_times: [StopTime], watches: [Watch]) -> Bool {
-  every j in 0..patterns.size {
-    every i in 0..j { patterns[i].id != patterns[j].id }
-  }
+  have_their_own_ids(patterns)
     and every watch in watches { patterns.any(pattern => pattern.stops.has(watch.stop)) }
     and every row in stop_times { has_clear_trip(row, patterns, stop_times) }
     and has_one_date_per_run(stop_times)
     and has_one_spelling_per_run(stop_times)
     and every row in stop_times { is_followed_soon(row, stop_times) }
+}
+
+spec fn have_their_own_ids(patterns: [Pattern]) -> Bool {
+  every j in 0..patterns.size {
+    every i in 0..j { patterns[i].id != patterns[j].id }
+  }
 }
 
 spec fn has_clear_trip(row: StopTime, patterns: [Pattern], stop_times: [StopTime]) -> Bool {
@@ -134,7 +138,28 @@ pub fn Survey.new(patterns: [Pattern], take stop_times: List<StopTime>, watches:
     }
   }
 
-  var by_id = Map<Text, SharedPattern>(), logs = empty_logs(patterns)
+  by_id = index_patterns(patterns)
+  var logs = file_watches(patterns, watches)
+  stop_times.sort_by(trip_key)
+  by_trip = stop_times.chunks_by(trip_key)
+  proof sorting_gathers_trips(old stop_times, stop_times, by_trip)
+  proof trips_stand_for_rows(by_trip, by_id, patterns, old stop_times)
+  file_trips(edit logs, by_trip, by_id)
+
+  // Another mistake, such as a wrong date, can look like a misused name, and says more about what
+  // to mend.
+  proof trips_show_misused_names(by_trip, old stop_times)
+  trip_names.check_dates(stop_times)
+  trip_names.check_spellings(by_trip)
+  trip_names.check_breaks(by_trip)
+  Survey { patterns, logs }
+}
+
+fn index_patterns(patterns: [Pattern]) -> Map<Text, SharedPattern> {
+  claim succeeds == have_their_own_ids(patterns)
+  claim if succeeds { has_each_pattern(result, patterns) }
+
+  var by_id = Map<Text, SharedPattern>()
   for at, pattern in patterns {
     invariant has_each_pattern(by_id, patterns[..at])
     invariant every j in 0..at {
@@ -145,6 +170,22 @@ pub fn Survey.new(patterns: [Pattern], take stop_times: List<StopTime>, watches:
     by_id[pattern.id] = SharedPattern { route: pattern.route, stops: Frozen.of(pattern.stops) }
   }
 
+  by_id
+}
+
+// Returns a log for each of the patterns' stops, which has its watches and no departures yet.
+fn file_watches(patterns: [Pattern], watches: [Watch]) -> Map<Text, StopLog> {
+  claim succeeds
+    == every watch in watches { patterns.any(pattern => pattern.stops.has(watch.stop)) }
+  claim if succeeds {
+    watches_match(result, watches)
+      and every pattern in patterns { pattern.stops.all(stop => result.has(stop)) }
+      and every stop: Text {
+        if result.get(stop) is some(log) { log.departures.is_empty() }
+      }
+  }
+
+  var logs = empty_logs(patterns)
   for at, watch in watches {
     invariant every stop: Text {
       logs.has(stop) == patterns.any(pattern => pattern.stops.has(stop))
@@ -165,29 +206,7 @@ pub fn Survey.new(patterns: [Pattern], take stop_times: List<StopTime>, watches:
     })
   }
 
-  stop_times.sort_by(trip_key)
-  by_trip = stop_times.chunks_by(trip_key)
-  proof sorting_gathers_trips(old stop_times, stop_times, by_trip)
-  for at, rows in by_trip {
-    invariant every pattern in patterns { pattern.stops.all(stop => logs.has(stop)) }
-    invariant watches_match(logs, watches)
-    invariant trips_are_filed(logs, by_trip[..at], patterns, old stop_times)
-
-    proof chunk_stands_for_trip(rows, old stop_times, by_id, patterns)
-    file_trip(edit logs, rows, by_id) catch problem {
-      fail SurveyProblem.trip(rows[0].date, rows[0].trip, problem)
-    }
-  }
-
-  proof every_row_is_filed(logs, by_trip, patterns, old stop_times)
-
-  // Another mistake, such as a wrong date, can look like a misused name, and says more about what
-  // to mend.
-  proof trips_show_misused_names(by_trip, old stop_times)
-  trip_names.check_dates(stop_times)
-  trip_names.check_spellings(by_trip)
-  trip_names.check_breaks(by_trip)
-  Survey { patterns, logs }
+  logs
 }
 
 fn empty_logs(patterns: [Pattern]) -> Map<Text, StopLog> {
@@ -210,6 +229,28 @@ spec fn can_be_filed(rows: [StopTime], patterns: Map<Text, SharedPattern>) -> Bo
     and rows.all(row => row.pattern == first.pattern)
     and patterns.get(first.pattern) is some(pattern)
     and fits(rows, pattern.stops)
+}
+
+fn file_trips(
+  edit logs: Map<Text, StopLog>,
+  by_trip: [[StopTime]],
+  patterns: Map<Text, SharedPattern>,
+) {
+  proved require every rows in by_trip { rows.size > 0 }
+
+  claim succeeds == every rows in by_trip { can_be_filed(rows, patterns) }
+  claim has_same_stops_and_watches(logs, old logs)
+  claim if succeeds { adds_service_of(logs, old logs, by_trip, patterns) }
+
+  for at, rows in by_trip {
+    invariant every done in by_trip[..at] { can_be_filed(done, patterns) }
+    invariant has_same_stops_and_watches(logs, old logs)
+    invariant adds_service_of(logs, old logs, by_trip[..at], patterns)
+
+    file_trip(edit logs, rows, patterns) catch problem {
+      fail SurveyProblem.trip(rows[0].date, rows[0].trip, problem)
+    }
+  }
 }
 
 fn file_trip(edit logs: Map<Text, StopLog>, rows: [StopTime], patterns: Map<Text, SharedPattern>) {

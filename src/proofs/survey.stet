@@ -147,39 +147,80 @@ spec fn watches_match(logs: Map<Text, StopLog>, watches: [Watch]) -> Bool {
   }
 }
 
-spec fn trips_are_filed(
+spec fn has_same_stops_and_watches(logs: Map<Text, StopLog>, before: Map<Text, StopLog>) -> Bool {
+  every stop: Text { logs.has(stop) == before.has(stop) } and every stop: Text {
+    every second: Int {
+      has_watch(logs, stop, second) == has_watch(before, stop, second)
+    }
+  }
+}
+
+spec fn gives_service(
+  chunk: [StopTime],
+  by_id: Map<Text, SharedPattern>,
+  journey: Journey,
+  minute: Int,
+) -> Bool {
+  chunk.first() is some(first) and by_id.get(first.pattern) is some(pattern) and any row in chunk {
+    clock.at(row.date, row.time) == minute and goes_on(row, chunk, pattern.stops, journey)
+  }
+}
+
+spec fn adds_service_of(
   logs: Map<Text, StopLog>,
+  before: Map<Text, StopLog>,
   chunks: [[StopTime]],
+  by_id: Map<Text, SharedPattern>,
+) -> Bool {
+  every journey: Journey {
+    every minute: Int {
+      has_service(logs, journey, minute)
+        == (has_service(before, journey, minute)
+          or any chunk in chunks { gives_service(chunk, by_id, journey, minute) })
+    }
+  }
+}
+
+proof fn trips_stand_for_rows(
+  chunks: [[StopTime]],
+  by_id: Map<Text, SharedPattern>,
   patterns: [Pattern],
   stop_times: [StopTime],
-) -> Bool {
-  every chunk in chunks {
-    every row in chunk { has_clear_trip(row, patterns, stop_times) }
-  }
-    and every journey: Journey {
+) {
+  require are_the_trips(chunks, stop_times), has_each_pattern(by_id, patterns)
+
+  spec can_all_be_filed = every chunk in chunks { can_be_filed(chunk, by_id) }
+
+  claim can_all_be_filed == every row in stop_times { has_clear_trip(row, patterns, stop_times) }
+  claim if can_all_be_filed {
+    every journey: Journey {
       every minute: Int {
-        has_service(logs, journey, minute) == any chunk in chunks {
-          any row in chunk {
+        (any chunk in chunks { gives_service(chunk, by_id, journey, minute) })
+          == rows_show_service(patterns, stop_times, journey, minute)
+      }
+    }
+  }
+
+  prove every chunk in chunks {
+    every row in chunk {
+      has_clear_trip(row, patterns, stop_times) == can_be_filed(chunk, by_id)
+    }
+  } by {
+    chunk_stands_for_trip(chunk, stop_times, by_id, patterns)
+  }
+
+  prove every chunk in chunks {
+    if can_be_filed(chunk, by_id) {
+      every journey: Journey {
+        every minute: Int {
+          gives_service(chunk, by_id, journey, minute) == any row in chunk {
             clock.at(row.date, row.time) == minute and is_useful(row, patterns, stop_times, journey)
           }
         }
       }
     }
-}
-
-proof fn every_row_is_filed(
-  logs: Map<Text, StopLog>,
-  chunks: [[StopTime]],
-  patterns: [Pattern],
-  stop_times: [StopTime],
-) {
-  require are_the_trips(chunks, stop_times), trips_are_filed(logs, chunks, patterns, stop_times)
-
-  claim every row in stop_times { has_clear_trip(row, patterns, stop_times) }
-  claim every journey: Journey {
-    every minute: Int {
-      has_service(logs, journey, minute) == rows_show_service(patterns, stop_times, journey, minute)
-    }
+  } by {
+    chunk_stands_for_trip(chunk, stop_times, by_id, patterns)
   }
 }
 
