@@ -35,18 +35,13 @@ fn read_file<Contents: Owned, Problem: Shown>(
   parse(text) catch e { fail Failure.invalid_input("{file.path()}: {e}") }
 }
 
+// Each file's own mistakes are named first, and then those that lie between the files.
 fn load(options: Options) -> (Plan, Survey, Strays?) {
   (plan, patterns) = read_file(options.plan, input.read_plan)
   stop_times = read_file(options.stop_times, input.read_stop_times)
   watches = read_file(options.watches, input.read_watches)
   outside = strays.among(stop_times, plan.dates)
-  survey = Survey.new(patterns, stop_times, watches) catch e {
-    // A misused trip name is the last mistake to be named, even after a journey that's unlinked.
-    unlinked = plan.journeys.first_where(one => not patterns.any(pattern => pattern.links(one)))
-    if e is :trip(_, _, :two_spellings(_) | :long_break(_, _)) and unlinked is some(journey) {
-      fail Failure.invalid_input("{SurveyProblem.unlinked_journey(journey)}")
-    }
-
+  survey = Survey.for_journeys(plan.journeys, patterns, stop_times, watches) catch e {
     fail Failure.invalid_input("{e}")
   }
 

@@ -2,7 +2,7 @@
 import csv
 import ./clock { Minute }
 import ./plan { Period, Plan }
-import ./service { Journey }
+import ./service { Journey, StopLog }
 import ./survey { Survey }
 import ./tally { Promise }
 import ./timeline { Timeline }
@@ -14,13 +14,13 @@ pub fn write<E>(plan: Plan, survey: Survey, add: fn([u8]) fails E) {
   claim before row(_, period, _, _, promise) { promise == plan.promise_for(period) }
 
   // Any refusal comes before the first row.
-  for journey in plan.journeys { _ = survey.log_for(journey) }
+  logs: List<read StopLog> = plan.journeys.map(journey => survey.log_for(journey))
 
   var sheet = csv.Writer.for_people(',', line_ending: :lf)
   sheet.write_row(header)
   add(sheet.take_text())
-  for journey in plan.journeys {
-    line = survey.log_for(journey).timeline(journey)
+  for j, journey in plan.journeys {
+    line = logs[j].timeline(journey)
     for period in plan.periods {
       promise = plan.promise_for(period)
       for span in period.spans(plan.dates) {

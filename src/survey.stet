@@ -14,8 +14,13 @@ pub data Watch { date: ServiceDate, stop: Text, from: ExactTime, to: ExactTime }
 
 pub Watch is csv.Csv
 
-pub type Survey { pub readonly patterns: List<Pattern>, logs: Map<Text, StopLog> }
+pub type Survey {
+  pub readonly patterns: List<Pattern>,
+  logs: Map<Text, StopLog>,
+  checked_journeys: Set<Journey>,  // `log_for` needn't search the patterns for these again.
+}
   claim every pattern in @patterns { pattern.stops.all(stop => @logs.has(stop)) }
+  claim every journey in @checked_journeys { @patterns.any(pattern => pattern.links(journey)) }
 
 pub type SurveyProblem =
   | repeated_pattern(Text)
@@ -110,33 +115,51 @@ spec fn has_watch(logs: Map<Text, StopLog>, stop: Str, second: Int) -> Bool {
   logs.get(stop) is some(log) and includes(log.watches, second)
 }
 
-// A pattern whose stops are shared among all of its departures.
-data SharedPattern { route: Text, stops: Frozen<List<Text>> }
+// Whether the survey has these patterns, and service and watches just where the rows show them. How
+// many buses left in a minute that has service is only tested.
+internal spec fn Survey.follows(
+  self,
+  patterns: [Pattern],
+  stop_times: [StopTime],
+  watches: [Watch],
+) -> Bool {
+  @patterns == patterns and watches_match(@logs, watches) and every journey: Journey {
+    every minute: Int {
+      has_service(@logs, journey, minute)
+        == rows_show_service(patterns, stop_times, journey, minute)
+    }
+  }
+}
+
+spec fn watches_match(logs: Map<Text, StopLog>, watches: [Watch]) -> Bool {
+  every stop: Text {
+    every second: Int {
+      has_watch(logs, stop, second) == rows_show_watch(watches, stop, second)
+    }
+  }
+}
 
 // The stop times and the watches may be in any order.
 pub fn Survey.new(patterns: [Pattern], take stop_times: List<StopTime>, watches: [Watch]) -> Survey
     fails SurveyProblem {
   claim succeeds == is_clear(patterns, old stop_times, watches)
-  claim if succeeds { result.patterns == patterns }
+  claim if succeeds { result.follows(patterns, old stop_times, watches) }
 
-  // A journey has service in just the minutes that the rows show. How many buses left in such a
-  // minute is only tested.
-  claim if succeeds {
-    every journey: Journey {
-      every minute: Int {
-        has_service(result.logs, journey, minute)
-          == rows_show_service(patterns, old stop_times, journey, minute)
-      }
-    }
-  }
+  Survey.for_journeys([], patterns, stop_times, watches)
+}
 
-  claim if succeeds {
-    every stop: Text {
-      every second: Int {
-        has_watch(result.logs, stop, second) == rows_show_watch(watches, stop, second)
-      }
-    }
-  }
+// The same, and checks that the patterns make the journeys. Each step may refuse the data, so their
+// order says which mistake is named first, as rule 9 of NOTES.md does.
+internal fn Survey.for_journeys(
+  journeys: [Journey],
+  patterns: [Pattern],
+  take stop_times: List<StopTime>,
+  watches: [Watch],
+) -> Survey fails SurveyProblem {
+  claim succeeds
+    == (is_clear(patterns, old stop_times, watches)
+      and every journey in journeys { patterns.any(pattern => pattern.links(journey)) })
+  claim if succeeds { result.follows(patterns, old stop_times, watches) }
 
   by_id = index_patterns(patterns)
   var logs = file_watches(patterns, watches)
@@ -145,15 +168,19 @@ pub fn Survey.new(patterns: [Pattern], take stop_times: List<StopTime>, watches:
   proof sorting_gathers_trips(old stop_times, stop_times, by_trip)
   proof trips_stand_for_rows(by_trip, by_id, patterns, old stop_times)
   file_trips(edit logs, by_trip, by_id)
-
-  // Another mistake, such as a wrong date, can look like a misused name, and says more about what
-  // to mend.
-  proof trips_show_misused_names(by_trip, old stop_times)
   trip_names.check_dates(stop_times)
+  for journey in journeys { check_journey(journey, patterns) }
+
+  // These come last, since another mistake, such as a wrong date, can look like one of them and
+  // says more about what to mend.
+  proof trips_show_misused_names(by_trip, old stop_times)
   trip_names.check_spellings(by_trip)
   trip_names.check_breaks(by_trip)
-  Survey { patterns, logs }
+  Survey { patterns, logs, checked_journeys: Set.of(journeys) }
 }
+
+// A pattern whose stops are shared among all of its departures.
+data SharedPattern { route: Text, stops: Frozen<List<Text>> }
 
 fn index_patterns(patterns: [Pattern]) -> Map<Text, SharedPattern> {
   claim succeeds == have_their_own_ids(patterns)
@@ -302,8 +329,15 @@ fn file_trip(edit logs: Map<Text, StopLog>, rows: [StopTime], patterns: Map<Text
   }
 }
 
-// Returns what was seen where the journey starts. A journey that no pattern makes is refused,
-// since it's likelier to be misspelled or reversed than to deserve a failing grade.
+// A journey that no pattern makes is refused, since it's likelier to be misspelled or reversed than
+// to deserve a failing grade.
+fn check_journey(journey: Journey, patterns: [Pattern]) {
+  if not patterns.any(pattern => pattern.links(journey)) {
+    fail SurveyProblem.unlinked_journey(journey)
+  }
+}
+
+// Returns what was seen where the journey starts, or fails if no pattern makes the journey.
 pub fn Survey.log_for(self, journey: Journey) -> read StopLog fails SurveyProblem {
   claim never panics
   claim succeeds == @patterns.any(pattern => pattern.links(journey))
@@ -311,9 +345,6 @@ pub fn Survey.log_for(self, journey: Journey) -> read StopLog fails SurveyProble
     @logs.get(journey.from) is some(log) and identical(result, log)
   }
 
-  if not @patterns.any(pattern => pattern.links(journey)) {
-    fail SurveyProblem.unlinked_journey(journey)
-  }
-
+  if not @checked_journeys.has(journey) { check_journey(journey, @patterns) }
   @logs.get(journey.from) else panic("each stop has a log")
 }

@@ -1,4 +1,4 @@
-// Lemmas for the claims of `Survey.new`. Nothing here runs.
+// Lemmas for the claims of `Survey.for_journeys`. Nothing here runs.
 part of survey
 
 proof fn departures_match_rows(departures: [Departure], trip: [StopTime], stops: [Text]) {
@@ -136,14 +136,6 @@ proof fn chunk_stands_for_trip(
   spec trip = trip_of(chunk[0], stop_times)
   if by_id.get(chunk[0].pattern) is some(shared) {
     order_of_rows_is_ignored(chunk, trip, shared.stops)
-  }
-}
-
-spec fn watches_match(logs: Map<Text, StopLog>, watches: [Watch]) -> Bool {
-  every stop: Text {
-    every second: Int {
-      has_watch(logs, stop, second) == rows_show_watch(watches, stop, second)
-    }
   }
 }
 

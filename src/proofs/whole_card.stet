@@ -37,8 +37,7 @@ pub proof fn cards_follow_the_rows(
   cards: List<Card>,
   c: Size,
 ) {
-  require Survey.new(rows.patterns, rows.stop_times, rows.watches) returns made
-    and identical(made, survey)
+  require survey.follows(rows.patterns, rows.stop_times, rows.watches)
   require corridors.groups(plan.corridors, plan.journeys) returns listed
     and identical(listed, groups)
   require card.cards(plan, survey) returns found and identical(found, cards)

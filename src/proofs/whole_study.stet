@@ -59,7 +59,8 @@ spec fn Evidence.bears_out(self, tally: Tally, period: Period, dates: Dates, pro
     and tally.total() == count_in(period, dates, _ => true)
 }
 
-// Journey `j`'s period `p` has the counts that the rows show, and the grade that those earn.
+// Journey `j`'s period `p` has the counts that the rows show, and the grade that those earn. Both
+// ways to make a Survey claim that it follows its rows.
 pub proof fn grades_follow_the_rows(
   plan: Plan,
   patterns: List<Pattern>,
@@ -70,7 +71,7 @@ pub proof fn grades_follow_the_rows(
   j: Size,
   p: Size,
 ) {
-  require Survey.new(patterns, stop_times, watches) returns made and identical(made, survey)
+  require survey.follows(patterns, stop_times, watches)
   require assess.study(plan, survey) returns found and identical(found, reports)
   require j < plan.journeys.size, p < plan.periods.size
 
@@ -96,8 +97,7 @@ spec fn Evidence.matches(self, line: Timeline) -> Bool {
 }
 
 proof fn line_matches_rows(seen: Evidence, survey: Survey, line: Timeline) {
-  require Survey.new(seen.patterns, seen.stop_times, seen.watches) returns made
-    and identical(made, survey)
+  require survey.follows(seen.patterns, seen.stop_times, seen.watches)
   require survey.log_for(seen.journey) returns log
     and log.timeline(seen.journey) returns _
     and identical(log.timeline(seen.journey), line)
