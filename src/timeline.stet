@@ -1,4 +1,5 @@
 // What a rider of one journey faces: when the useful buses left, and when anyone was there to see.
+import ./bus_order { is_in_order }
 import ./clock { Minute, ServiceDate, Span, Stretch }
 import ./watching { are_apart, covers, is_watched_throughout }
 
@@ -32,12 +33,6 @@ pub spec fn leaves_twice(buses: [Bus], run: Run) -> Bool {
   }
 }
 
-spec fn is_in_order(buses: [Bus]) -> Bool {
-  every i in 0..buses.size {
-    every j in i + 1..buses.size { buses[i].minute <= buses[j].minute }
-  }
-}
-
 pub spec fn has_bus_at(buses: [Bus], minute: Int) -> Bool {
   any bus in buses { bus.minute == minute }
 }
@@ -55,64 +50,8 @@ pub fn Timeline.new(buses: [Bus], watches: [Stretch]) -> Timeline {
 
   by_minute = buses.sorted_by(bus => bus.minute)
   looping_runs = find_looping_runs(by_minute)
-  in_order = settle_ties(by_minute, looping_runs)
+  in_order = bus_order.settle_ties(by_minute, looping_runs)
   Timeline { buses: in_order, watches: watching.whole_minutes(watches), looping_runs }
-}
-
-// A bus, with when its run last left the stop, and that run's rank, which is 0 unless it loops.
-data Call { bus: Bus, last_left: Int, rank: Size }
-
-// A run that hasn't left the stop before has been away for longer than any that has.
-const before_any_call = Int.min_value()
-
-// The order of the buses in one minute decides their spare minutes and their bunches, so it can't
-// be left to their names.
-fn Call.place(self) -> (Minute, Int, Str, ServiceDate, Size) {
-  (@bus.minute, @last_left, @bus.route, @bus.run.date, @rank)
-}
-
-fn settle_ties(take by_minute: List<Bus>, looping_runs: Set<Run>) -> List<Bus> {
-  claim is_permutation(result, old by_minute), is_in_order(result)
-
-  ranks = rank_loops(by_minute, looping_runs)
-  var latest_by_rank = List.filled(ranks.size + 1, before_any_call), calls = List<Call>()
-  calls.reserve(by_minute.size)
-  for at, bus in take by_minute {
-    invariant calls.map(call => call.bus) == (old by_minute)[..at]
-
-    rank = ranks.get(bus.run) else 0
-    last_left = latest_by_rank[rank]
-    if rank > 0 { latest_by_rank[rank] = bus.minute }
-    calls.push(Call { bus, last_left, rank })
-  }
-
-  calls.sort_by(call => call.place())
-  spec sorted = calls
-  var in_order = List<Bus>()
-  in_order.reserve(calls.size)
-  for at, call in take calls {
-    invariant in_order == sorted[..at].map(done => done.bus)
-
-    in_order.push(take call.bus)
-  }
-
-  in_order
-}
-
-// Ranks the looping runs from 1 by the minutes of their calls, as words are by their letters. No
-// two share a rank, so runs that are just alike keep one order at all of their calls.
-fn rank_loops(by_minute: [Bus], looping_runs: Set<Run>) -> Map<Run, Size> {
-  claim every _, rank in result { rank <= result.size }
-
-  var calls = Map<Run, List<Minute>>()
-  for bus in by_minute {
-    if looping_runs.has(bus.run) { calls.get_or_insert(bus.run, []).push(bus.minute) }
-  }
-
-  var runs = calls.entry_list(), ranks = Map<Run, Size>()
-  runs.sort_by(run => run.value[..])
-  for run in runs { _ = ranks.get_or_insert(run.key, ranks.size + 1) }
-  ranks
 }
 
 fn find_looping_runs(buses: [Bus]) -> Set<Run> {
