@@ -28,6 +28,7 @@ pub data Dates { first: ServiceDate, last: ServiceDate, skip: List<time.Date> = 
 
 pub spec fn Dates.skips(self, day: Int) -> Bool { @skip.any(date => date.day_number() == day) }
 
+// Returns the skipped dates' day numbers, for code that asks about one day after another.
 pub fn Dates.skipped_days(self) -> Set<Int> {
   claim every day: Int { result.has(day) == @skips(day) }
 
@@ -109,6 +110,13 @@ pub spec fn weekday_of(day: Int) -> Weekday {
   }
 }
 
+// Returns the position of the day's weekday in `every_day`. Day 0 was a Thursday.
+pub fn weekday_position(day: Int) -> Size {
+  claim result < 7 and every_day[result] == weekday_of(day)
+
+  (day + 3).floor_mod(7)
+}
+
 // The numbers of the study's days that the period is on.
 pub spec fn Period.days_among(self, dates: Dates) -> [Int] {
   range_list(dates.first.day_number(), dates.last.day_number() + 1)
@@ -148,7 +156,7 @@ pub fn Period.spans(self, dates: Dates) -> List<Span> {
     every i in 0..j { result[i].end <= result[j].start }
   }
 
-  skipped = dates.skipped_days()
+  skipped_days = dates.skipped_days()
   var spans = List<Span>()
   for at, date in dates.first.through(dates.last) {
     spec first = dates.first.day_number()
@@ -160,7 +168,8 @@ pub fn Period.spans(self, dates: Dates) -> List<Span> {
       span.start == done[i] * 1440 + @from.minutes and span.end == done[i] * 1440 + @to.minutes
     }
 
-    if @days.has(every_day[date.weekday() - 1]) and not skipped.has(date.day_number()) {
+    number = date.day_number()
+    if @days.has(every_day[weekday_position(number)]) and not skipped_days.has(number) {
       spans.push(Span { start: clock.at(date, @from), end: clock.at(date, @to) })
     }
   }

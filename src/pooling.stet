@@ -2,7 +2,7 @@
 part proofs/pooling
 
 import ./clock { Minute, Span, minutes_per_day }
-import ./plan { Period, Plan, Weekday, every_day, weekday_of }
+import ./plan { Period, Plan, Weekday, every_day, weekday_position }
 import ./tally { Promise }
 
 // A date's times stop at 99:59, which is four days later.
@@ -70,7 +70,7 @@ pub fn slots(plan: Plan) -> List<Slot> {
   claim lay_out(result, plan)
 
   week = every_day.map(weekday => promises_on(plan, weekday))
-  skipped = plan.dates.skipped_days()
+  skipped_days = plan.dates.skipped_days()
   (first, last) = (plan.dates.first.day_number(), plan.dates.last.day_number())
   var found = List<Slot>()
   for minute in first * minutes_per_day..last * minutes_per_day + times_per_date {
@@ -82,7 +82,7 @@ pub fn slots(plan: Plan) -> List<Slot> {
       }
     }
 
-    terms = terms_at(plan, week, skipped, minute) else continue
+    terms = terms_at(plan, week, skipped_days, minute) else continue
     if found.last() is some(slot) and slot.span.end == minute and slot.terms == terms {
       found[found.size - 1] = Slot { span: Span { start: slot.span.start, end: minute + 1 }, terms }
     } else {
@@ -133,10 +133,10 @@ fn promises_on(plan: Plan, weekday: Weekday) -> List<Promise?> {
 }
 
 // The earliest date whose periods hold the minute gets it, but a later one's promise counts too.
-fn terms_at(plan: Plan, week: Week, skipped: Set<Int>, minute: Minute) -> Terms? {
+fn terms_at(plan: Plan, week: Week, skipped_days: Set<Int>, minute: Minute) -> Terms? {
   proved require week.size == 7
     and every i, promises in week { are_promises_on(promises, plan, every_day[i]) }
-  proved require every day: Int { skipped.has(day) == plan.dates.skips(day) }
+  proved require every day: Int { skipped_days.has(day) == plan.dates.skips(day) }
 
   claim if result is some(terms) {
     are_terms_of(plan, minute, terms)
@@ -165,10 +165,8 @@ fn terms_at(plan: Plan, week: Week, skipped: Set<Int>, minute: Minute) -> Terms?
     time = minute - day * minutes_per_day
     if time >= times_per_date { continue }
 
-    // Day 0 was a Thursday.
-    weekday = (day + 3).floor_mod(7)
-    promise = week[weekday][time] else continue
-    if skipped.has(day) { continue }
+    promise = week[weekday_position(day)][time] else continue
+    if skipped_days.has(day) { continue }
     prove plan.promises(day, minute, promise)
     earliest = found else Terms { day, promise }
     found = Terms { day: earliest.day, promise: min(earliest.promise, promise) }
