@@ -17,6 +17,7 @@ import ./src/strays
 import ./src/survey
 import ./src/tally
 import ./src/timeline
+import ./src/traffic
 import ./src/trips
 
 // Grades each period of each of the plan's journeys.
@@ -91,7 +92,7 @@ pub type Watch = survey.Watch
 // What was found.
 pub type AverageWait = tally.AverageWait
 pub type Bunch = spacing.Bunch
-pub type BusCounts = assess.BusCounts
+pub type BusCounts = traffic.BusCounts
 pub type Card = card.Card
 pub type CardVerdict = card.CardVerdict
 pub type DayGrade = card.DayGrade

@@ -8,6 +8,7 @@ import ./spacing { Bunch }
 import ./survey { Survey }
 import ./tally { AverageWait, Promise, Tally, is_late, is_on_time }
 import ./timeline { Timeline }
+import ./traffic { BusCounts, Traffic }
 import ./watching { covers }
 
 pub table Finding         | sentence: Str {
@@ -24,12 +25,6 @@ pub data Verdict {
   is_estimate: Bool,  // A loop's calls move together, so `if_evenly_spaced` may be off either way.
   if_cut_short_were_late: Score,
   finding: Finding,
-}
-
-pub data BusCounts {
-  useful: Size,     // They served the journey, and left in the period's observed minutes.
-  other: Size,      // They left in those minutes, but turned back or went elsewhere.
-  unwatched: Size,  // They served the journey outside any watch, so a watch may be missing.
 }
 
 pub data PeriodReport {
@@ -62,32 +57,27 @@ pub fn study(plan: Plan, survey: Survey) -> List<JourneyReport> {
       report.journey == journey
         and report.periods.size == plan.periods.size
         and log.timeline(journey) returns _
-        and log.other_buses(journey) returns _
+        and Traffic.new(log, journey, plan.dates) returns _
         and every p, period in plan.periods {
           report.periods[p] == grade_period(
             period.name,
-            log.timeline(journey),
-            log.other_buses(journey),
+            Traffic.new(log, journey, plan.dates),
             period.spans(plan.dates),
             plan.standard_for(period),
-            plan.dates.skipped_days(),
           )
         }
     }
   }
 
   plan.dates.check()
-  skipped = plan.dates.skipped_days()
   plan.journeys.map(journey => {
-    log = survey.log_for(journey)
-    (line, others) = (log.timeline(journey), log.other_buses(journey))
+    seen = Traffic.new(survey.log_for(journey), journey, plan.dates)
     patterns = survey.patterns.filter(pattern => pattern.links(journey))
     JourneyReport {
       journey,
       routes: Set.of(patterns.map(pattern => pattern.route)).keys(),
       periods: plan.periods.map(period => {
-        spans = period.spans(plan.dates)
-        grade_period(period.name, line, others, spans, plan.standard_for(period), skipped)
+        grade_period(period.name, seen, period.spans(plan.dates), plan.standard_for(period))
       }),
     }
   })
@@ -105,16 +95,9 @@ spec fn count_if_even(line: Timeline, span: Span, promise: Int) -> Int {
     + min(spacing.spare_among(line, span, promise, line.buses.size), late)
 }
 
-// Pools the minutes of a period's spans, which are its hours on each of its dates. The timelines
-// hold the `skipped` days' buses and watches too, since the spans' riders may have met them.
-fn grade_period(
-  name: Str,
-  line: Timeline,
-  others: Timeline,
-  spans: [Span],
-  standard: Standard,
-  skipped: Set<Int> = Set(),
-) -> PeriodReport {
+// Pools the minutes of a period's spans, which are its hours on each of its dates.
+fn grade_period(name: Str, seen: Traffic, spans: [Span], standard: Standard) -> PeriodReport {
+  spec line = seen.useful
   spec on_time = count_minutes(spans, minute => is_on_time(line, minute, standard.promise))
   spec late = count_minutes(spans, minute => is_late(line, minute, standard.promise))
   spec if_even = spans.sum(span => count_if_even(line, span, standard.promise))
@@ -166,8 +149,8 @@ fn grade_period(
   claim result.period == name and result.promise == standard.promise
   claim result.average_wait == tally.average_wait(line, spans, standard.promise)
   claim result.worst_gaps == gaps.worst(gaps.among(line, join_touching(spans)), standard.worst_gaps)
-  claim result.bunches == join_touching(spans)
-    .flat_map(span => spacing.bunches(line, span, standard.bunch_minutes, skipped))
+  claim result.bunches
+    == join_touching(spans).flat_map(span => seen.bunches(span, standard.bunch_minutes))
 
   var minutes = Tally {}, on_time_if_even = 0
   for at, span in spans {
@@ -178,24 +161,22 @@ fn grade_period(
       any done in spans[..at] { spacing.has_close_pair(line, done, standard.promise) }
     }
 
-    day = Tally.of(line, span, standard.promise)
+    day = Tally.of(seen.useful, span, standard.promise)
     minutes = minutes.plus(day)
-    on_time_if_even += spacing.on_time_if_even(line, span, standard.promise, day)
+    on_time_if_even += spacing.on_time_if_even(seen.useful, span, standard.promise, day)
   }
 
-  is_estimate = spans.any(span => line.loops_during(span))
+  is_estimate = spans.any(span => seen.useful.loops_during(span))
   unbroken = join_touching(spans)
   PeriodReport {
     period: name,
     promise: standard.promise,
     minutes,
     verdict: judge(minutes, on_time_if_even, is_estimate, standard.scale),
-    average_wait: tally.average_wait(line, spans, standard.promise),
-    buses: count_buses(line, others, spans, skipped),
-    worst_gaps: gaps.worst(gaps.among(line, unbroken), standard.worst_gaps),
-    bunches: unbroken.flat_map(
-      span => spacing.bunches(line, span, standard.bunch_minutes, skipped)
-    ),
+    average_wait: tally.average_wait(seen.useful, spans, standard.promise),
+    buses: seen.count(spans),
+    worst_gaps: gaps.worst(gaps.among(seen.useful, unbroken), standard.worst_gaps),
+    bunches: unbroken.flat_map(span => seen.bunches(span, standard.bunch_minutes)),
   }
 }
 
@@ -213,21 +194,6 @@ fn join_touching(spans: [Span]) -> List<Span> {
   }
 
   joined
-}
-
-// A skipped day's bus counts only if the spans' riders were seen to catch it.
-fn count_buses(line: Timeline, others: Timeline, spans: [Span], skipped: Set<Int>) -> BusCounts {
-  BusCounts {
-    useful: spans.sum(span => spacing.buses_seen(line, span)),
-    other: spans.sum(span => {
-      others.buses_during(span)
-        .count(bus => others.watch_at(bus.minute) is not none and not bus.is_under(skipped))
-    }),
-    unwatched: spans.sum(span => {
-      line.buses_during(span)
-        .count(bus => line.watch_at(bus.minute) is none and not bus.is_under(skipped))
-    }),
-  }
 }
 
 fn judge(minutes: Tally, on_time_if_even: Int, is_estimate: Bool, scale: Scale) -> Verdict? {

@@ -2,7 +2,7 @@ import ./clock { ClockTime }
 import ./grades { Grade }
 import ./plan { Dates, Period }
 import ./service { Pattern }
-import ./sketch { Early, Length, Scene, day, run_named, sketch, span, stretch, watch }
+import ./sketch { Early, Length, Scene, day, only, run_named, sketch, span, stretch, watch }
 import ./survey { Watch }
 import ./text_report
 import ./timeline { Bus }
@@ -106,7 +106,7 @@ test "a verdict shows how far short watches could have flattered it" {
 
 test "a fifteen-minute promise spares minutes by fifteen" {
   line = sketch([0, 14, 28, 46, 60], [(0, 60)])
-  report = grade_period("", line, sketch([], []), [span(0, 60)], pass_at_ninety(15))
+  report = grade_period("", only(line), [span(0, 60)], pass_at_ninety(15))
   expect percents(report) == "95.00 100.00 passes"
 }
 
@@ -250,7 +250,7 @@ test "the evenly spaced figure is the best that any moving of the period's buses
   inside = buses.map(bus => bus % length)
   (before, after) = (-minutes_before, length - 1 + minutes_after)
   line = sketch(inside + [before, after], [(before, after)])
-  report = grade_period("", line, sketch([], []), [span(0, length)], pass_at_ninety(promise))
+  report = grade_period("", only(line), [span(0, length)], pass_at_ninety(promise))
   expect report.minutes.graded() == length
   expect_evenly_spaced(report, best_by_moving(inside, before, after, length, promise))
 }
@@ -287,7 +287,7 @@ test "however the stop was watched, each day's spare minutes mend its own late o
   promise: Length,
 ) {
   spans = days.map(((start, length)) => span(start, start + length))
-  report = grade_period("", scene.timeline(), sketch([], []), spans, pass_at_ninety(promise))
+  report = grade_period("", only(scene.timeline()), spans, pass_at_ninety(promise))
   expect_evenly_spaced(report, spans.sum(day_span => model_evenly_spaced(scene, day_span, promise)))
 }
 
@@ -370,7 +370,7 @@ test "a figure that isn't called an estimate is the best that moving whole trips
   }
 
   line = Timeline.new(buses, [stretch(-7, 27)])
-  report = grade_period("", line, sketch([], []), [span(0, length)], pass_at_ninety(promise))
+  report = grade_period("", only(line), [span(0, length)], pass_at_ninety(promise))
   journey = Journey { name: "", from: "A", to: "C" }
   printed =
     text_report.write([JourneyReport { journey, routes: [], periods: [report] }], promise, [])
@@ -382,7 +382,7 @@ test "a figure that isn't called an estimate is the best that moving whole trips
 
 fn all_gaps_and_bunches(scene: Scene, spans: [Span]) -> (List<Gap>, List<Bunch>) {
   standard = Standard { ..pass_at_ninety(10), worst_gaps: 1000 }
-  report = grade_period("", scene.timeline(), sketch([], []), spans, standard)
+  report = grade_period("", only(scene.timeline()), spans, standard)
   (report.worst_gaps, report.bunches)
 }
 

@@ -1,6 +1,6 @@
 // Compares generated studies, from the three files on, with a model that follows each rider. The
 // model calls none of the real code.
-import ./assess { BusCounts, PeriodReport }
+import ./assess { PeriodReport }
 import ./card
 import ./clock { ClockTime }
 import ./drawn_street { Course, Curb, Day, Street, date_text, evening, time_text }
@@ -12,6 +12,7 @@ import ./sketch { Early, Length }
 import ./survey { Survey }
 import ./tally { Tally }
 import ./text_report
+import ./traffic { BusCounts }
 
 // Friday 2027-01-08, in minutes since the start of 1970.
 const first_minute = 20_826 * 1440

@@ -4,6 +4,7 @@ import time
 import ./clock { ExactTime, Span, Stretch }
 import ./survey { Watch }
 import ./timeline { Bus, Run, Timeline }
+import ./traffic { Traffic }
 
 pub fn day(number: Int) -> time.Date { time.Date.from_day_number(number) }
 
@@ -27,6 +28,11 @@ pub fn sketch(buses: [Int], watches: [(Int, Int)]) -> Timeline {
     List.filled_by(buses.size, i => Bus { minute: buses[i], route: "14", run: run_named("t{i}") }),
     watches.map(((start, end)) => stretch(start, end)),
   )
+}
+
+// A stop that has only these useful buses, in a study that skips no date.
+pub fn only(useful: Timeline) -> Traffic {
+  Traffic { useful, others: sketch([], []), skipped_days: Set() }
 }
 
 // Generated timelines stay within about an hour, so that buses and watches often meet.

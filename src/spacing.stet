@@ -4,56 +4,41 @@ import ./tally { Promise, Tally }
 import ./timeline { Bus, Run, Timeline }
 import ./watching { covers }
 
-// Counts the buses that left in the span's observed minutes. Two that left together are two here.
-pub fn buses_seen(line: Timeline, span: Span) -> Size {
-  claim result == line.buses.count(bus => {
-    span.start <= bus.minute < span.end and covers(line.watches, bus.minute)
-  })
-
-  line.buses_during(span).count(bus => line.watch_at(bus.minute) is not none)
-}
-
-// Returns the minutes between two buses, if one watch saw both.
-fn headway(line: Timeline, leader: Bus, follower: Bus) -> Int? {
-  watch = try line.watch_at(follower.minute)
-  if watch.start <= leader.minute { follower.minute - leader.minute } else { none }
-}
-
 // Two or more different buses in a row, each close behind the one before it.
 pub data Bunch { buses: List<Bus> } where buses.size >= 2
 
-// Finds the span's buses that left at most `bunch_minutes` after another. A bunch's leader may be
-// from before the span, unless it's a skipped day's. A bunch ends where one of its buses comes
-// round again.
-pub fn bunches(
-  line: Timeline,
-  span: Span,
-  bunch_minutes: Size,
-  skipped: Set<Int> = Set(),
-) -> List<Bunch> {
-  (first, end) = (line.first_bus_from(span.start), line.first_bus_from(span.end))
-  var found = List<Bunch>()
-  var leader: Int = line.buses[..first].find_last_where(bus => not bus.is_under(skipped)) else first
-  while leader < end {
-    second = max(leader + 1, first)
-    var last = leader, next = second, runs = Set<Run>()
-    while next < end
-        and headway(line, line.buses[last], line.buses[next]) is some(minutes)
-        and minutes <= bunch_minutes {
-      runs.add(line.buses[last].run)
-      if runs.has(line.buses[next].run) { break }
-      last = next
-      next += 1
+// Finds the bunches among some of the line's buses, which are in the line's order.
+pub fn bunches(line: Timeline, buses: [read Bus], bunch_minutes: Size) -> List<Bunch> {
+  var found = List<Bunch>(), start = 0
+  while start < buses.size {
+    end = start + group_size(line, buses[start..], bunch_minutes)
+    if end - start >= 2 {
+      found.push(Bunch { buses: buses[start..end].map(bus => copy bus) })
     }
 
-    if next > second {
-      found.push(Bunch { buses: [line.buses[leader]] + line.buses[second..next] })
-    }
-
-    leader = next
+    start = end
   }
 
   found
+}
+
+// Counts the first bus and those that follow it closely, until one of them comes round again.
+fn group_size(line: Timeline, buses: [read Bus], bunch_minutes: Size) -> Size {
+  var runs = Set<read Run>()
+  for at in 1..buses.size {
+    if not is_close_behind(line, buses[at - 1], buses[at], bunch_minutes) { return at }
+    runs.add(buses[at - 1].run)
+    if runs.has(buses[at].run) { return at }
+  }
+
+  buses.size
+}
+
+// Whether one watch saw both buses leave, at most `bunch_minutes` apart.
+fn is_close_behind(line: Timeline, leader: Bus, follower: Bus, bunch_minutes: Size) -> Bool {
+  follower.minute - leader.minute <= bunch_minutes
+    and line.watch_at(follower.minute) is some(watch)
+    and watch.start <= leader.minute
 }
 
 // Whether the bus at this position or the one before it left in the span, and the stop was watched

@@ -1,13 +1,14 @@
 // Writes a study's findings for people to read.
 import printf
 import time
-import ./assess { BusCounts, JourneyReport, PeriodReport, Verdict }
+import ./assess { JourneyReport, PeriodReport, Verdict }
 import ./card { Card }
 import ./clock { Minute }
 import ./gaps { Gap }
 import ./grades { Score }
 import ./spacing { Bunch }
 import ./tally { AverageWait, Promise, Tally }
+import ./traffic { BusCounts }
 
 // A month can have hundreds of bunches, so only the largest are listed.
 const bunches_shown = 3
