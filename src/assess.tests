@@ -372,8 +372,9 @@ test "a figure that isn't called an estimate is the best that moving whole trips
   line = Timeline.new(buses, [stretch(-7, 27)])
   report = grade_period("", only(line), [span(0, length)], pass_at_ninety(promise))
   journey = Journey { name: "", from: "A", to: "C" }
-  printed =
-    text_report.write([JourneyReport { journey, routes: [], periods: [report] }], promise, [])
+  dates = Dates { first: day(0), last: day(0) }
+  plan = Plan { dates, periods: [], journeys: [journey], standard: pass_at_ninety(promise) }
+  printed = text_report.write([JourneyReport { journey, routes: [], periods: [report] }], plan)
   if printed.contains("an estimate") { return }
 
   as_it_ran = buses.map(bus => Int(bus.minute))

@@ -56,8 +56,7 @@ fn run(options: Options) {
     } else if options.cards {
       add(text_report.write_cards(card.cards(plan, survey)))
     } else {
-      reports = assess.study(plan, survey)
-      add(text_report.write(reports, plan.standard.promise, plan.dates.skipped()))
+      add(text_report.write(assess.study(plan, survey), plan))
     }
   }) catch e {
     match e {

@@ -66,7 +66,7 @@ fn Crowd.printed(self, rows: [StopTime]) -> Text {
 
   var sheet = List<u8>()
   minute_sheet.write(plan, survey, piece => sheet.extend(piece))
-  text_report.write(reports, plan.standard.promise, plan.dates.skipped())
+  text_report.write(reports, plan)
     + "{bunches}\n{text_report.write_cards(card.cards(plan, survey))}{sheet.utf8_lossy()}"
 }
 

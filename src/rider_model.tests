@@ -347,7 +347,7 @@ test "too little observation is blamed only where more watching would give a gra
   }
 
   (plan, survey) = load(street, settings)
-  printed = text_report.write(assess.study(plan, survey), settings.promise, plan.dates.skipped())
+  printed = text_report.write(assess.study(plan, survey), plan)
   expect printed.lines().filter(line => line.contains("no grade")).join("\n") == expected.join("\n")
 }
 
@@ -462,7 +462,7 @@ test "the report and every card name each skipped date once, with the earliest f
 ) {
   (plan, survey) = load(street, settings)
   listed = [0, 1, 2].filter(day => settings.skip().has(day)).map(date_text).join(", ")
-  report = text_report.write(assess.study(plan, survey), settings.promise, plan.dates.skipped())
+  report = text_report.write(assess.study(plan, survey), plan)
   cards = text_report.write_cards(card.cards(plan, survey))
   if listed.is_empty() {
     expect not report.contains("Skipped") and not cards.contains("Skipped")

@@ -6,6 +6,7 @@ import ./card { Card }
 import ./clock { Minute }
 import ./gaps { Gap }
 import ./grades { Score }
+import ./plan { Plan }
 import ./spacing { Bunch }
 import ./tally { AverageWait, Promise, Tally }
 import ./traffic { BusCounts }
@@ -14,7 +15,8 @@ import ./traffic { BusCounts }
 const bunches_shown = 3
 const failed_days_shown = 3
 
-pub fn write(reports: [JourneyReport], promise: Promise, skipped: [time.Date]) -> Text {
+pub fn write(reports: [JourneyReport], plan: Plan) -> Text {
+  (promise, skipped) = (plan.standard.promise, plan.dates.skipped())
   has_exception = reports.any(report => report.periods.any(period => period.promise != promise))
   unless = if has_exception { ", unless the period says otherwise" } else { "" }
   var lines: List<Text> = [
