@@ -200,13 +200,13 @@ fn judge(minutes: Tally, on_time_if_even: Int, is_estimate: Bool, scale: Scale) 
   graded = minutes.graded()
   if graded == 0 { return none }
 
-  actual = scale.score(minutes.on_time, graded)
+  actual = minutes.score(scale)
   if_evenly_spaced = scale.score(on_time_if_even, graded)
   Verdict {
     actual,
     if_evenly_spaced,
     is_estimate,
-    if_cut_short_were_late: scale.score(minutes.on_time, graded + minutes.cut_short),
+    if_cut_short_were_late: minutes.score_if_cut_short_were_late(scale),
     finding: finding(actual.passes, if_evenly_spaced.passes, is_estimate),
   }
 }

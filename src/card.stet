@@ -277,17 +277,16 @@ fn score(minutes: Tally, standard: Standard) -> Score? {
   claim is_score_of(result, minutes, standard)
 
   if minutes.graded() < standard.min_graded_minutes { return none }
-  standard.scale.score(minutes.on_time, minutes.graded())
+  minutes.score(standard.scale)
 }
 
 fn judge(minutes: Tally, journeys: [JourneyGrade], standard: Standard) -> CardVerdict? {
   // One direction can't speak for both.
   if journeys.any(journey => journey.score is none) { return none }
 
-  graded = minutes.graded()
   CardVerdict {
-    actual: standard.scale.score(minutes.on_time, graded),
-    if_cut_short_were_late: standard.scale.score(minutes.on_time, graded + minutes.cut_short),
+    actual: minutes.score(standard.scale),
+    if_cut_short_were_late: minutes.score_if_cut_short_were_late(standard.scale),
   }
 }
 

@@ -1,5 +1,6 @@
 // Sorts the minutes of a span by what a rider who arrived in each would have found.
 import ./clock { Minute, Span, minutes_per_day }
+import ./grades { Scale, Score }
 import ./timeline { Timeline, Wait, has_bus_at }
 import ./watching { covers }
 
@@ -64,6 +65,20 @@ pub spec fn count_of(tally: Tally, kind: Outcome) -> Int {
 pub fn Tally.graded(self) -> Int { @on_time + @late }
 
 pub fn Tally.total(self) -> Int { @on_time + @late + @cut_short + @unobserved }
+
+// The score that the graded minutes earn.
+internal fn Tally.score(self, scale: Scale) -> Score {
+  require @graded() > 0
+
+  scale.score(@on_time, @graded())
+}
+
+// The score for the "Caution" line, which shows how far short watches could have flattered a grade.
+internal fn Tally.score_if_cut_short_were_late(self, scale: Scale) -> Score {
+  require @graded() > 0
+
+  scale.score(@on_time, @graded() + @cut_short)
+}
 
 pub fn Tally.plus(self, other: Tally) -> Tally {
   Tally {
@@ -176,14 +191,12 @@ pub fn average_wait(line: Timeline, spans: [Span], promise: Promise) -> AverageW
       prove is_graded(line, minute, promise)
         == (outcome_at(line, minute, promise) is :on_time | :late)
       wait = line.wait_at(minute)
-      if outcome(wait, promise) is :cut_short { continue }
-      match wait {
-        :exactly(minutes) | :at_least(minutes) => total += minutes
-        :unobserved => continue
+      if wait is :exactly(minutes) | :at_least(minutes)
+          and outcome(wait, promise) is :on_time | :late {
+        total += minutes
+        graded += 1
+        if wait is :at_least(_) { is_lower_bound = true }
       }
-
-      graded += 1
-      if wait is :at_least(_) { is_lower_bound = true }
     }
   }
 
