@@ -52,6 +52,10 @@ fn Traffic.count_in(self, span: Span, is_useful: Bool, is_watched: Bool) -> Size
   }
 
   line = if is_useful { @useful } else { @others }
+  prove line.buses_during(span).count(bus => line.watch_at(bus.minute) is not none)
+    == line.buses.count(bus => {
+      span.start <= bus.minute < span.end and covers(line.watches, bus.minute)
+    })
   line.buses_during(span).count(bus => {
     (line.watch_at(bus.minute) is not none) == is_watched and @takes_in(bus, is_useful, span)
   })
@@ -59,12 +63,12 @@ fn Traffic.count_in(self, span: Span, is_useful: Bool, is_watched: Bool) -> Size
 
 // Finds the bunches of the span's useful buses. The first one's leader may be from before the span.
 pub fn Traffic.bunches(self, span: Span, bunch_minutes: Size) -> List<Bunch> {
-  during = @useful.buses_during(span)
-  if during.is_empty() { return [] }
+  (first, end) = (@useful.first_bus_from(span.start), @useful.first_bus_from(span.end))
+  if first == end { return [] }
 
+  (earlier, during) = (@useful.buses[..first], @useful.buses[first..end])
   var buses = List<read Bus>()
   buses.reserve(during.size + 1)
-  earlier = @useful.buses[..@useful.first_bus_from(span.start)]
   if earlier.last_where(bus => @takes_in(bus, is_useful: true, span)) is some(leader) {
     buses.push(leader)
   }
