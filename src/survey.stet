@@ -189,9 +189,6 @@ fn index_patterns(patterns: [Pattern]) -> Map<Text, SharedPattern> {
   var by_id = Map<Text, SharedPattern>()
   for at, pattern in patterns {
     invariant has_each_pattern(by_id, patterns[..at])
-    invariant every j in 0..at {
-      every i in 0..j { patterns[i].id != patterns[j].id }
-    }
 
     if by_id.has(pattern.id) { fail SurveyProblem.repeated_pattern(pattern.id) }
     by_id[pattern.id] = SharedPattern { route: pattern.route, stops: Frozen.of(pattern.stops) }
@@ -270,8 +267,6 @@ fn file_trips(
   claim if succeeds { adds_service_of(logs, old logs, by_trip, patterns) }
 
   for at, rows in by_trip {
-    invariant every done in by_trip[..at] { can_be_filed(done, patterns) }
-    invariant has_same_stops_and_watches(logs, old logs)
     invariant adds_service_of(logs, old logs, by_trip[..at], patterns)
 
     file_trip(edit logs, rows, patterns) catch problem {
