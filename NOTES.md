@@ -49,7 +49,6 @@ None.
 - `study` doesn't use the corridors, so it grades a plan that was built by hand with an unclear one.
   `cards` refuses that plan.
 - A plan file needs at least one journey and at least one period.
-- Every day has 1,440 minutes. A wait across a change of the clocks is out by that change.
 - A period lasts at most 24 hours, and belongs to the weekday that it starts on. Periods may
   overlap, and the report grades each by itself. It shows calendar dates and times.
 - A card shows the study's dates, and not the calendar's. A minute takes the strictest promise that
@@ -70,8 +69,6 @@ None.
   waits before it.
 - Leaving out cut-short minutes can flatter short watches, so the report says when those minutes
   could lower the grade.
-- A turn-back is known only from the trip's pattern or a recorded `last_stop`. A bus that merely
-  wasn't seen at the destination still counts, since often nobody's there.
 - A period's last riders wait for a bus that comes after it, so a gap can run past the period's
   end. It's measured from no earlier than the period's start. Of equal gaps, the earlier is worse.
 - A gap that lasts into the period's next day is listed once. The days of a 24-hour period run into
