@@ -82,7 +82,7 @@ pub fn strict_morning(rows: [Text], hours: Str = "06:30-08:30") -> Study {
   Study { passing_grade: "A", rows, watches: watched(hours) }
 }
 
-fn Study.plan_json(self) -> Text {
+pub fn Study.plan_json(self) -> Text {
   skip = @skip.map(dates => "'skip': [{dates.map(date => "'{date}'").join(", ")}],") else ""
   text = """
     \{

@@ -56,6 +56,7 @@ fn Traffic.count_in(self, span: Span, is_useful: Bool, is_watched: Bool) -> Size
     == line.buses.count(bus => {
       span.start <= bus.minute < span.end and covers(line.watches, bus.minute)
     })
+
   line.buses_during(span).count(bus => {
     (line.watch_at(bus.minute) is not none) == is_watched and @takes_in(bus, is_useful, span)
   })
